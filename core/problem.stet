@@ -1,0 +1,20 @@
+// The ways in which input can be refused.
+
+pub type Problem =
+  | nan_score(Moment)
+  | conflicting_scores(Moment)
+  | backward_gap(Moment)
+  | stale_at_once
+  | no_data
+
+pub Problem is Shown {
+  fn text(self) -> Text {
+    match self {
+      :nan_score(at) => "the score at {at} isn't a number"
+      :conflicting_scores(at) => "there are two different scores at {at}"
+      :backward_gap(start) => "the gap at {start} ends before it starts"
+      :stale_at_once => "stale_after has to be more than 0"
+      :no_data => "there are no scores outside the gaps"
+    }
+  }
+}

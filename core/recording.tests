@@ -1,0 +1,44 @@
+import ./helpers { gap, minute, sample }
+
+fn reading(start: Int, end: Int, score: F64) -> Reading {
+  Reading { start: minute(start), end: minute(end), score }
+}
+
+test "a score stands until the next one, or until it goes stale" {
+  recording = Recording([sample(0, 1.0), sample(2, 2.0), sample(60, 3.0)], [], 5m)
+  expect recording.readings == [reading(0, 2, 1.0), reading(2, 7, 2.0), reading(60, 65, 3.0)]
+  expect recording.observed() == 12m
+}
+
+test "a score from before a gap doesn't come back after it" {
+  recording = Recording([sample(0, 1.0), sample(8, 2.0)], [gap(2, 4)], 10m)
+  expect recording.readings == [reading(0, 2, 1.0), reading(8, 18, 2.0)]
+}
+
+test "a sample at a gap's start is ignored, and one at its end is kept" {
+  recording = Recording([sample(2, 1.0), sample(3, 2.0), sample(4, 3.0)], [gap(2, 4)], 5m)
+  expect recording.readings == [reading(4, 9, 3.0)]
+}
+
+test "input may be unsorted and repeated, and gaps may be nested or empty" {
+  samples = [sample(30, 3.0), sample(0, 1.0), sample(15, 2.0), sample(0, 1.0)]
+  recording = Recording(samples, [gap(11, 12), gap(32, 32), gap(10, 20)], 5m)
+  expect recording.readings == [reading(0, 5, 1.0), reading(30, 35, 3.0)]
+}
+
+test "input with no clear meaning is refused" {
+  one = [sample(0, 1.0)]
+  expect Recording([sample(3, 0.0 / 0.0)], [], 1m) fails Problem.nan_score(minute(3))
+  expect Recording(
+    [sample(3, 1.0), sample(0, 1.0), sample(3, 2.0)],
+    [],
+    1m,
+  ) fails Problem.conflicting_scores(minute(3))
+  expect Recording(one, [gap(5, 4)], 1m) fails Problem.backward_gap(minute(5))
+  expect Recording(one, [], each(0s, -1m)) fails Problem.stale_at_once
+}
+
+test "a recording with no data is refused, and not taken for a quiet one" {
+  expect Recording([], [], 1m) fails Problem.no_data
+  expect Recording([sample(1, 0.0)], [gap(0, 9)], 1m) fails Problem.no_data
+}
