@@ -6,6 +6,9 @@ pub type Problem =
   | backward_gap(Moment)
   | stale_at_once
   | no_data
+  | nan_threshold
+  | negative_hold(Duration)
+  | negative_snooze(Duration)
 
 pub Problem is Shown {
   fn text(self) -> Text {
@@ -15,6 +18,9 @@ pub Problem is Shown {
       :backward_gap(start) => "the gap at {start} ends before it starts"
       :stale_at_once => "stale_after has to be more than 0"
       :no_data => "there are no scores outside the gaps"
+      :nan_threshold => "a threshold isn't a number"
+      :negative_hold(hold) => "the hold of {hold} is negative"
+      :negative_snooze(snooze) => "the snooze of {snooze} is negative"
     }
   }
 }
