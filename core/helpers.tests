@@ -1,6 +1,7 @@
 // Tests count time in whole minutes from the epoch.
 
 import ./alarms { Alarm }
+import ./incidents { Incident }
 import ./recording { Gap, Recording, Sample }
 
 pub fn minute(n: Int) -> Moment { Moment.epoch() + n * 1m }
@@ -11,6 +12,10 @@ pub fn gap(start: Int, end: Int) -> Gap { Gap { start: minute(start), end: minut
 
 pub fn alarm(start: Int, end: Int?) -> Alarm {
   Alarm { start: minute(start), end: end.map(n => minute(n)) }
+}
+
+pub fn incident(id: Str, start: Int, end: Int) -> Incident {
+  Incident { id, start: minute(start), end: minute(end) }
 }
 
 // Each character is a minute. A digit is that minute's score, and anything else is no data.

@@ -9,6 +9,10 @@ pub type Problem =
   | nan_threshold
   | negative_hold(Duration)
   | negative_snooze(Duration)
+  | backward_window
+  | endless_window
+  | backward_incident(Text)
+  | repeated_incident(Text)
 
 pub Problem is Shown {
   fn text(self) -> Text {
@@ -21,6 +25,10 @@ pub Problem is Shown {
       :nan_threshold => "a threshold isn't a number"
       :negative_hold(hold) => "the hold of {hold} is negative"
       :negative_snooze(snooze) => "the snooze of {snooze} is negative"
+      :backward_window => "min_lead is more than max_lead"
+      :endless_window => "the window is longer than a Duration can hold"
+      :backward_incident(id) => "incident {id} ends before it starts"
+      :repeated_incident(id) => "incident {id} is listed twice"
     }
   }
 }

@@ -1,0 +1,175 @@
+// Decides which alarm caught each incident, and which alarms had nothing to do with any.
+
+import ./alarms { Alarm }
+import ./problem { Problem }
+
+// An incident includes both its start and its end, so it may be a single moment.
+pub data Incident { id: Text, start: Moment, end: Moment }
+
+// A warning is useful if it starts at most `max_lead` before an incident does, and at least
+// `min_lead` before. A negative lead is a time after the incident's start.
+pub data Window { max_lead: Duration, min_lead: Duration }
+
+pub fn Window.check(self) fails Problem {
+  claim succeeds == @is_valid()
+
+  if @min_lead > @max_lead { fail Problem.backward_window }
+
+  // The subtraction is clamped if the window is longer than a Duration can hold.
+  if @min_lead + (@max_lead - @min_lead) != @max_lead { fail Problem.endless_window }
+}
+
+// Checks the incidents, and sorts them by their start.
+pub fn in_time_order(incidents: [Incident]) -> List<Incident> fails Problem {
+  claim if succeeds { is_permutation(result, incidents) and in_order(result) }
+  claim if succeeds {
+    every j in 0..result.size {
+      every i in 0..j { result[i].id != result[j].id }
+    }
+  }
+
+  sorted = incidents.sorted_by(incident => incident.start)
+  var ids = Set<Text>()
+  for j, incident in sorted {
+    invariant every i in 0..j { ids.has(sorted[i].id) }
+    invariant every b in 0..j {
+      every a in 0..b { sorted[a].id != sorted[b].id }
+    }
+
+    if incident.end < incident.start { fail Problem.backward_incident(incident.id) }
+
+    // An incident that was listed twice could be credited twice.
+    if ids.has(incident.id) { fail Problem.repeated_incident(incident.id) }
+    ids.add(incident.id)
+  }
+
+  sorted
+}
+
+// Returns, for each incident, the position of the alarm that caught it. The incidents choose in
+// order, and each takes the first alarm in its window that's still free. All the windows have the
+// same length, so no other assignment catches more.
+pub fn catchers_of(incidents: [Incident], alarms: [Alarm], window: Window) -> List<Size?> {
+  proved require in_order(incidents) and start_in_order(alarms)
+  claim result.size == incidents.size
+  claim every i, catcher in result {
+    if catcher is some(a) {
+      a < alarms.size and is_useful(alarms[a], incidents[i], window)
+    }
+  }
+
+  claim none_is_shared(result)
+  claim every i, _ in result { takes_first_free(result, i, incidents, alarms, window) }
+
+  var catchers = List<Size?>(), next: Size = 0
+  for done, incident in incidents {
+    invariant catchers.size == done and next <= alarms.size
+    invariant every i, catcher in catchers {
+      if catcher is some(a) { a < next and is_useful(alarms[a], incidents[i], window) }
+    }
+
+    invariant none_is_shared(catchers)
+    invariant every a in 0..next {
+      catchers.has(some(a)) or done > 0 and lead(alarms[a], incidents[done - 1]) > window.max_lead
+    }
+
+    invariant every i, _ in catchers { takes_first_free(catchers, i, incidents, alarms, window) }
+
+    while next < alarms.size and incident.start - alarms[next].start > window.max_lead { next += 1 }
+    if next < alarms.size and incident.start - alarms[next].start >= window.min_lead {
+      catchers.push(next)
+      next += 1
+    } else {
+      catchers.push(none)
+    }
+  }
+
+  catchers
+}
+
+// Returns, for each alarm, the position of the first incident that explains it. An alarm that has
+// none is a false alarm.
+pub fn causes_of(incidents: [Incident], alarms: [Alarm], window: Window) -> List<Size?> {
+  proved require in_order(incidents) and start_in_order(alarms)
+  claim result.size == alarms.size
+  claim every a, cause in result { is_cause(cause, alarms[a], incidents, window) }
+
+  var causes = List<Size?>(), next: Size = 0
+  for done, alarm in alarms {
+    invariant causes.size == done and next <= incidents.size
+    invariant every a, cause in causes { is_cause(cause, alarms[a], incidents, window) }
+    invariant every i in 0..next {
+      done > 0 and incidents[i].is_over(alarms[done - 1].start, window)
+    }
+
+    while next < incidents.size and incidents[next].is_over(alarm.start, window) { next += 1 }
+    is_open = next < incidents.size and incidents[next].start - alarm.start <= window.max_lead
+    causes.push(if is_open { next } else { none })
+  }
+
+  causes
+}
+
+// Whether the incident has ended, and its window has closed.
+fn Incident.is_over(self, at: Moment, window: Window) -> Bool {
+  at > @end and @start - at < window.min_lead
+}
+
+// The claims above are written in terms of these definitions.
+
+pub spec fn Window.is_valid(self) -> Bool {
+  0 <= @max_lead.micros() - @min_lead.micros() <= 1 << 60
+}
+
+pub spec fn in_order(incidents: [Incident]) -> Bool {
+  every j in 0..incidents.size {
+    every i in 0..j { incidents[i].start <= incidents[j].start }
+  }
+}
+
+pub spec fn start_in_order(alarms: [Alarm]) -> Bool {
+  every j in 0..alarms.size {
+    every i in 0..j { alarms[i].start < alarms[j].start }
+  }
+}
+
+pub spec fn lead(alarm: Alarm, incident: Incident) -> Duration { incident.start - alarm.start }
+
+pub spec fn is_useful(alarm: Alarm, incident: Incident, window: Window) -> Bool {
+  window.min_lead <= lead(alarm, incident) <= window.max_lead
+}
+
+// Whether the alarm started in the incident's window, or after that but before the incident ended.
+pub spec fn explains(incident: Incident, alarm: Alarm, window: Window) -> Bool {
+  is_useful(alarm, incident, window)
+    or (lead(alarm, incident) <= window.max_lead and alarm.start <= incident.end)
+}
+
+pub spec fn is_cause(cause: Size?, alarm: Alarm, incidents: [Incident], window: Window) -> Bool {
+  if cause is some(i) {
+    i < incidents.size and explains(incidents[i], alarm, window)
+  } else {
+    every incident in incidents { not explains(incident, alarm, window) }
+  }
+}
+
+pub spec fn none_is_shared(catchers: [Size?]) -> Bool {
+  every j in 0..catchers.size {
+    every i in 0..j { catchers[j] is none or catchers[i] != catchers[j] }
+  }
+}
+
+// Whether each useful alarm that incident i passed over had gone to an earlier incident.
+pub spec fn takes_first_free(
+  catchers: [Size?],
+  i: Int,
+  incidents: [Incident],
+  alarms: [Alarm],
+  window: Window,
+) -> Bool {
+  0 <= i < min(catchers.size, incidents.size) and every a, alarm in alarms {
+    if is_useful(alarm, incidents[i], window) and a < (catchers[i] else alarms.size) {
+      any earlier in 0..i { catchers[earlier] == some(a) }
+    }
+  }
+}
