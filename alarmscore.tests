@@ -1,0 +1,54 @@
+import ./core/helpers { gap, incident, recording_of, sample }
+
+// For an incident at minute 10, this is from minute 4 to minute 8.
+const usual = Window { max_lead: 6m, min_lead: 2m }
+const plain = Setting { threshold: 5.0 }
+
+test "a score counts each alarm once" {
+  //       0         10        20        30
+  chart = "090009090090000000000000000009000000"
+  score =
+    Scorer(recording_of(chart), [incident("a", 10, 12), incident("b", 30, 32)], usual).score(plain)
+
+  expect score == Score {
+    setting: plain,
+    catches: 1,
+    misses: 1,
+    lateness: 150s,
+    warning: 5m,
+    false_alarms: 1,
+    false_alarms_per_day: 40.0,
+    extra_alarms: 3,
+  }
+}
+
+test "a detector that's stuck high catches nothing, even if its data comes and goes" {
+  chart = each("999999999999", "999..9999999")
+  score = Scorer(recording_of(chart), [incident("a", 10, 11)], usual).score(plain)
+  expect score.catches == 0 and score.false_alarms == 1
+  expect score.lateness == 4m and score.warning is none
+}
+
+test "time without data doesn't dilute false alarms, whether or not it was declared" {
+  samples = [sample(0, 9.0), sample(60, 0.0), sample(100_000, 0.0)]
+  recording = Recording(samples, each([], [gap(120, 100_000)]), 1h)
+  expect Scorer(recording, [], usual).score(plain).false_alarms_per_day == 8.0
+}
+
+test "an incident with no data before it is a miss" {
+  score = Scorer(recording_of("000"), [incident("a", 500, 501)], usual).score(plain)
+  expect score.catches == 0 and score.misses == 1
+}
+
+test "with no incidents, nothing is late and every alarm is false" {
+  score = Scorer(recording_of("9090"), [], usual).score(plain)
+  expect score.lateness == 0s and score.warning is none and score.false_alarms == 2
+}
+
+test "bad incidents, windows and settings are refused" {
+  recording = recording_of("0")
+  expect Scorer(recording, [incident("a", 2, 1)], usual) fails Problem.backward_incident("a")
+  expect Scorer(recording, [], Window { max_lead: 0s, min_lead: 1s }) fails Problem.backward_window
+  expect Scorer(recording, [], usual)
+    .score(Setting { ..plain, hold: -1s }) fails Problem.negative_hold(-1s)
+}
