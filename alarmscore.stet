@@ -3,10 +3,13 @@
 
 pub module
 
-import ./core/alarms { alarms_of, runs_of }
-import ./core/incidents { in_order, in_time_order }
+import ./core/alarms { alarms_of, are_apart, runs_of, was_seen }
+import ./core/incidents { in_order, in_time_order, is_useful }
 import ./core/problem
 import ./core/recording
+import ./core/reports {
+  is_false_just_if_unexplained, judge_alarms, judge_incidents, no_alarm_catches_twice,
+}
 import ./core/scores { score_of }
 
 pub type Problem = problem.Problem
@@ -17,7 +20,14 @@ pub type Recording = recording.Recording
 pub type Incident = incidents.Incident
 pub type Window = incidents.Window
 pub type Setting = alarms.Setting
+pub type Alarm = alarms.Alarm
 pub type Score = scores.Score
+pub type Report = reports.Report
+pub type JudgedIncident = reports.JudgedIncident
+pub type Outcome = reports.Outcome
+pub type Miss = reports.Miss
+pub type JudgedAlarm = reports.JudgedAlarm
+pub type Verdict = reports.Verdict
 
 // A detector's history, which can be replayed under any setting.
 pub type Scorer {
@@ -52,4 +62,60 @@ pub fn Scorer.score(self, setting: Setting) -> Score fails Problem {
   setting.check()
   alarms = alarms_of(runs_of(@recording, setting.threshold), setting.hold, setting.snooze)
   score_of(setting, alarms, @incidents, @window, @observed)
+}
+
+// Scores one setting, and says what became of each incident and each alarm.
+pub fn Scorer.replay(self, setting: Setting) -> Report fails Problem {
+  claim fails == (setting.threshold.is_nan() or setting.hold < 0s or setting.snooze < 0s)
+
+  // Each incident has one outcome, and a catch takes an alarm of its own that started in time.
+  claim if succeeds {
+    result.incidents.map(judged => judged.incident) == @incidents
+      and no_alarm_catches_twice(result.incidents)
+  }
+
+  claim if succeeds {
+    every judged in result.incidents {
+      if judged.outcome is :caught(alarm) {
+        is_useful(alarm, judged.incident, @window)
+          and any listed in result.alarms { listed.alarm == alarm }
+      }
+    }
+  }
+
+  // An alarm starts only after high scores for the whole hold, with no moment missing.
+  claim if succeeds {
+    every judged in result.alarms {
+      every at: Moment {
+        if 0s <= judged.alarm.start - at <= setting.hold {
+          was_seen(@recording.readings, at, setting.threshold, is_high: true)
+        }
+      }
+    }
+  }
+
+  // Only a low score ends an alarm, and the next one has to wait for that and for the snooze.
+  claim if succeeds {
+    every judged in result.alarms {
+      if judged.alarm.end is some(end) {
+        was_seen(@recording.readings, end, setting.threshold, is_high: false)
+      }
+    }
+  }
+
+  claim if succeeds {
+    are_apart(result.alarms.map(judged => judged.alarm), setting.snooze)
+  }
+
+  claim if succeeds {
+    every judged in result.alarms { is_false_just_if_unexplained(judged, @incidents, @window) }
+  }
+
+  setting.check()
+  alarms = alarms_of(runs_of(@recording, setting.threshold), setting.hold, setting.snooze)
+  Report {
+    score: score_of(setting, alarms, @incidents, @window, @observed),
+    incidents: judge_incidents(@incidents, alarms, @window, @recording),
+    alarms: judge_alarms(@incidents, alarms, @window),
+  }
 }

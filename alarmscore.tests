@@ -1,4 +1,4 @@
-import ./core/helpers { gap, incident, recording_of, sample }
+import ./core/helpers { alarm, gap, incident, recording_of, sample }
 
 // For an incident at minute 10, this is from minute 4 to minute 8.
 const usual = Window { max_lead: 6m, min_lead: 2m }
@@ -51,4 +51,36 @@ test "bad incidents, windows and settings are refused" {
   expect Scorer(recording, [], Window { max_lead: 0s, min_lead: 1s }) fails Problem.backward_window
   expect Scorer(recording, [], usual)
     .score(Setting { ..plain, hold: -1s }) fails Problem.negative_hold(-1s)
+}
+
+fn replay(chart: Str, incidents: [Incident]) -> Report {
+  Scorer(recording_of(chart), incidents, usual).replay(plain)
+}
+
+test "a report credits one alarm for an incident, and names the rest" {
+  report = replay("090009090090", [incident("a", 10, 12)])
+  expect report.incidents.map(judged => judged.outcome) == [:caught(alarm(5, 6))]
+  expect report.alarms.map(judged => judged.verdict)
+    == [:false_alarm, :credited("a"), :extra("a"), :extra("a")]
+}
+
+test "a report says why an incident was missed" {
+  (chart, reason) = each(
+    ("0000.....0000", Miss.no_data),
+    ("0000....00000", Miss.no_alarm),
+    ("00000....0000", Miss.no_alarm),
+    ("0009900000000", Miss.already_ringing),
+    ("0009000000000", Miss.no_alarm),
+    ("0000000009000", Miss.too_late),
+    ("0000000000090", Miss.too_late),
+    ("0000000000009", Miss.no_alarm),
+  )
+
+  expect replay(chart, [incident("a", 10, 11)]).incidents[0].outcome == :missed(reason)
+}
+
+test "an alarm that could warn of two incidents goes to the earlier one" {
+  report = replay("000000900000", [incident("b", 11, 11), incident("a", 10, 10)])
+  expect report.incidents.map(judged => (judged.incident.id, judged.outcome))
+    == [("a", :caught(alarm(6, 7))), ("b", :missed(:alarm_taken))]
 }

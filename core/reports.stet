@@ -1,0 +1,142 @@
+// Says what became of each incident and each alarm.
+
+import ./alarms { Alarm }
+import ./incidents {
+  Incident, Window, catchers_of, causes_of, explains, in_order, is_useful, start_in_order,
+}
+import ./recording { Recording }
+import ./scores { Score }
+
+// The incidents and the alarms are in the order of their starts.
+pub data Report { score: Score, incidents: List<JudgedIncident>, alarms: List<JudgedAlarm> }
+
+pub data JudgedIncident { incident: Incident, outcome: Outcome }
+pub data JudgedAlarm { alarm: Alarm, verdict: Verdict }
+
+pub type Outcome = caught(Alarm) | missed(Miss)
+
+// Why an incident was missed. The first of these that applies is the one given.
+pub type Miss =
+  | no_data          // There was no data at any time in its window.
+  | alarm_taken      // Each alarm in its window was credited for an earlier incident.
+  | already_ringing  // An alarm from before its window was ringing when that opened.
+  | too_late         // An alarm came after its window, by the time that it ended.
+  | no_alarm
+
+// The text is an incident's id.
+pub type Verdict = credited(Text) | extra(Text) | false_alarm
+
+pub fn judge_incidents(
+  incidents: [Incident],
+  alarms: [Alarm],
+  window: Window,
+  recording: Recording,
+) -> List<JudgedIncident> {
+  proved require in_order(incidents) and start_in_order(alarms)
+  claim result.size == incidents.size
+  claim every i, judged in result { judged.incident == incidents[i] }
+  claim every judged in result {
+    if judged.outcome is :caught(alarm) {
+      alarms.has(alarm) and is_useful(alarm, judged.incident, window)
+    }
+  }
+
+  claim no_alarm_catches_twice(result)
+  claim every judged in result {
+    every alarm in alarms {
+      if judged.outcome is :missed(_) and is_useful(alarm, judged.incident, window) {
+        any other in result { other.outcome == :caught(alarm) }
+      }
+    }
+  }
+
+  catchers = catchers_of(incidents, alarms, window)
+  List.filled_by(incidents.size, i => JudgedIncident {
+    incident: incidents[i],
+    outcome: if catchers[i] is some(a) {
+      :caught(alarms[a])
+    } else {
+      :missed(why_missed(incidents[i], alarms, window, recording))
+    },
+  })
+}
+
+pub fn judge_alarms(incidents: [Incident], alarms: [Alarm], window: Window) -> List<JudgedAlarm> {
+  proved require in_order(incidents) and start_in_order(alarms)
+  claim result.size == alarms.size
+  claim every a, judged in result { judged.alarm == alarms[a] }
+  claim every judged in result { is_false_just_if_unexplained(judged, incidents, window) }
+
+  var credits: List<Size?> = List.filled(alarms.size, none)
+  for i, catcher in catchers_of(incidents, alarms, window) {
+    invariant credits.size == alarms.size
+    invariant every a, credit in credits {
+      if credit is some(at) {
+        at < incidents.size and is_useful(alarms[a], incidents[at], window)
+      }
+    }
+
+    if catcher is some(a) { credits[a] = i }
+  }
+
+  causes = causes_of(incidents, alarms, window)
+  List.filled_by(alarms.size, a => JudgedAlarm {
+    alarm: alarms[a],
+    verdict: match (credits[a], causes[a]) {
+      (some(i), _) => :credited(incidents[i].id)
+      (none, some(i)) => :extra(incidents[i].id)
+      (none, none) => :false_alarm
+    },
+  })
+}
+
+fn why_missed(incident: Incident, alarms: [Alarm], window: Window, recording: Recording) -> Miss {
+  if not has_data(recording, incident, window) { return :no_data }
+
+  // This is the first alarm that didn't start before the window opened.
+  next = alarms.partition_point(alarm => incident.start - alarm.start > window.max_lead)
+  if alarms.get(next) is some(alarm) and incident.start - alarm.start >= window.min_lead {
+    return :alarm_taken
+  }
+
+  if alarms.get(next - 1) is some(alarm) and rings_into(alarm, incident, window) {
+    return :already_ringing
+  }
+
+  if alarms.get(next) is some(alarm) and alarm.start <= incident.end {
+    :too_late
+  } else {
+    :no_alarm
+  }
+}
+
+fn has_data(recording: Recording, incident: Incident, window: Window) -> Bool {
+  next =
+    recording.readings.partition_point(reading => incident.start - reading.end >= window.max_lead)
+  recording.readings.get(next) is some(reading)
+    and incident.start - reading.start >= window.min_lead
+}
+
+fn rings_into(alarm: Alarm, incident: Incident, window: Window) -> Bool {
+  end = alarm.end else return true
+  incident.start - end < window.max_lead
+}
+
+// The claims above are written in terms of these definitions.
+
+pub spec fn no_alarm_catches_twice(judged: [JudgedIncident]) -> Bool {
+  every j in 0..judged.size {
+    every i in 0..j {
+      if judged[i].outcome is :caught(a) and judged[j].outcome is :caught(b) { a.start != b.start }
+    }
+  }
+}
+
+pub spec fn is_false_just_if_unexplained(
+  judged: JudgedAlarm,
+  incidents: [Incident],
+  window: Window,
+) -> Bool {
+  (judged.verdict is :false_alarm)
+    == every incident in incidents { not explains(incident, judged.alarm, window) }
+}
