@@ -11,6 +11,7 @@ import ./core/reports {
   is_false_just_if_unexplained, judge_alarms, judge_incidents, no_alarm_catches_twice,
 }
 import ./core/scores { score_of }
+import ./core/tradeoffs { are_best_of, best_tradeoffs }
 
 pub type Problem = problem.Problem
 pub type Sample = recording.Sample
@@ -28,6 +29,13 @@ pub type Outcome = reports.Outcome
 pub type Miss = reports.Miss
 pub type JudgedAlarm = reports.JudgedAlarm
 pub type Verdict = reports.Verdict
+
+// Every combination of these is tried.
+pub data Candidates {
+  thresholds: List<F64>,
+  holds: List<Duration> = [0s],
+  snoozes: List<Duration> = [0s],
+}
 
 // A detector's history, which can be replayed under any setting.
 pub type Scorer {
@@ -55,6 +63,33 @@ pub fn Scorer.new(take recording: Recording, incidents: [Incident], window: Wind
   window.check()
   observed = recording.observed()
   Scorer { recording, incidents: in_time_order(incidents), window, observed }
+}
+
+// Returns the scores that no other candidate beats, by being better on one of catches, lateness and
+// false alarms while being no worse on the others. Those with the most catches come first.
+pub fn Scorer.best(self, candidates: Candidates) -> List<Score> fails Problem {
+  claim if succeeds { are_best_of(result, @sweep(candidates)) }
+
+  best_tradeoffs(@sweep(candidates))
+}
+
+// Scores every candidate, in the order given. The snooze varies fastest, and the threshold slowest.
+pub fn Scorer.sweep(self, candidates: Candidates) -> List<Score> fails Problem {
+  var scores = List<Score>()
+  for threshold in candidates.thresholds {
+    runs = runs_of(@recording, threshold)
+    for hold in candidates.holds {
+      for snooze in candidates.snoozes {
+        setting = Setting { threshold, hold, snooze }
+        setting.check()
+        alarms = alarms_of(runs, hold, snooze)
+        scores.push(score_of(setting, alarms, @incidents, @window, @observed))
+      }
+    }
+  }
+
+  if scores.is_empty() { fail Problem.no_candidates }
+  scores
 }
 
 // Sums up how one setting would have done.

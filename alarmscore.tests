@@ -84,3 +84,39 @@ test "an alarm that could warn of two incidents goes to the earlier one" {
   expect report.incidents.map(judged => (judged.incident.id, judged.outcome))
     == [("a", :caught(alarm(6, 7))), ("b", :missed(:alarm_taken))]
 }
+
+test "a sweep scores every combination, in order" {
+  scorer = Scorer(recording_of("070099909900"), [incident("a", 10, 11)], usual)
+  candidates = Candidates { thresholds: [8.0, 5.0], holds: [0s, 2m], snoozes: [0s, 9m] }
+  scores = scorer.sweep(candidates)
+  expect scores.size == 8
+  expect scores[1].setting == Setting { threshold: 8.0, snooze: 9m }
+  expect scores[6].setting == Setting { threshold: 5.0, hold: 2m }
+  for score in scores { expect score == scorer.score(score.setting) }
+}
+
+test "a hold trades warning time for fewer false alarms" {
+  scorer = Scorer(recording_of("090099990000"), [incident("a", 10, 11)], usual)
+  best = scorer.best(Candidates { thresholds: [5.0], holds: [0s, 1m, 2m, 9m] })
+  expect best.map(score => (score.setting.hold, score.lateness, score.false_alarms))
+    == [(1m, 1m, 0), (0s, 0s, 1)]
+}
+
+test "missing an incident never makes a setting look less late" {
+  //       0         10        20
+  chart = "00009000000000000600000"
+  scorer = Scorer(recording_of(chart), [incident("a", 10, 11), incident("b", 20, 21)], usual)
+  best = scorer.best(Candidates { thresholds: [8.0, 5.0] })
+  expect best.map(score => score.setting.threshold) == [5.0]
+}
+
+test "candidates that are missing or bad are refused" {
+  scorer = Scorer(recording_of("0"), [], usual)
+  expect scorer.best(Candidates { thresholds: [] }) fails Problem.no_candidates
+  expect scorer.best(Candidates { thresholds: [1.0], holds: [] }) fails Problem.no_candidates
+  expect scorer.best(Candidates { thresholds: [1.0, 0.0 / 0.0] }) fails Problem.nan_threshold
+  expect scorer.best(Candidates {
+    thresholds: [1.0],
+    snoozes: [0s, -1s],
+  }) fails Problem.negative_snooze(-1s)
+}

@@ -9,6 +9,7 @@ pub type Problem =
   | nan_threshold
   | negative_hold(Duration)
   | negative_snooze(Duration)
+  | no_candidates
   | backward_window
   | endless_window
   | backward_incident(Text)
@@ -25,6 +26,7 @@ pub Problem is Shown {
       :nan_threshold => "a threshold isn't a number"
       :negative_hold(hold) => "the hold of {hold} is negative"
       :negative_snooze(snooze) => "the snooze of {snooze} is negative"
+      :no_candidates => "there has to be at least one threshold, one hold and one snooze"
       :backward_window => "min_lead is more than max_lead"
       :endless_window => "the window is longer than a Duration can hold"
       :backward_incident(id) => "incident {id} ends before it starts"
