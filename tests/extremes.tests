@@ -1,0 +1,52 @@
+// Tries the ends of the ranges of times and scores.
+
+import alarmscore { Candidates, Gap, Incident, Recording, Sample, Scorer, Setting, Window }
+
+const forever = Duration.from_seconds(Int.max_value())
+const first = Moment.epoch() - forever
+const last = Moment.epoch() + forever
+
+test "averages are exact even if their totals are too long for a Duration" {
+  recording = Recording([Sample { at: first, score: F64.infinity() }], [], forever)
+  incidents = List.filled_by(100, n => Incident { id: "{n}", start: last, end: last })
+  scorer = Scorer(recording, incidents, Window { max_lead: forever, min_lead: 0s })
+  score = scorer.score(Setting { threshold: F64.infinity() })
+  expect scorer.observed == forever and score.catches == 1 and score.warning == forever
+  expect score.lateness.micros() == Int(i128(forever.micros()) * 99 / 100)
+}
+
+test "an endless hold never rings, and an endless snooze rings once" {
+  samples = List.filled_by(9, n => Sample { at: last - n * 1m, score: F64(n % 2) })
+  scorer = Scorer(Recording(samples, [], 1h), [], Window { max_lead: 0s, min_lead: 0s })
+  expect scorer.score(Setting { threshold: 1.0, hold: forever }).false_alarms == 0
+  expect scorer.score(Setting { threshold: 1.0, snooze: forever }).false_alarms == 1
+}
+
+test "valid input of any size is scored" (
+  points: List<(Moment, i8)>,
+  outages: List<(Moment, Duration)>,
+  events: List<(Moment, Duration)>,
+  stale_after: Duration,
+  min_lead: Duration,
+  width: Duration,
+  hold: Duration,
+  snooze: Duration,
+) {
+  var samples = List<Sample>()
+  for at, score in Map.of_pairs(points) { samples.push(Sample { at, score: F64(score) }) }
+
+  gaps = outages.map(((start, length)) => Gap { start, end: start + length.abs() })
+  recording = Recording(samples, gaps, max(stale_after.abs(), 1us)) catch :no_data { return }
+  incidents = List.filled_by(events.size, n => {
+    (start, length) = events[n]
+    Incident { id: "{n}", start, end: start + length.abs() }
+  })
+
+  window = Window { max_lead: min_lead + width.abs(), min_lead }
+  scorer = Scorer(recording, incidents, window)
+  best = scorer.best(Candidates { thresholds: [0.0], holds: [hold.abs()], snoozes: [snooze.abs()] })
+  report = scorer.replay(best[0].setting)
+  expect best == [report.score]
+  expect 0s <= report.score.lateness <= window.max_lead - window.min_lead
+  expect report.score.false_alarms_per_day.is_finite()
+}

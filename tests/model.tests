@@ -1,0 +1,242 @@
+// Compares the package with a slow model that steps through a short history a minute at a time.
+// The model is written from SPEC.md and NOTES.md, and calls nothing of the package's.
+
+import alarmscore {
+  Alarm, Candidates, Gap, Incident, JudgedAlarm, JudgedIncident, Miss, Outcome, Problem, Recording,
+  Report, Sample, Score, Scorer, Setting, Verdict, Window,
+}
+import random
+
+// Samples, gaps and incidents start before this minute.
+const length = 40
+
+// Nothing has data from this minute on.
+const horizon = 50
+
+data History {
+  samples: List<Sample>,
+  gaps: List<Gap>,
+  stale_after: Duration,
+  incidents: List<Incident>,
+  window: Window,
+}
+
+const candidates = Candidates {
+  thresholds: [1.0, 2.0, 3.0],
+  holds: [0s, 1m, 3m],
+  snoozes: [0s, 3m, 8m],
+}
+
+fn minute(n: Int) -> Moment { Moment.epoch() + n * 1m }
+
+// Everything is in a random order, and packed closely enough that ties and overlaps are common.
+fn history_of(seed: u32) -> History {
+  var rng = random.new(seed), samples = List<Sample>(), gaps = List<Gap>()
+  var incidents = List<Incident>(), score = 0.0
+  density = rng.below(11)
+  for at in 0..length {
+    if rng.below(2) == 0 { score = F64(rng.below(4)) }
+    if rng.below(10) < density { samples.push(Sample { at: minute(at), score }) }
+  }
+
+  rng.shuffle(edit samples)
+  for _ in 0..rng.below(4) {
+    start = minute(rng.below(length))
+    gaps.push(Gap { start, end: start + rng.below(9) * 1m })
+  }
+
+  for n in 0..rng.below(6) {
+    start = minute(rng.below(length))
+    incidents.push(Incident { id: "{n}", start, end: start + rng.below(9) * 1m })
+  }
+
+  min_lead = (rng.below(9) - 4) * 1m
+  window = Window { max_lead: min_lead + rng.below(10) * 1m, min_lead }
+  History { samples, gaps, stale_after: (1 + rng.below(4)) * 1m, incidents, window }
+}
+
+fn History.scorer(self) -> Scorer {
+  Scorer(Recording(@samples, @gaps, @stale_after), @incidents, @window)
+}
+
+// The latest score, unless it's stale, or there's been a minute of gap since it was taken.
+fn History.score_at(self, now: Moment) -> F64? {
+  var at = now
+  while now - at < @stale_after {
+    if @gaps.any(gap => gap.start <= at < gap.end) { return none }
+    if @samples.first_where(sample => sample.at == at) is some(sample) { return sample.score }
+    at -= 1m
+  }
+
+  none
+}
+
+fn History.observed_minutes(self) -> List<Moment> {
+  List.filled_by(horizon, minute).filter(at => @score_at(at) is not none)
+}
+
+fn History.alarms(self, setting: Setting) -> List<Alarm> {
+  var alarms = List<Alarm>(), is_ringing = false, high_for = 0s, snoozed_until = minute(0)
+  for n in 0..horizon {
+    now = minute(n)
+    score = @score_at(now) else {
+      high_for = 0s
+      continue
+    }
+
+    if score < setting.threshold {
+      if is_ringing { alarms[alarms.size - 1].end = now }
+      is_ringing = false
+      high_for = 0s
+      continue
+    }
+
+    if not is_ringing and high_for >= setting.hold and now >= snoozed_until {
+      alarms.push(Alarm { start: now, end: none })
+      is_ringing = true
+      snoozed_until = now + setting.snooze
+    }
+
+    high_for += 1m
+  }
+
+  alarms
+}
+
+fn History.opens(self, incident: Incident) -> Moment { incident.start - @window.max_lead }
+fn History.closes(self, incident: Incident) -> Moment { incident.start - @window.min_lead }
+
+fn History.in_window(self, at: Moment, incident: Incident) -> Bool {
+  @opens(incident) <= at <= @closes(incident)
+}
+
+fn History.why_missed(self, incident: Incident, alarms: [Alarm]) -> Miss {
+  opens = @opens(incident)
+  if not @observed_minutes().any(at => @in_window(at, incident)) {
+    :no_data
+  } else if alarms.any(alarm => @in_window(alarm.start, incident)) {
+    :alarm_taken
+  } else if alarms.any(alarm => alarm.start < opens < (alarm.end else minute(999))) {
+    :already_ringing
+  } else if alarms.any(alarm => @closes(incident) < alarm.start <= incident.end) {
+    :too_late
+  } else {
+    :no_alarm
+  }
+}
+
+// The package lets each incident choose an alarm. Here each alarm chooses an incident.
+fn History.report(self, setting: Setting) -> Report {
+  raised = @alarms(setting)
+  in_order = @incidents.sorted_by(incident => incident.start)
+  var catchers = Map<Text, Alarm>(), alarms = List<JudgedAlarm>()
+  for alarm in raised {
+    related = in_order.filter(incident => {
+      @opens(incident) <= alarm.start <= max(@closes(incident), incident.end)
+    })
+
+    waiting = related.filter(incident => {
+      @in_window(alarm.start, incident) and not catchers.has(incident.id)
+    })
+
+    verdict: Verdict = if waiting.first() is some(incident) {
+      catchers[incident.id] = alarm
+      :credited(incident.id)
+    } else if related.first() is some(incident) {
+      :extra(incident.id)
+    } else {
+      :false_alarm
+    }
+
+    alarms.push(JudgedAlarm { alarm, verdict })
+  }
+
+  var incidents = List<JudgedIncident>(), lateness = 0s, warning = 0s
+  for incident in in_order {
+    outcome: Outcome = if catchers.get(incident.id) is some(alarm) {
+      lateness += alarm.start - @opens(incident)
+      warning += incident.start - alarm.start
+      :caught(alarm)
+    } else {
+      lateness += @closes(incident) - @opens(incident)
+      :missed(@why_missed(incident, raised))
+    }
+
+    incidents.push(JudgedIncident { incident, outcome })
+  }
+
+  false_alarms = alarms.count(judged => judged.verdict is :false_alarm)
+  score = Score {
+    setting,
+    catches: catchers.size,
+    misses: incidents.count(judged => judged.outcome is :missed(_)),
+    lateness: if incidents.is_empty() { 0s } else { lateness / incidents.size },
+    warning: if catchers.is_empty() { none } else { warning / catchers.size },
+    false_alarms,
+    false_alarms_per_day: F64(false_alarms * 24 * 60) / F64(@observed_minutes().size),
+    extra_alarms: alarms.count(judged => judged.verdict is :extra(_)),
+  }
+
+  Report { score, incidents, alarms }
+}
+
+test "replays, sweeps and the best settings agree with the model" (seed: u32) {
+  history = history_of(seed)
+  if history.observed_minutes().is_empty() {
+    expect history.scorer() fails Problem.no_data
+    return
+  }
+
+  scorer = history.scorer()
+  expect scorer.observed == history.observed_minutes().size * 1m
+
+  var scores = List<Score>()
+  for threshold in candidates.thresholds {
+    for hold in candidates.holds {
+      for snooze in candidates.snoozes {
+        setting = Setting { threshold, hold, snooze }
+        report = history.report(setting)
+        expect scorer.replay(setting) == report
+        scores.push(report.score)
+      }
+    }
+  }
+
+  expect scorer.sweep(candidates) == scores
+
+  best = scorer.best(candidates)
+  expect not best.is_empty()
+  for score in scores {
+    no_worse = scores.filter(other => is_no_worse(other, score))
+    is_best = no_worse.all(other => is_no_worse(score, other))
+    expect best.count(listed => listed == score) == Int(is_best)
+  }
+}
+
+fn is_no_worse(a: Score, b: Score) -> Bool {
+  a.misses <= b.misses
+    and a.lateness <= b.lateness
+    and a.false_alarms_per_day <= b.false_alarms_per_day
+}
+
+// Tries every way of giving the alarms to the incidents.
+fn History.most_catches(self, incidents: [Incident], alarms: [Alarm]) -> Int {
+  incident = incidents.first() else return 0
+  var most = @most_catches(incidents[1..], alarms)
+  for alarm in alarms {
+    if @in_window(alarm.start, incident) {
+      most = max(most, 1 + @most_catches(incidents[1..], alarms.filter(other => other != alarm)))
+    }
+  }
+
+  most
+}
+
+test "no other way of assigning the alarms catches more" (seed: u32) {
+  history = history_of(seed)
+  if history.observed_minutes().is_empty() { return }
+
+  setting = Setting { threshold: 2.0 }
+  most = history.most_catches(history.incidents, history.alarms(setting))
+  expect history.scorer().score(setting).catches == most
+}
