@@ -1,0 +1,38 @@
+// Times a sweep of 1,000 settings over a year of scores, one a second.
+
+import alarmscore { Candidates, Gap, Incident, Recording, Sample, Scorer, Window }
+import random
+
+const seconds = 365 * 24 * 60 * 60
+
+fn second(n: Int) -> Moment { Moment.epoch() + n * 1s }
+
+// The score is noisy and wanders, so it often flaps around a threshold.
+fn samples() -> List<Sample> {
+  var rng = random.new(1), level = 0.0
+  List.filled_by(seconds, n => {
+    level = level * 0.99 + rng.float() - 0.5
+    Sample { at: second(n), score: level }
+  })
+}
+
+fn main() {
+  scores = samples()
+  gaps = List.filled_by(1000, n => Gap { start: second(n * 31_000), end: second(n * 31_000 + 600) })
+  incidents = List.filled_by(1000, n => {
+    Incident { id: "{n}", start: second(n * 30_011), end: second(n * 30_011 + 900) }
+  })
+
+  start = Clock.monotonic()
+  scorer = Scorer(Recording(scores, gaps, 5s), incidents, Window { max_lead: 30m, min_lead: 5m })
+  loaded = Clock.monotonic()
+  Console.print("loaded {scores.size} scores in {loaded - start}")
+
+  best = scorer.best(Candidates {
+    thresholds: List.filled_by(10, n => F64(n) * 0.7),
+    holds: List.filled_by(10, n => n * 5s),
+    snoozes: List.filled_by(10, n => n * 5m),
+  })
+
+  Console.print("kept {best.size} of 1000 settings in {Clock.monotonic() - loaded}")
+}
