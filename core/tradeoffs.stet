@@ -12,14 +12,34 @@ pub fn best_tradeoffs(scores: [Score]) -> List<Score> {
     (-score.catches, score.false_alarms, score.lateness, score.extra_alarms)
   })
 
-  ranked.filter(score => not ranked.any(other => beats(other, score)))
+  // Only a score that's ranked earlier can beat another. A large sweep has many ties, so each score
+  // is compared with just one of each group of winners that tie.
+  var best = List<Score>(), rivals = List<Score>()
+  for done, score in ranked {
+    invariant every kept in best { is_among(kept, ranked) and not is_beaten(kept, ranked) }
+    invariant every rival in rivals { is_among(rival, ranked) }
+    invariant every seen in ranked[..done] { is_among(seen, best) or is_beaten(seen, ranked) }
+    invariant every seen in ranked[..done] {
+      any rival in rivals { not gains_something(seen, rival) }
+    }
+
+    if rivals.any(rival => beats(rival, score)) { continue }
+    if not (rivals.last() is some(rival) and ties(rival, score)) { rivals.push(score) }
+    best.push(score)
+  }
+
+  best
 }
 
 fn beats(a: Score, b: Score) -> Bool {
   a.catches >= b.catches
     and a.lateness <= b.lateness
     and a.false_alarms <= b.false_alarms
-    and (a.catches, a.lateness, a.false_alarms) != (b.catches, b.lateness, b.false_alarms)
+    and not ties(a, b)
+}
+
+fn ties(a: Score, b: Score) -> Bool {
+  a.catches == b.catches and a.lateness == b.lateness and a.false_alarms == b.false_alarms
 }
 
 // The claims above are written in terms of these definitions.
