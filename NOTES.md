@@ -25,3 +25,19 @@ SPEC.md is a short brief, and leaves these open. Each says what the package does
 4. Nobody is interrupted before the hold has passed, or during a snooze.
 5. Every alarm that has nothing to do with an incident is counted as false, and no other is.
 6. No setting is recommended if another beats it, and none is left out unless another beats it.
+
+## Other rules
+- A gap includes its start but not its end. A window and an incident include both of their ends.
+- A sample inside a gap is ignored, and a score from before a gap doesn't come back after it.
+- The last sample stands for `stale_after`, like any other. A gap can cut that short.
+- A repeated sample is harmless, but two different scores for one moment are refused.
+- Infinite scores and thresholds are allowed.
+- The score has to be still high at the moment when the hold has passed.
+- The hold runs during a snooze, so an alarm that's due starts as soon as the snooze ends.
+- Incidents that start together take alarms in the order in which they were given.
+- An extra alarm that several incidents could explain is reported under the earliest.
+- Observed time includes the time during incidents.
+- With no incidents, lateness is 0. Averages are rounded toward 0, to a microsecond.
+- A candidate that's listed twice is scored twice. An empty list of candidates is refused.
+- The best settings are ordered by catches, false alarms, lateness and then extra alarms.
+- A setting that never rings is among the best if nothing else is free of false alarms.
