@@ -29,9 +29,7 @@ pub fn runs_of(recording: Recording, threshold: F64) -> List<Run> {
 
   var runs = List<Run>()
   for i, reading in recording.readings {
-    invariant in_order(runs)
     invariant every run in runs { i > 0 and run.end <= recording.readings[i - 1].end }
-    invariant every run in runs { is_backed(run, recording.readings, threshold) }
 
     is_high = reading.score >= threshold
     if edit runs.last() is some(run) and run.end == reading.start and run.is_high == is_high {

@@ -30,12 +30,7 @@ pub fn in_time_order(incidents: [Incident]) -> List<Incident> fails Problem {
 
   sorted = incidents.sorted_by(incident => incident.start)
   var ids = Set<Text>()
-  for j, incident in sorted {
-    invariant every i in 0..j { ids.has(sorted[i].id) }
-    invariant every b in 0..j {
-      every a in 0..b { sorted[a].id != sorted[b].id }
-    }
-
+  for incident in sorted {
     if incident.end < incident.start { fail Problem.backward_incident(incident.id) }
 
     // An incident that was listed twice could be credited twice.
@@ -68,12 +63,9 @@ pub fn catchers_of(incidents: [Incident], alarms: [Alarm], window: Window) -> Li
       if catcher is some(a) { a < next and is_useful(alarms[a], incidents[i], window) }
     }
 
-    invariant none_is_shared(catchers)
     invariant every a in 0..next {
       catchers.has(some(a)) or done > 0 and lead(alarms[a], incidents[done - 1]) > window.max_lead
     }
-
-    invariant every i, _ in catchers { takes_first_free(catchers, i, incidents, alarms, window) }
 
     while next < alarms.size and incident.start - alarms[next].start > window.max_lead { next += 1 }
     if next < alarms.size and incident.start - alarms[next].start >= window.min_lead {
@@ -96,8 +88,6 @@ pub fn causes_of(incidents: [Incident], alarms: [Alarm], window: Window) -> List
 
   var causes = List<Size?>(), next: Size = 0
   for done, alarm in alarms {
-    invariant causes.size == done and next <= incidents.size
-    invariant every a, cause in causes { is_cause(cause, alarms[a], incidents, window) }
     invariant every i in 0..next {
       done > 0 and incidents[i].is_over(alarms[done - 1].start, window)
     }

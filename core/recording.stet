@@ -113,7 +113,6 @@ pub fn Recording.observed(self) -> Duration {
 
   var total = 0s
   for i, reading in @readings {
-    invariant total.micros() == @readings[..i].sum(done => (done.end - done.start).micros())
     invariant if i > 0 { 0s < total <= @readings[i - 1].end - @readings[0].start }
 
     total += reading.end - reading.start

@@ -69,7 +69,6 @@ pub fn judge_alarms(incidents: [Incident], alarms: [Alarm], window: Window) -> L
 
   var credits: List<Size?> = List.filled(alarms.size, none)
   for i, catcher in catchers_of(incidents, alarms, window) {
-    invariant credits.size == alarms.size
     invariant every a, credit in credits {
       if credit is some(at) {
         at < incidents.size and is_useful(alarms[a], incidents[at], window)

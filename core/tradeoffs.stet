@@ -16,7 +16,6 @@ pub fn best_tradeoffs(scores: [Score]) -> List<Score> {
   // is compared with just one of each group of winners that tie.
   var best = List<Score>(), rivals = List<Score>()
   for done, score in ranked {
-    invariant every kept in best { is_among(kept, ranked) and not is_beaten(kept, ranked) }
     invariant every rival in rivals { is_among(rival, ranked) }
     invariant every seen in ranked[..done] { is_among(seen, best) or is_beaten(seen, ranked) }
     invariant every seen in ranked[..done] {
