@@ -38,7 +38,7 @@ threshold 0.5, hold 0h:
   caught 1, 0h late
   3 false alarms a day
 ```
-For a fuller example, run `stet run demo/main.stet`.
+demo/main.stet is a fuller program to start from, which tunes an alarm on a month of a pump's data.
 
 | Call | What it does |
 |-|-|
@@ -80,8 +80,8 @@ For every input that's accepted:
 - An alarm that catches an incident started inside its window, so it wasn't already ringing.
 - An alarm starts only after high scores for the whole hold, with no moment of data missing.
 - Only a low score ends an alarm. The next one starts after that, and after the snooze.
-- An alarm is called false exactly when it didn't start in any incident's window, or between a
-  window and its incident's end.
+- A replay never calls an alarm false if it started in an incident's window, or after that but by
+  the incident's end. It calls every other alarm false.
 - Of the scores that `sweep` gives, `best` returns those that no other beats, and only those.
 
 ## What's only tested
