@@ -85,7 +85,8 @@ For every input that's accepted:
 - Of the scores that `sweep` gives, `best` returns those that no other beats, and only those.
 
 ## What's only tested
-These are compared with a minute-by-minute model on random histories (tests/model.tests):
+These are compared with a step-by-step model on random histories, whose steps are as short as a
+microsecond (tests/model.tests):
 - No valid sample is lost, and every alarm that's due starts and ends on time.
 - Each score's numbers, and that `sweep` tries every combination and agrees with `replay`.
 - The reason for a miss, and which alarms a report marks as credited or extra.

@@ -1,4 +1,4 @@
-// Compares the package with a slow model that steps through a short history a minute at a time.
+// Compares the package with a slow model that steps through a short history a tick at a time.
 // The model is written from SPEC.md and NOTES.md, and calls nothing of the package's.
 
 import alarmscore {
@@ -7,13 +7,27 @@ import alarmscore {
 }
 import random
 
-// Samples, gaps and incidents start before this minute.
+// Samples, gaps and incidents start before this tick.
 const length = 40
 
-// Nothing has data from this minute on.
+// Nothing has data from this tick on.
 const horizon = 50
 
+// Every time in a history is a whole number of ticks from its origin.
+data Scale { origin: Moment, tick: Duration }
+
+// A microsecond is the least that a time can be off by, so the second of these shows any slip at an
+// edge. The last lines up with no round unit, and both run across the epoch.
+const scales = [
+  Scale { origin: Moment.epoch(), tick: 1m },
+  Scale { origin: Moment.epoch() - 17us, tick: 1us },
+  Scale { origin: Moment.epoch() - 50h - 1us, tick: 2h + 7s + 13us },
+]
+
+fn Scale.moment(self, ticks: Int) -> Moment { @origin + ticks * @tick }
+
 data History {
+  scale: Scale,
   samples: List<Sample>,
   gaps: List<Gap>,
   stale_after: Duration,
@@ -21,64 +35,67 @@ data History {
   window: Window,
 }
 
-const candidates = Candidates {
-  thresholds: [1.0, 2.0, 3.0],
-  holds: [0s, 1m, 3m],
-  snoozes: [0s, 3m, 8m],
+fn candidates_of(tick: Duration) -> Candidates {
+  Candidates {
+    thresholds: [1.0, 2.0, 3.0],
+    holds: [0s, tick, 3 * tick],
+    snoozes: [0s, 3 * tick, 8 * tick],
+  }
 }
 
-fn minute(n: Int) -> Moment { Moment.epoch() + n * 1m }
-
 // Everything is in a random order, and packed closely enough that ties and overlaps are common.
-fn history_of(seed: u32) -> History {
+fn history_of(seed: u32, scale: Scale) -> History {
+  tick = scale.tick
   var rng = random.new(seed), samples = List<Sample>(), gaps = List<Gap>()
   var incidents = List<Incident>(), score = 0.0
   density = rng.below(11)
   for at in 0..length {
     if rng.below(2) == 0 { score = F64(rng.below(4)) }
-    if rng.below(10) < density { samples.push(Sample { at: minute(at), score }) }
+    if rng.below(10) < density { samples.push(Sample { at: scale.moment(at), score }) }
   }
 
   rng.shuffle(edit samples)
   for _ in 0..rng.below(4) {
-    start = minute(rng.below(length))
-    gaps.push(Gap { start, end: start + rng.below(9) * 1m })
+    start = scale.moment(rng.below(length))
+    gaps.push(Gap { start, end: start + rng.below(9) * tick })
   }
 
   for n in 0..rng.below(6) {
-    start = minute(rng.below(length))
-    incidents.push(Incident { id: "{n}", start, end: start + rng.below(9) * 1m })
+    start = scale.moment(rng.below(length))
+    incidents.push(Incident { id: "{n}", start, end: start + rng.below(9) * tick })
   }
 
-  min_lead = (rng.below(9) - 4) * 1m
-  window = Window { max_lead: min_lead + rng.below(10) * 1m, min_lead }
-  History { samples, gaps, stale_after: (1 + rng.below(4)) * 1m, incidents, window }
+  min_lead = (rng.below(9) - 4) * tick
+  window = Window { max_lead: min_lead + rng.below(10) * tick, min_lead }
+  History { scale, samples, gaps, stale_after: (1 + rng.below(4)) * tick, incidents, window }
 }
 
 fn History.scorer(self) -> Scorer {
   Scorer(Recording(@samples, @gaps, @stale_after), @incidents, @window)
 }
 
-// The latest score, unless it's stale, or there's been a minute of gap since it was taken.
+// The latest score, unless it's stale, or there's been a tick of gap since it was taken.
 fn History.score_at(self, now: Moment) -> F64? {
   var at = now
   while now - at < @stale_after {
     if @gaps.any(gap => gap.start <= at < gap.end) { return none }
     if @samples.first_where(sample => sample.at == at) is some(sample) { return sample.score }
-    at -= 1m
+    at -= @scale.tick
   }
 
   none
 }
 
-fn History.observed_minutes(self) -> List<Moment> {
-  List.filled_by(horizon, minute).filter(at => @score_at(at) is not none)
+fn History.observed_ticks(self) -> List<Moment> {
+  List.filled_by(horizon, n => @scale.moment(n)).filter(at => @score_at(at) is not none)
 }
 
+fn History.observed(self) -> Duration { @observed_ticks().size * @scale.tick }
+
 fn History.alarms(self, setting: Setting) -> List<Alarm> {
-  var alarms = List<Alarm>(), is_ringing = false, high_for = 0s, snoozed_until = minute(0)
+  var alarms = List<Alarm>(), is_ringing = false, high_for = 0s, snoozed_until = @scale.origin
   for n in 0..horizon {
-    now = minute(n)
+    now = @scale.moment(n)
     score = @score_at(now) else {
       high_for = 0s
       continue
@@ -97,7 +114,7 @@ fn History.alarms(self, setting: Setting) -> List<Alarm> {
       snoozed_until = now + setting.snooze
     }
 
-    high_for += 1m
+    high_for += @scale.tick
   }
 
   alarms
@@ -112,11 +129,11 @@ fn History.in_window(self, at: Moment, incident: Incident) -> Bool {
 
 fn History.why_missed(self, incident: Incident, alarms: [Alarm]) -> Miss {
   opens = @opens(incident)
-  if not @observed_minutes().any(at => @in_window(at, incident)) {
+  if not @observed_ticks().any(at => @in_window(at, incident)) {
     :no_data
   } else if alarms.any(alarm => @in_window(alarm.start, incident)) {
     :alarm_taken
-  } else if alarms.any(alarm => alarm.start < opens < (alarm.end else minute(999))) {
+  } else if alarms.any(alarm => alarm.start < opens < (alarm.end else @scale.moment(999))) {
     :already_ringing
   } else if alarms.any(alarm => @closes(incident) < alarm.start <= incident.end) {
     :too_late
@@ -173,7 +190,7 @@ fn History.report(self, setting: Setting) -> Report {
     lateness: if incidents.is_empty() { 0s } else { lateness / incidents.size },
     warning: if catchers.is_empty() { none } else { warning / catchers.size },
     false_alarms,
-    false_alarms_per_day: F64(false_alarms * 24 * 60) / F64(@observed_minutes().size),
+    false_alarms_per_day: F64(false_alarms * 24h.micros()) / F64(@observed().micros()),
     extra_alarms: alarms.count(judged => judged.verdict is :extra(_)),
   }
 
@@ -181,15 +198,16 @@ fn History.report(self, setting: Setting) -> Report {
 }
 
 test "replays, sweeps and the best settings agree with the model" (seed: u32) {
-  history = history_of(seed)
-  if history.observed_minutes().is_empty() {
+  history = history_of(seed, each(scales))
+  if history.observed_ticks().is_empty() {
     expect history.scorer() fails Problem.no_data
     return
   }
 
   scorer = history.scorer()
-  expect scorer.observed == history.observed_minutes().size * 1m
+  expect scorer.observed == history.observed()
 
+  candidates = candidates_of(history.scale.tick)
   var scores = List<Score>()
   for threshold in candidates.thresholds {
     for hold in candidates.holds {
@@ -233,8 +251,8 @@ fn History.most_catches(self, incidents: [Incident], alarms: [Alarm]) -> Int {
 }
 
 test "no other way of assigning the alarms catches more" (seed: u32) {
-  history = history_of(seed)
-  if history.observed_minutes().is_empty() { return }
+  history = history_of(seed, each(scales))
+  if history.observed_ticks().is_empty() { return }
 
   setting = Setting { threshold: 2.0 }
   most = history.most_catches(history.incidents, history.alarms(setting))
