@@ -14,24 +14,6 @@ pub data Reading { start: Moment, end: Moment, score: F64 }
 pub type Recording { pub readonly readings: List<Reading> }
   claim @readings.size > 0 and in_order(@readings)
 
-pub spec fn in_order(readings: [Reading]) -> Bool {
-  (every reading in readings { reading.start < reading.end }) and every j in 0..readings.size {
-    every i in 0..j { readings[i].end <= readings[j].start }
-  }
-}
-
-// Whether any moment of the reading is inside the gap.
-pub spec fn overlaps(reading: Reading, gap: Gap) -> Bool {
-  max(reading.start, gap.start) < min(reading.end, gap.end)
-}
-
-// Whether the reading begins at the sample, has its score, and ends before that goes stale.
-pub spec fn comes_from(reading: Reading, sample: Sample, stale_after: Duration) -> Bool {
-  reading.start == sample.at
-    and identical(reading.score, sample.score)
-    and reading.end - sample.at <= stale_after
-}
-
 // A score stands until the next sample, the next gap or `stale_after`, whichever comes first. The
 // samples and the gaps may be in any order, and gaps may overlap.
 pub fn Recording.new(samples: [Sample], gaps: [Gap], stale_after: Duration) -> Recording
@@ -42,6 +24,17 @@ pub fn Recording.new(samples: [Sample], gaps: [Gap], stale_after: Duration) -> R
         and any sample in samples { comes_from(reading, sample, stale_after) }
     }
   }
+
+  // The readings have a score at exactly the moments when a sample stands.
+  claim if succeeds { lose_nothing(result.readings, samples, gaps, stale_after) }
+  claim if succeeds { invent_nothing(result.readings, samples, gaps, stale_after) }
+
+  // Nothing is refused but input with no clear meaning, or with no data.
+  claim succeeds
+    == (stale_after > 0s
+      and are_clear(samples)
+      and (every gap in gaps { gap.start <= gap.end })
+      and any sample in samples { stands(sample, sample.at, samples, gaps, stale_after) })
 
   if stale_after <= 0s { fail Problem.stale_at_once }
   if gaps.first_where(gap => gap.end < gap.start) is some(gap) {
@@ -60,6 +53,9 @@ pub fn Recording.new(samples: [Sample], gaps: [Gap], stale_after: Duration) -> R
 // NaN is below every threshold, so it would pass for quiet. And with two scores for one moment, the
 // answer would depend on the order of the samples.
 fn check_scores(sorted_samples: [Sample]) {
+  proved require in_time_order(sorted_samples)
+  claim succeeds == are_clear(sorted_samples)
+
   for i, sample in sorted_samples {
     if sample.score.is_nan() { fail Problem.nan_score(sample.at) }
     if i > 0
@@ -71,15 +67,15 @@ fn check_scores(sorted_samples: [Sample]) {
 }
 
 fn readings_of(samples: [Sample], gaps: [Gap], stale_after: Duration) -> List<Reading> {
-  proved require every j in 0..samples.size {
-    every i in 0..j { samples[i].at <= samples[j].at }
-  }
-
+  proved require in_time_order(samples) and are_clear(samples) and stale_after > 0s
+  proved require every gap in gaps { gap.start < gap.end }
   proved require every j in 0..gaps.size {
     every i in 0..j { gaps[i].start <= gaps[j].start }
   }
 
   claim in_order(result)
+  claim lose_nothing(result, samples, gaps, stale_after)
+  claim invent_nothing(result, samples, gaps, stale_after)
   claim every reading in result {
     every gap in gaps { not overlaps(reading, gap) }
   }
@@ -91,11 +87,37 @@ fn readings_of(samples: [Sample], gaps: [Gap], stale_after: Duration) -> List<Re
   var readings = List<Reading>(), next_gap = 0
   readings.reserve(samples.size)
   for i, sample in samples {
+    invariant in_order(readings)
+    invariant every reading in readings { i == samples.size or reading.end <= samples[i].at }
+    invariant every g in 0..next_gap { i > 0 and gaps[g].end <= samples[i - 1].at }
+    invariant invent_nothing(readings, samples, gaps, stale_after)
+
+    // A repeated sample leaves its time to the last of its copies.
+    invariant every done in 0..i {
+      every at: Moment {
+        if stands(samples[done], at, samples, gaps, stale_after) {
+          (i < samples.size and samples[i].at == samples[done].at) or any reading in readings {
+            reading.start <= at < reading.end and reading.score == samples[done].score
+          }
+        }
+      }
+    }
+
     while next_gap < gaps.size and gaps[next_gap].end <= sample.at { next_gap += 1 }
 
     var end = sample.at + stale_after
     if samples.get(i + 1) is some(next) { end = min(end, next.at) }
     if gaps.get(next_gap) is some(gap) { end = min(end, gap.start) }
+
+    prove every at: Moment {
+      if sample.at <= at < end { stands(sample, at, samples, gaps, stale_after) }
+    }
+
+    prove every at: Moment {
+      if stands(sample, at, samples, gaps, stale_after) {
+        at < end or (i + 1 < samples.size and samples[i + 1].at == sample.at)
+      }
+    }
 
     // Nothing is left of a sample that's repeated, or inside a gap.
     if sample.at < end {
@@ -119,4 +141,91 @@ pub fn Recording.observed(self) -> Duration {
   }
 
   total
+}
+
+// The claims above are written in terms of these definitions.
+
+pub spec fn in_order(readings: [Reading]) -> Bool {
+  (every reading in readings { reading.start < reading.end }) and every j in 0..readings.size {
+    every i in 0..j { readings[i].end <= readings[j].start }
+  }
+}
+
+// Whether any moment of the reading is inside the gap.
+pub spec fn overlaps(reading: Reading, gap: Gap) -> Bool {
+  max(reading.start, gap.start) < min(reading.end, gap.end)
+}
+
+// Whether the reading begins at the sample, has its score, and ends before that goes stale.
+pub spec fn comes_from(reading: Reading, sample: Sample, stale_after: Duration) -> Bool {
+  reading.start == sample.at
+    and identical(reading.score, sample.score)
+    and reading.end - sample.at <= stale_after
+}
+
+// Whether the sample still gives the score at that moment. It mustn't be stale, and there can't
+// have been another sample or any part of a gap since.
+pub spec fn stands(
+  sample: Sample,
+  at: Moment,
+  samples: [Sample],
+  gaps: [Gap],
+  stale_after: Duration,
+) -> Bool {
+  0s <= at - sample.at < stale_after
+    and not is_end_of_time(at)
+    and (every other in samples { not (sample.at < other.at <= at) })
+    and every gap in gaps { gap.start > at or gap.end <= max(gap.start, sample.at) }
+}
+
+// A reading doesn't include its end, so none can include the last moment that a Moment can hold.
+pub spec fn is_end_of_time(at: Moment) -> Bool { at.micros() == 1 << 59 }
+
+// Whether the readings have each sample's score for as long as it stands.
+pub spec fn lose_nothing(
+  readings: [Reading],
+  samples: [Sample],
+  gaps: [Gap],
+  stale_after: Duration,
+) -> Bool {
+  every sample in samples {
+    every at: Moment {
+      if stands(sample, at, samples, gaps, stale_after) {
+        any reading in readings {
+          reading.start <= at < reading.end and reading.score == sample.score
+        }
+      }
+    }
+  }
+}
+
+// Whether the readings only have a score at the moments when it stands.
+pub spec fn invent_nothing(
+  readings: [Reading],
+  samples: [Sample],
+  gaps: [Gap],
+  stale_after: Duration,
+) -> Bool {
+  every reading in readings {
+    every at: Moment {
+      if reading.start <= at < reading.end {
+        any sample in samples {
+          stands(sample, at, samples, gaps, stale_after) and reading.score == sample.score
+        }
+      }
+    }
+  }
+}
+
+// Whether every score is a number, and no moment has two.
+pub spec fn are_clear(samples: [Sample]) -> Bool {
+  every a in samples {
+    not a.score.is_nan() and every b in samples { a.at != b.at or a.score == b.score }
+  }
+}
+
+spec fn in_time_order(samples: [Sample]) -> Bool {
+  every j in 0..samples.size {
+    every i in 0..j { samples[i].at <= samples[j].at }
+  }
 }

@@ -22,6 +22,11 @@ test "an endless hold never rings, and an endless snooze rings once" {
   expect scorer.score(Setting { threshold: 1.0, snooze: forever }).false_alarms == 1
 }
 
+test "no score stands at the last moment that a Moment can hold" {
+  expect Recording([Sample { at: last - 1us, score: 1.0 }], [], 1h).observed() == 1us
+  expect Recording([Sample { at: last, score: 1.0 }], [], 1h) fails :no_data
+}
+
 test "valid input of any size is scored" (
   points: List<(Moment, i8)>,
   outages: List<(Moment, Duration)>,
