@@ -3,7 +3,7 @@
 
 pub module
 
-import ./core/alarms { alarms_of, are_apart, runs_of, was_seen }
+import ./core/alarms { alarms_of, alarms_under, are_alarms_of, are_apart, runs_of, was_seen }
 import ./core/incidents { in_order, in_time_order, is_useful }
 import ./core/problem
 import ./core/recording
@@ -95,7 +95,7 @@ pub fn Scorer.sweep(self, candidates: Candidates) -> List<Score> fails Problem {
 // Sums up how one setting would have done.
 pub fn Scorer.score(self, setting: Setting) -> Score fails Problem {
   setting.check()
-  alarms = alarms_of(runs_of(@recording, setting.threshold), setting.hold, setting.snooze)
+  alarms = alarms_under(@recording, setting)
   score_of(setting, alarms, @incidents, @window, @observed)
 }
 
@@ -116,6 +116,11 @@ pub fn Scorer.replay(self, setting: Setting) -> Report fails Problem {
           and any listed in result.alarms { listed.alarm == alarm }
       }
     }
+  }
+
+  // Every alarm that's due rings, from the first moment that it may until the next low score.
+  claim if succeeds {
+    are_alarms_of(result.alarms.map(judged => judged.alarm), @recording.readings, setting)
   }
 
   // An alarm starts only after high scores for the whole hold, with no moment missing.
@@ -147,7 +152,7 @@ pub fn Scorer.replay(self, setting: Setting) -> Report fails Problem {
   }
 
   setting.check()
-  alarms = alarms_of(runs_of(@recording, setting.threshold), setting.hold, setting.snooze)
+  alarms = alarms_under(@recording, setting)
   Report {
     score: score_of(setting, alarms, @incidents, @window, @observed),
     incidents: judge_incidents(@incidents, alarms, @window, @recording),

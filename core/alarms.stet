@@ -1,5 +1,7 @@
 // Forms the alarms that a recording would have caused under one setting.
 
+part proofs/alarms
+
 import ./problem { Problem }
 import ./recording { Reading, Recording }
 
@@ -26,10 +28,19 @@ pub fn Setting.check(self) fails Problem {
 pub fn runs_of(recording: Recording, threshold: F64) -> List<Run> {
   claim in_order(result)
   claim every run in result { is_backed(run, recording.readings, threshold) }
+  claim are_whole(result)
+  claim every reading in recording.readings {
+    any run in result { includes(run, reading, threshold) }
+  }
 
   var runs = List<Run>()
   for i, reading in recording.readings {
     invariant every run in runs { i > 0 and run.end <= recording.readings[i - 1].end }
+    invariant in_order(runs) and are_whole(runs)
+    invariant every run in runs { is_backed(run, recording.readings, threshold) }
+    invariant every done in 0..i {
+      any run in runs { includes(run, recording.readings[done], threshold) }
+    }
 
     is_high = reading.score >= threshold
     if edit runs.last() is some(run) and run.end == reading.start and run.is_high == is_high {
@@ -55,9 +66,29 @@ pub fn alarms_of(runs: [Run], hold: Duration, snooze: Duration) -> List<Alarm> {
   }
 
   claim are_apart(result, snooze)
+  claim every run in runs { is_heeded(run, result, hold, snooze) }
 
   var alarms = List<Alarm>()
-  for run in runs {
+  for done, run in runs {
+    invariant every alarm in alarms {
+      any earlier in runs { confirms(earlier, alarm.start, hold) }
+    }
+
+    invariant every alarm in alarms {
+      if alarm.end is some(end) {
+        alarm.start < end and any earlier in runs { clears(earlier, end) }
+      }
+    }
+
+    invariant every alarm in alarms {
+      done > 0
+        and alarm.start < runs[done - 1].end
+        and (alarm.end else alarm.start) < runs[done - 1].end
+    }
+
+    invariant are_apart(alarms, snooze)
+    invariant every earlier in 0..done { is_heeded(runs[earlier], alarms, hold, snooze) }
+
     var start = run.start + hold
     if edit alarms.last() is some(previous) {
       if previous.end is none {
@@ -70,6 +101,24 @@ pub fn alarms_of(runs: [Run], hold: Duration, snooze: Duration) -> List<Alarm> {
     }
 
     if run.is_high and start < run.end { alarms.push(Alarm { start, end: none }) }
+  }
+
+  alarms
+}
+
+// The alarms that the recording would have caused under the setting.
+pub fn alarms_under(recording: Recording, setting: Setting) -> List<Alarm> {
+  proved require setting.hold >= 0s and setting.snooze >= 0s
+  claim are_alarms_of(result, recording.readings, setting)
+
+  runs = runs_of(recording, setting.threshold)
+  alarms = alarms_of(runs, setting.hold, setting.snooze)
+  prove every at: Moment {
+    if is_due(recording.readings, at, setting) {
+      any run in runs { confirms(run, at, setting.hold) }
+    }
+  } by {
+    due_in_one_run(runs, recording.readings, at, setting)
   }
 
   alarms
@@ -111,4 +160,75 @@ pub spec fn are_apart(alarms: [Alarm], snooze: Duration) -> Bool {
         and alarms[j].start - alarms[i].start >= snooze
     }
   }
+}
+
+// Whether each run goes on for as long as it can.
+pub spec fn are_whole(runs: [Run]) -> Bool {
+  every j in 1..runs.size {
+    runs[j - 1].end < runs[j].start or runs[j - 1].is_high != runs[j].is_high
+  }
+}
+
+pub spec fn includes(run: Run, reading: Reading, threshold: F64) -> Bool {
+  run.start <= reading.start
+    and reading.end <= run.end
+    and run.is_high == (reading.score >= threshold)
+}
+
+pub spec fn is_ringing(alarm: Alarm, at: Moment) -> Bool {
+  alarm.start <= at and not (alarm.end is some(end) and end <= at)
+}
+
+// Whether an alarm is ringing at that moment, or started less than the snooze before it.
+pub spec fn is_ringing_or_snoozed(alarms: [Alarm], at: Moment, snooze: Duration) -> Bool {
+  any alarm in alarms { is_ringing(alarm, at) or 0s <= at - alarm.start < snooze }
+}
+
+// Whether a high run has an alarm or a snooze from the end of its hold, or a low run has no alarm.
+pub spec fn is_heeded(run: Run, alarms: [Alarm], hold: Duration, snooze: Duration) -> Bool {
+  every at: Moment {
+    if confirms(run, at, hold) {
+      is_ringing_or_snoozed(alarms, at, snooze)
+    } else if not run.is_high and run.start <= at < run.end {
+      every alarm in alarms { not is_ringing(alarm, at) }
+    } else {
+      true
+    }
+  }
+}
+
+// Whether the recording goes back for the hold before that moment, and was high all through it.
+pub spec fn is_due(readings: [Reading], at: Moment, setting: Setting) -> Bool {
+  (any reading in readings { at - reading.start >= setting.hold }) and every then: Moment {
+    if 0s <= at - then <= setting.hold {
+      was_seen(readings, then, setting.threshold, is_high: true)
+    }
+  }
+}
+
+pub spec fn rings_when_due(alarms: [Alarm], readings: [Reading], setting: Setting) -> Bool {
+  every at: Moment {
+    if is_due(readings, at, setting) { is_ringing_or_snoozed(alarms, at, setting.snooze) }
+  }
+}
+
+pub spec fn is_silent_when_low(alarms: [Alarm], readings: [Reading], threshold: F64) -> Bool {
+  every at: Moment {
+    if was_seen(readings, at, threshold, is_high: false) {
+      every alarm in alarms { not is_ringing(alarm, at) }
+    }
+  }
+}
+
+// All the rules for alarms. `rules_fix_the_alarms` shows that they leave nothing open.
+pub spec fn are_alarms_of(alarms: [Alarm], readings: [Reading], setting: Setting) -> Bool {
+  (every alarm in alarms { is_due(readings, alarm.start, setting) })
+    and (every alarm in alarms {
+      if alarm.end is some(end) {
+        alarm.start < end and was_seen(readings, end, setting.threshold, is_high: false)
+      }
+    })
+    and are_apart(alarms, setting.snooze)
+    and rings_when_due(alarms, readings, setting)
+    and is_silent_when_low(alarms, readings, setting.threshold)
 }
