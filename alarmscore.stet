@@ -4,11 +4,12 @@
 pub module
 
 import ./core/alarms { alarms_of, alarms_under, are_alarms_of, are_apart, runs_of, was_seen }
-import ./core/incidents { in_order, in_time_order, is_useful }
+import ./core/incidents { are_valid, ids_differ, in_order, in_time_order, is_useful }
 import ./core/problem
 import ./core/recording
 import ./core/reports {
-  is_false_just_if_unexplained, judge_alarms, judge_incidents, no_alarm_catches_twice,
+  credits_agree, is_false_just_if_unexplained, names_first_cause, no_alarm_catches_twice,
+  no_incident_credited_twice, report_of,
 }
 import ./core/scores { score_of }
 import ./core/tradeoffs { are_best_of, best_tradeoffs }
@@ -48,12 +49,13 @@ pub type Scorer {
   // The time that had data, which is what false alarms are measured against.
   pub readonly observed: Duration,
 }
-  claim in_order(@incidents) and @window.is_valid()
+  claim in_order(@incidents) and ids_differ(@incidents) and @window.is_valid()
   claim @observed > 0s and @observed == @recording.observed()
 
 // The incidents may be in any order, and may overlap.
 pub fn Scorer.new(take recording: Recording, incidents: [Incident], window: Window) -> Scorer
     fails Problem {
+  claim succeeds == (window.is_valid() and are_valid(incidents))
   claim if succeeds {
     is_permutation(result.incidents, incidents) and result.window == window
   }
@@ -118,6 +120,11 @@ pub fn Scorer.replay(self, setting: Setting) -> Report fails Problem {
     }
   }
 
+  // The alarms tell the same story: one is credited for each catch, and no other is.
+  claim if succeeds {
+    no_incident_credited_twice(result.alarms) and credits_agree(result.incidents, result.alarms)
+  }
+
   // Every alarm that's due rings, from the first moment that it may until the next low score.
   claim if succeeds {
     are_alarms_of(result.alarms.map(judged => judged.alarm), @recording.readings, setting)
@@ -151,11 +158,11 @@ pub fn Scorer.replay(self, setting: Setting) -> Report fails Problem {
     every judged in result.alarms { is_false_just_if_unexplained(judged, @incidents, @window) }
   }
 
+  claim if succeeds {
+    every judged in result.alarms { names_first_cause(judged, @incidents, @window) }
+  }
+
   setting.check()
   alarms = alarms_under(@recording, setting)
-  Report {
-    score: score_of(setting, alarms, @incidents, @window, @observed),
-    incidents: judge_incidents(@incidents, alarms, @window, @recording),
-    alarms: judge_alarms(@incidents, alarms, @window),
-  }
+  report_of(setting, alarms, @incidents, @window, @recording, @observed)
 }

@@ -22,15 +22,17 @@ pub fn Window.check(self) fails Problem {
 // Checks the incidents, and sorts them by their start.
 pub fn in_time_order(incidents: [Incident]) -> List<Incident> fails Problem {
   claim if succeeds { is_permutation(result, incidents) and in_order(result) }
-  claim if succeeds {
-    every j in 0..result.size {
-      every i in 0..j { result[i].id != result[j].id }
-    }
-  }
+  claim if succeeds { ids_differ(result) }
+  claim succeeds == are_valid(incidents)
 
   sorted = incidents.sorted_by(incident => incident.start)
   var ids = Set<Text>()
-  for incident in sorted {
+  prove ids_differ(sorted) == ids_differ(incidents)
+  for done, incident in sorted {
+    invariant every id in ids {
+      any i in 0..done { sorted[i].id == id }
+    }
+
     if incident.end < incident.start { fail Problem.backward_incident(incident.id) }
 
     // An incident that was listed twice could be credited twice.
@@ -46,14 +48,7 @@ pub fn in_time_order(incidents: [Incident]) -> List<Incident> fails Problem {
 // same length, so no other assignment catches more.
 pub fn catchers_of(incidents: [Incident], alarms: [Alarm], window: Window) -> List<Size?> {
   proved require in_order(incidents) and start_in_order(alarms)
-  claim result.size == incidents.size
-  claim every i, catcher in result {
-    if catcher is some(a) {
-      a < alarms.size and is_useful(alarms[a], incidents[i], window)
-    }
-  }
-
-  claim none_is_shared(result)
+  claim is_assignment(result, incidents, alarms, window)
   claim every i, _ in result { takes_first_free(result, i, incidents, alarms, window) }
 
   var catchers = List<Size?>(), next: Size = 0
@@ -117,6 +112,14 @@ pub spec fn in_order(incidents: [Incident]) -> Bool {
   }
 }
 
+pub spec fn ids_differ(incidents: [Incident]) -> Bool {
+  incidents.all_distinct(incident => incident.id)
+}
+
+pub spec fn are_valid(incidents: [Incident]) -> Bool {
+  ids_differ(incidents) and every incident in incidents { incident.start <= incident.end }
+}
+
 pub spec fn start_in_order(alarms: [Alarm]) -> Bool {
   every j in 0..alarms.size {
     every i in 0..j { alarms[i].start < alarms[j].start }
@@ -137,9 +140,25 @@ pub spec fn explains(incident: Incident, alarm: Alarm, window: Window) -> Bool {
 
 pub spec fn is_cause(cause: Size?, alarm: Alarm, incidents: [Incident], window: Window) -> Bool {
   if cause is some(i) {
-    i < incidents.size and explains(incidents[i], alarm, window)
+    i < incidents.size
+      and explains(incidents[i], alarm, window)
+      and every earlier in 0..i { not explains(incidents[earlier], alarm, window) }
   } else {
     every incident in incidents { not explains(incident, alarm, window) }
+  }
+}
+
+// Whether each incident has either no alarm, or one of its own that started in its window.
+pub spec fn is_assignment(
+  catchers: [Size?],
+  incidents: [Incident],
+  alarms: [Alarm],
+  window: Window,
+) -> Bool {
+  catchers.size == incidents.size and none_is_shared(catchers) and every i, catcher in catchers {
+    if catcher is some(a) {
+      a < alarms.size and is_useful(alarms[a], incidents[i], window)
+    }
   }
 }
 

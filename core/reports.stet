@@ -1,11 +1,12 @@
 // Says what became of each incident and each alarm.
 
-import ./alarms { Alarm }
+import ./alarms { Alarm, Setting }
 import ./incidents {
-  Incident, Window, catchers_of, causes_of, explains, in_order, is_useful, start_in_order,
+  Incident, Window, catchers_of, causes_of, explains, ids_differ, in_order, is_assignment,
+  is_useful, start_in_order, takes_first_free,
 }
 import ./recording { Recording }
-import ./scores { Score }
+import ./scores { Score, score_of }
 
 // The incidents and the alarms are in the order of their starts.
 pub data Report { score: Score, incidents: List<JudgedIncident>, alarms: List<JudgedAlarm> }
@@ -26,13 +27,37 @@ pub type Miss =
 // The text is an incident's id.
 pub type Verdict = credited(Text) | extra(Text) | false_alarm
 
-pub fn judge_incidents(
+pub fn report_of(
+  setting: Setting,
+  alarms: [Alarm],
+  incidents: [Incident],
+  window: Window,
+  recording: Recording,
+  observed: Duration,
+) -> Report {
+  proved require in_order(incidents) and ids_differ(incidents) and start_in_order(alarms)
+  proved require window.is_valid() and observed > 0s
+  claim credits_agree(result.incidents, result.alarms)
+  claim no_incident_credited_twice(result.alarms)
+
+  catchers = catchers_of(incidents, alarms, window)
+  Report {
+    score: score_of(setting, alarms, incidents, window, observed),
+    incidents: judge_incidents(incidents, alarms, catchers, window, recording),
+    alarms: judge_alarms(incidents, alarms, catchers, window),
+  }
+}
+
+fn judge_incidents(
   incidents: [Incident],
   alarms: [Alarm],
+  catchers: [Size?],
   window: Window,
   recording: Recording,
 ) -> List<JudgedIncident> {
   proved require in_order(incidents) and start_in_order(alarms)
+  proved require is_assignment(catchers, incidents, alarms, window)
+  proved require every i, _ in catchers { takes_first_free(catchers, i, incidents, alarms, window) }
   claim result.size == incidents.size
   claim every i, judged in result { judged.incident == incidents[i] }
   claim every judged in result {
@@ -50,7 +75,6 @@ pub fn judge_incidents(
     }
   }
 
-  catchers = catchers_of(incidents, alarms, window)
   List.filled_by(incidents.size, i => JudgedIncident {
     incident: incidents[i],
     outcome: if catchers[i] is some(a) {
@@ -61,14 +85,34 @@ pub fn judge_incidents(
   })
 }
 
-pub fn judge_alarms(incidents: [Incident], alarms: [Alarm], window: Window) -> List<JudgedAlarm> {
+fn judge_alarms(
+  incidents: [Incident],
+  alarms: [Alarm],
+  catchers: [Size?],
+  window: Window,
+) -> List<JudgedAlarm> {
   proved require in_order(incidents) and start_in_order(alarms)
+  proved require is_assignment(catchers, incidents, alarms, window)
   claim result.size == alarms.size
   claim every a, judged in result { judged.alarm == alarms[a] }
   claim every judged in result { is_false_just_if_unexplained(judged, incidents, window) }
+  claim every judged in result { names_first_cause(judged, incidents, window) }
+  claim every a, judged in result { (judged.verdict is :credited(_)) == catchers.has(some(a)) }
+  claim every i, catcher in catchers {
+    if catcher is some(a) { result[a].verdict == :credited(incidents[i].id) }
+  }
 
   var credits: List<Size?> = List.filled(alarms.size, none)
-  for i, catcher in catchers_of(incidents, alarms, window) {
+  for i, catcher in catchers {
+    invariant credits.size == alarms.size
+    invariant every a, credit in credits {
+      if credit is some(at) { at < i and catchers[at] == some(a) }
+    }
+
+    invariant every done in 0..i {
+      if catchers[done] is some(a) { credits[a] == some(done) }
+    }
+
     invariant every a, credit in credits {
       if credit is some(at) {
         at < incidents.size and is_useful(alarms[a], incidents[at], window)
@@ -138,4 +182,38 @@ pub spec fn is_false_just_if_unexplained(
 ) -> Bool {
   (judged.verdict is :false_alarm)
     == every incident in incidents { not explains(incident, judged.alarm, window) }
+}
+
+pub spec fn no_incident_credited_twice(judged: [JudgedAlarm]) -> Bool {
+  every j in 0..judged.size {
+    every i in 0..j {
+      if judged[i].verdict is :credited(a) and judged[j].verdict is :credited(b) { a != b }
+    }
+  }
+}
+
+// Whether an alarm is credited with an incident's id just if it's that incident's catch.
+pub spec fn credits_agree(incidents: [JudgedIncident], alarms: [JudgedAlarm]) -> Bool {
+  (every listed in alarms {
+    if listed.verdict is :credited(id) {
+      any judged in incidents {
+        judged.incident.id == id and judged.outcome == :caught(listed.alarm)
+      }
+    }
+  })
+    and every judged in incidents {
+      every listed in alarms {
+        if judged.outcome == :caught(listed.alarm) {
+          listed.verdict == :credited(judged.incident.id)
+        }
+      }
+    }
+}
+
+// Whether an extra alarm is reported under the earliest incident that explains it.
+pub spec fn names_first_cause(judged: JudgedAlarm, incidents: [Incident], window: Window) -> Bool {
+  if judged.verdict is :extra(id) {
+    incidents.first_where(incident => explains(incident, judged.alarm, window)) is some(first)
+      and first.id == id
+  }
 }
