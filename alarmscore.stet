@@ -8,10 +8,10 @@ import ./core/incidents { are_valid, ids_differ, in_order, in_time_order, is_use
 import ./core/problem
 import ./core/recording
 import ./core/reports {
-  credits_agree, is_false_just_if_unexplained, names_first_cause, no_alarm_catches_twice,
-  no_incident_credited_twice, report_of,
+  averages_agree, counts_agree, credits_agree, is_false_just_if_unexplained, names_first_cause,
+  no_alarm_catches_twice, no_incident_credited_twice, report_of,
 }
-import ./core/scores { score_of }
+import ./core/scores { is_daily_rate, score_of }
 import ./core/tradeoffs { are_best_of, best_tradeoffs }
 
 pub type Problem = problem.Problem
@@ -160,6 +160,21 @@ pub fn Scorer.replay(self, setting: Setting) -> Report fails Problem {
 
   claim if succeeds {
     every judged in result.alarms { names_first_cause(judged, @incidents, @window) }
+  }
+
+  // The score sums up this report, and false alarms are measured against the time that had data.
+  claim if succeeds { identical(result.score.setting, setting) }
+  claim if succeeds { counts_agree(result) and averages_agree(result, @window) }
+  claim if succeeds {
+    0s <= result.score.lateness <= @window.max_lead - @window.min_lead
+  }
+
+  claim if succeeds {
+    is_daily_rate(
+      result.score.false_alarms_per_day,
+      result.score.false_alarms,
+      @recording.observed(),
+    )
   }
 
   setting.check()

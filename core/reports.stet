@@ -6,7 +6,7 @@ import ./incidents {
   is_useful, start_in_order, takes_first_free,
 }
 import ./recording { Recording }
-import ./scores { Score, score_of }
+import ./scores { Score, is_mean, lateness_at, score_of, warning_at }
 
 // The incidents and the alarms are in the order of their starts.
 pub data Report { score: Score, incidents: List<JudgedIncident>, alarms: List<JudgedAlarm> }
@@ -39,13 +39,28 @@ pub fn report_of(
   proved require window.is_valid() and observed > 0s
   claim credits_agree(result.incidents, result.alarms)
   claim no_incident_credited_twice(result.alarms)
+  claim counts_agree(result) and averages_agree(result, window)
 
   catchers = catchers_of(incidents, alarms, window)
-  Report {
+  report = Report {
     score: score_of(setting, alarms, incidents, window, observed),
     incidents: judge_incidents(incidents, alarms, catchers, window, recording),
     alarms: judge_alarms(incidents, alarms, catchers, window),
   }
+
+  prove report.score.catches == report.incidents.count(judged => judged.outcome is :caught(_))
+  prove report.score.misses == report.incidents.count(judged => judged.outcome is :missed(_))
+  prove report.score.false_alarms == report.alarms.count(judged => judged.verdict is :false_alarm)
+  prove report.score.catches == report.alarms.count(judged => judged.verdict is :credited(_))
+  prove report.alarms.size
+    == report.alarms.count(judged => judged.verdict is :credited(_))
+      + report.alarms.count(judged => judged.verdict is :false_alarm)
+      + report.alarms.count(judged => judged.verdict is :extra(_))
+  prove report.incidents.sum(judged => warning_of(judged))
+    == range_list(0, incidents.size).sum(i => warning_at(i, catchers, incidents, alarms))
+  prove report.incidents.sum(judged => lateness_of(judged, window))
+    == range_list(0, incidents.size).sum(i => lateness_at(i, catchers, incidents, alarms, window))
+  report
 }
 
 fn judge_incidents(
@@ -60,6 +75,14 @@ fn judge_incidents(
   proved require every i, _ in catchers { takes_first_free(catchers, i, incidents, alarms, window) }
   claim result.size == incidents.size
   claim every i, judged in result { judged.incident == incidents[i] }
+  claim every i, judged in result {
+    if catchers[i] is some(a) {
+      judged.outcome == :caught(alarms[a])
+    } else {
+      judged.outcome is :missed(_)
+    }
+  }
+
   claim every judged in result {
     if judged.outcome is :caught(alarm) {
       alarms.has(alarm) and is_useful(alarm, judged.incident, window)
@@ -102,9 +125,14 @@ fn judge_alarms(
     if catcher is some(a) { result[a].verdict == :credited(incidents[i].id) }
   }
 
+  claim result.count(judged => judged.verdict is :credited(_))
+    == catchers.count(catcher => catcher is not none)
+
   var credits: List<Size?> = List.filled(alarms.size, none)
   for i, catcher in catchers {
     invariant credits.size == alarms.size
+    invariant credits.count(credit => credit is not none)
+      == catchers[..i].count(earlier => earlier is not none)
     invariant every a, credit in credits {
       if credit is some(at) { at < i and catchers[at] == some(a) }
     }
@@ -216,4 +244,33 @@ pub spec fn names_first_cause(judged: JudgedAlarm, incidents: [Incident], window
     incidents.first_where(incident => explains(incident, judged.alarm, window)) is some(first)
       and first.id == id
   }
+}
+
+// Whether the score's counts are those of the report's own outcomes and verdicts.
+pub spec fn counts_agree(report: Report) -> Bool {
+  report.score.catches == report.incidents.count(judged => judged.outcome is :caught(_))
+    and report.score.misses == report.incidents.count(judged => judged.outcome is :missed(_))
+    and report.score.catches == report.alarms.count(judged => judged.verdict is :credited(_))
+    and report.score.extra_alarms == report.alarms.count(judged => judged.verdict is :extra(_))
+    and report.score.false_alarms == report.alarms.count(judged => judged.verdict is :false_alarm)
+}
+
+// Whether lateness is averaged over all of the report's incidents, and warning over its catches.
+pub spec fn averages_agree(report: Report, window: Window) -> Bool {
+  total_lateness = report.incidents.sum(judged => lateness_of(judged, window))
+  total_warning = report.incidents.sum(judged => warning_of(judged))
+  is_mean(report.score.lateness, total_lateness, max(report.incidents.size, 1))
+    and is_mean(report.score.warning, total_warning, report.score.catches)
+}
+
+// The microseconds from the window's opening to the catch, or for a miss, to its closing.
+pub spec fn lateness_of(judged: JudgedIncident, window: Window) -> Int {
+  opens = judged.incident.start.micros() - window.max_lead.micros()
+  closes = judged.incident.start.micros() - window.min_lead.micros()
+  if judged.outcome is :caught(alarm) { alarm.start.micros() - opens } else { closes - opens }
+}
+
+// The microseconds from the catch to the incident.
+pub spec fn warning_of(judged: JudgedIncident) -> Int {
+  if judged.outcome is :caught(alarm) { (judged.incident.start - alarm.start).micros() } else { 0 }
 }

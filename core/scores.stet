@@ -45,8 +45,33 @@ pub fn score_of(
     every incident in incidents { not explains(incident, alarm, window) }
   })
 
+  // reports.stet restates these in terms of a report's outcomes and verdicts.
+  spec chosen = catchers_of(incidents, alarms, window)
+  spec positions = range_list(0, incidents.size)
+  claim result.catches == chosen.count(catcher => catcher is not none)
+  claim result.catches + result.false_alarms + result.extra_alarms == alarms.size
+  claim is_mean(
+    result.warning,
+    positions.sum(i => warning_at(i, chosen, incidents, alarms)),
+    result.catches,
+  )
+  claim is_mean(
+    result.lateness,
+    positions.sum(i => lateness_at(i, chosen, incidents, alarms, window)),
+    max(incidents.size, 1),
+  )
+  claim 0s <= result.lateness <= window.max_lead - window.min_lead
+  claim is_daily_rate(result.false_alarms_per_day, result.false_alarms, observed)
+
   var catches: Size = 0, total_warning: i128 = 0
   for i, catcher in catchers_of(incidents, alarms, window) {
+    invariant catches == chosen[..i].count(earlier => earlier is not none)
+    invariant total_warning == range_list(0, i).sum(j => warning_at(j, chosen, incidents, alarms))
+    invariant range_list(0, i).sum(j => lateness_at(j, chosen, incidents, alarms, window))
+      == i * window.max_lead.micros() - total_warning - (i - catches) * window.min_lead.micros()
+    invariant catches * window.min_lead.micros()
+      <= total_warning
+      <= catches * window.max_lead.micros()
     invariant catches <= incidents[..i].count(incident => {
       any alarm in alarms { is_useful(alarm, incident, window) }
     })
@@ -69,13 +94,67 @@ pub fn score_of(
     lateness: mean(total_lateness, incidents.size) else 0s,
     warning: mean(total_warning, catches),
     false_alarms,
-    false_alarms_per_day: F64(false_alarms) * F64(24h.micros()) / F64(observed.micros()),
+    false_alarms_per_day: per_day(false_alarms, observed),
     extra_alarms: alarms.size - catches - false_alarms,
   }
 }
 
+fn per_day(count: Size, observed: Duration) -> F64 {
+  proved require observed > 0s
+  claim is_daily_rate(result, count, observed)
+
+  F64(count) * F64(24h.micros()) / F64(observed.micros())
+}
+
 // Rounds toward 0, to a whole microsecond.
 fn mean(total_micros: i128, count: Size) -> Duration? {
+  claim is_mean(result, total_micros, count)
+
   if count == 0 { return none }
   Duration.checked_from_micros(Int(total_micros / count)) else panic("a mean of Durations is one")
+}
+
+// The claims above are written in terms of these definitions.
+
+pub spec fn is_mean(average: Duration?, total_micros: Int, count: Int) -> Bool {
+  if average is some(time) {
+    count > 0 and time.micros() == total_micros / count
+  } else {
+    count == 0
+  }
+}
+
+// Whether that many a day, kept up for the observed time, comes to the count, apart from rounding.
+pub spec fn is_daily_rate(rate: F64, count: Size, observed: Duration) -> Bool {
+  (rate * (F64(observed.micros()) / 86_400e6) - F64(count)).abs() <= F64(count) * 1e-14
+}
+
+// The alarm that caught incident i.
+pub spec fn catch_at(i: Int, catchers: [Size?], alarms: [Alarm]) -> Alarm? {
+  if 0 <= i < catchers.size and catchers[i] is some(a) { alarms.get(a) } else { none }
+}
+
+// The microseconds from incident i's catch to its start, or 0 for a miss.
+pub spec fn warning_at(i: Int, catchers: [Size?], incidents: [Incident], alarms: [Alarm]) -> Int {
+  if 0 <= i < incidents.size and catch_at(i, catchers, alarms) is some(alarm) {
+    (incidents[i].start - alarm.start).micros()
+  } else {
+    0
+  }
+}
+
+// How many microseconds late incident i was caught, where a miss counts as the whole window.
+pub spec fn lateness_at(
+  i: Int,
+  catchers: [Size?],
+  incidents: [Incident],
+  alarms: [Alarm],
+  window: Window,
+) -> Int {
+  window.max_lead.micros()
+    - if catch_at(i, catchers, alarms) is none {
+      window.min_lead.micros()
+    } else {
+      warning_at(i, catchers, incidents, alarms)
+    }
 }
