@@ -70,6 +70,8 @@ pub fn Scorer.new(take recording: Recording, incidents: [Incident], window: Wind
 // Returns the scores that no other candidate beats, by being better on one of catches, lateness and
 // false alarms while being no worse on the others. Those with the most catches come first.
 pub fn Scorer.best(self, candidates: Candidates) -> List<Score> fails Problem {
+  claim never panics
+  claim succeeds == candidates.are_valid()
   claim if succeeds { are_best_of(result, @sweep(candidates)) }
 
   best_tradeoffs(@sweep(candidates))
@@ -77,12 +79,34 @@ pub fn Scorer.best(self, candidates: Candidates) -> List<Score> fails Problem {
 
 // Scores every candidate, in the order given. The snooze varies fastest, and the threshold slowest.
 pub fn Scorer.sweep(self, candidates: Candidates) -> List<Score> fails Problem {
+  claim never panics
+  claim succeeds == candidates.are_valid()
+  claim if succeeds { @are_scores_of(result, candidates.settings()) }
+
   var scores = List<Score>()
-  for threshold in candidates.thresholds {
+  for t, threshold in candidates.thresholds {
+    invariant @are_scores_of(
+      scores,
+      combine(candidates.thresholds[..t], candidates.holds, candidates.snoozes),
+    )
+
     runs = runs_of(@recording, threshold)
-    for hold in candidates.holds {
-      for snooze in candidates.snoozes {
+    spec before_holds = settings_of(scores)
+    for h, hold in candidates.holds {
+      invariant @are_scores_of(
+        scores,
+        before_holds + with_threshold(threshold, candidates.holds[..h], candidates.snoozes),
+      )
+
+      spec before_snoozes = settings_of(scores)
+      for s, snooze in candidates.snoozes {
+        invariant @are_scores_of(
+          scores,
+          before_snoozes + with_hold(threshold, hold, candidates.snoozes[..s]),
+        )
+
         setting = Setting { threshold, hold, snooze }
+        proof is_combined(candidates, t, h, s)
         setting.check()
         alarms = alarms_of(runs, hold, snooze)
         scores.push(score_of(setting, alarms, @incidents, @window, @observed))
@@ -96,6 +120,10 @@ pub fn Scorer.sweep(self, candidates: Candidates) -> List<Score> fails Problem {
 
 // Sums up how one setting would have done.
 pub fn Scorer.score(self, setting: Setting) -> Score fails Problem {
+  claim never panics
+  claim succeeds == setting.is_valid()
+  claim if succeeds { identical(result, @replay(setting).score) }
+
   setting.check()
   alarms = alarms_under(@recording, setting)
   score_of(setting, alarms, @incidents, @window, @observed)
@@ -103,6 +131,7 @@ pub fn Scorer.score(self, setting: Setting) -> Score fails Problem {
 
 // Scores one setting, and says what became of each incident and each alarm.
 pub fn Scorer.replay(self, setting: Setting) -> Report fails Problem {
+  claim never panics
   claim fails == (setting.threshold.is_nan() or setting.hold < 0s or setting.snooze < 0s)
 
   // Each incident has one outcome, and a catch takes an alarm of its own that started in time.
@@ -180,4 +209,51 @@ pub fn Scorer.replay(self, setting: Setting) -> Report fails Problem {
   setting.check()
   alarms = alarms_under(@recording, setting)
   report_of(setting, alarms, @incidents, @window, @recording, @observed)
+}
+
+// The claims above are written in terms of these definitions.
+
+// Whether each of the settings has the score that it would get on its own, in the same order.
+spec fn Scorer.are_scores_of(self, scores: [Score], settings: [Setting]) -> Bool {
+  identical(settings_of(scores), settings) and every score in scores {
+    score.setting.is_valid() and identical(score, @score(score.setting))
+  }
+}
+
+spec fn settings_of(scores: [Score]) -> [Setting] { scores.map(score => score.setting) }
+
+spec fn Candidates.are_valid(self) -> Bool {
+  @settings().size > 0 and every setting in @settings() { setting.is_valid() }
+}
+
+// Every combination, with the snooze varying fastest and the threshold slowest.
+spec fn Candidates.settings(self) -> [Setting] { combine(@thresholds, @holds, @snoozes) }
+
+spec fn combine(thresholds: [F64], holds: [Duration], snoozes: [Duration]) -> [Setting] {
+  thresholds.flat_map(threshold => with_threshold(threshold, holds, snoozes))
+}
+
+spec fn with_threshold(threshold: F64, holds: [Duration], snoozes: [Duration]) -> [Setting] {
+  holds.flat_map(hold => with_hold(threshold, hold, snoozes))
+}
+
+spec fn with_hold(threshold: F64, hold: Duration, snoozes: [Duration]) -> [Setting] {
+  snoozes.map(snooze => Setting { threshold, hold, snooze })
+}
+
+proof fn is_combined(candidates: Candidates, t: Size, h: Size, s: Size) {
+  require t < candidates.thresholds.size, h < candidates.holds.size, s < candidates.snoozes.size
+
+  spec setting = Setting {
+    threshold: candidates.thresholds[t],
+    hold: candidates.holds[h],
+    snooze: candidates.snoozes[s],
+  }
+
+  claim any listed in candidates.settings() { identical(listed, setting) }
+
+  prove identical(with_hold(setting.threshold, setting.hold, candidates.snoozes)[s], setting)
+  prove any listed in with_threshold(setting.threshold, candidates.holds, candidates.snoozes) {
+    identical(listed, setting)
+  }
 }

@@ -16,7 +16,7 @@ pub data Alarm { start: Moment, end: Moment? }
 pub data Run { start: Moment, end: Moment, is_high: Bool }
 
 pub fn Setting.check(self) fails Problem {
-  claim fails == (@threshold.is_nan() or @hold < 0s or @snooze < 0s)
+  claim succeeds == @is_valid()
 
   if @threshold.is_nan() { fail Problem.nan_threshold }
   if @hold < 0s { fail Problem.negative_hold(@hold) }
@@ -125,6 +125,10 @@ pub fn alarms_under(recording: Recording, setting: Setting) -> List<Alarm> {
 }
 
 // The claims above are written in terms of these definitions.
+
+pub spec fn Setting.is_valid(self) -> Bool {
+  not @threshold.is_nan() and @hold >= 0s and @snooze >= 0s
+}
 
 pub spec fn in_order(runs: [Run]) -> Bool {
   (every run in runs { run.start < run.end }) and every j in 0..runs.size {

@@ -1,5 +1,7 @@
 // Decides which alarm caught each incident, and which alarms had nothing to do with any.
 
+part proofs/incidents
+
 import ./alarms { Alarm }
 import ./problem { Problem }
 
@@ -138,6 +140,10 @@ pub spec fn explains(incident: Incident, alarm: Alarm, window: Window) -> Bool {
     or (lead(alarm, incident) <= window.max_lead and alarm.start <= incident.end)
 }
 
+pub spec fn is_false(alarm: Alarm, incidents: [Incident], window: Window) -> Bool {
+  every incident in incidents { not explains(incident, alarm, window) }
+}
+
 pub spec fn is_cause(cause: Size?, alarm: Alarm, incidents: [Incident], window: Window) -> Bool {
   if cause is some(i) {
     i < incidents.size
@@ -161,6 +167,8 @@ pub spec fn is_assignment(
     }
   }
 }
+
+pub spec fn catch_count(catchers: [Size?]) -> Int { catchers.count(catcher => catcher is not none) }
 
 pub spec fn none_is_shared(catchers: [Size?]) -> Bool {
   every j in 0..catchers.size {

@@ -2,7 +2,8 @@
 
 import ./alarms { Alarm, Setting }
 import ./incidents {
-  Incident, Window, catchers_of, causes_of, explains, in_order, is_useful, start_in_order,
+  Incident, Window, catchers_of, catches_leave_false_alarms, causes_of, explains, in_order,
+  is_useful, start_in_order,
 }
 
 pub data Score {
@@ -87,6 +88,7 @@ pub fn score_of(
     - i128(misses) * window.min_lead.micros()
 
   false_alarms = causes_of(incidents, alarms, window).count(cause => cause is none)
+  proof catches_leave_false_alarms(chosen, incidents, alarms, window)
   Score {
     setting,
     catches,
@@ -108,6 +110,7 @@ fn per_day(count: Size, observed: Duration) -> F64 {
 
 // Rounds toward 0, to a whole microsecond.
 fn mean(total_micros: i128, count: Size) -> Duration? {
+  proved require -(count << 60) <= total_micros <= count << 60
   claim is_mean(result, total_micros, count)
 
   if count == 0 { return none }
