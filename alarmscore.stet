@@ -4,12 +4,14 @@
 pub module
 
 import ./core/alarms { alarms_of, alarms_under, are_alarms_of, are_apart, runs_of, was_seen }
-import ./core/incidents { are_valid, ids_differ, in_order, in_time_order, is_useful }
+import ./core/incidents {
+  are_valid, ids_differ, in_order, in_time_order, is_useful, none_catches_more,
+}
 import ./core/problem
 import ./core/recording
 import ./core/reports {
   averages_agree, counts_agree, credits_agree, is_false_just_if_unexplained, names_first_cause,
-  no_alarm_catches_twice, no_incident_credited_twice, report_of,
+  no_alarm_catches_twice, no_incident_credited_twice, passes_over_none, report_of,
 }
 import ./core/scores { is_daily_rate, score_of }
 import ./core/tradeoffs { are_best_of, best_tradeoffs }
@@ -147,6 +149,17 @@ pub fn Scorer.replay(self, setting: Setting) -> Report fails Problem {
           and any listed in result.alarms { listed.alarm == alarm }
       }
     }
+  }
+
+  // An incident takes the first free alarm in its window, and no other assignment catches more.
+  claim if succeeds { passes_over_none(result, @window) }
+  claim if succeeds {
+    none_catches_more(
+      result.score.catches,
+      @incidents,
+      result.alarms.map(judged => judged.alarm),
+      @window,
+    )
   }
 
   // The alarms tell the same story: one is credited for each catch, and no other is.

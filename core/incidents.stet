@@ -52,6 +52,7 @@ pub fn catchers_of(incidents: [Incident], alarms: [Alarm], window: Window) -> Li
   proved require in_order(incidents) and start_in_order(alarms)
   claim is_assignment(result, incidents, alarms, window)
   claim every i, _ in result { takes_first_free(result, i, incidents, alarms, window) }
+  claim none_catches_more(catch_count(result), incidents, alarms, window)
 
   var catchers = List<Size?>(), next: Size = 0
   for done, incident in incidents {
@@ -71,6 +72,14 @@ pub fn catchers_of(incidents: [Incident], alarms: [Alarm], window: Window) -> Li
     } else {
       catchers.push(none)
     }
+  }
+
+  prove every other: List<Size?> {
+    if is_assignment(other, incidents, alarms, window) {
+      catch_count(other) <= catch_count(catchers)
+    }
+  } by {
+    stays_ahead(catchers, other, 0, 0, incidents, alarms, window)
   }
 
   catchers
@@ -169,6 +178,18 @@ pub spec fn is_assignment(
 }
 
 pub spec fn catch_count(catchers: [Size?]) -> Int { catchers.count(catcher => catcher is not none) }
+
+// Whether no way of giving the alarms to the incidents makes more catches than this.
+pub spec fn none_catches_more(
+  catches: Int,
+  incidents: [Incident],
+  alarms: [Alarm],
+  window: Window,
+) -> Bool {
+  every other: List<Size?> {
+    if is_assignment(other, incidents, alarms, window) { catch_count(other) <= catches }
+  }
+}
 
 pub spec fn none_is_shared(catchers: [Size?]) -> Bool {
   every j in 0..catchers.size {

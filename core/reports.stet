@@ -39,6 +39,7 @@ pub fn report_of(
   proved require window.is_valid() and observed > 0s
   claim credits_agree(result.incidents, result.alarms)
   claim no_incident_credited_twice(result.alarms)
+  claim passes_over_none(result, window)
   claim counts_agree(result) and averages_agree(result, window)
 
   catchers = catchers_of(incidents, alarms, window)
@@ -273,4 +274,17 @@ pub spec fn lateness_of(judged: JudgedIncident, window: Window) -> Int {
 // The microseconds from the catch to the incident.
 pub spec fn warning_of(judged: JudgedIncident) -> Int {
   if judged.outcome is :caught(alarm) { (judged.incident.start - alarm.start).micros() } else { 0 }
+}
+
+// Whether each useful alarm before an incident's catch, or each one at all for a miss, had gone to
+// an earlier incident.
+pub spec fn passes_over_none(report: Report, window: Window) -> Bool {
+  every i, judged in report.incidents {
+    every listed in report.alarms {
+      if is_useful(listed.alarm, judged.incident, window)
+          and not (judged.outcome is :caught(alarm) and alarm.start <= listed.alarm.start) {
+        any earlier in 0..i { report.incidents[earlier].outcome == :caught(listed.alarm) }
+      }
+    }
+  }
 }
