@@ -10,8 +10,9 @@ import ./core/incidents {
 import ./core/problem
 import ./core/recording
 import ./core/reports {
-  averages_agree, counts_agree, credits_agree, is_false_just_if_unexplained, names_first_cause,
-  no_alarm_catches_twice, no_incident_credited_twice, passes_over_none, report_of,
+  averages_agree, counts_agree, credits_agree, has_right_reason, is_false_just_if_unexplained,
+  names_first_cause, no_alarm_catches_twice, no_incident_credited_twice, passes_over_none,
+  report_of,
 }
 import ./core/scores { is_daily_rate, score_of }
 import ./core/tradeoffs { are_best_of, best_tradeoffs }
@@ -160,6 +161,14 @@ pub fn Scorer.replay(self, setting: Setting) -> Report fails Problem {
       result.alarms.map(judged => judged.alarm),
       @window,
     )
+  }
+
+  // A miss is given the first reason that applies.
+  claim if succeeds {
+    alarms_rung = result.alarms.map(judged => judged.alarm)
+    every judged in result.incidents {
+      has_right_reason(judged, alarms_rung, @window, @recording.readings)
+    }
   }
 
   // The alarms tell the same story: one is credited for each catch, and no other is.

@@ -1,11 +1,11 @@
 // Says what became of each incident and each alarm.
 
-import ./alarms { Alarm, Setting }
+import ./alarms { Alarm, Setting, are_apart }
 import ./incidents {
   Incident, Window, catchers_of, causes_of, explains, ids_differ, in_order, is_assignment,
-  is_useful, start_in_order, takes_first_free,
+  is_useful, lead, start_in_order, takes_first_free,
 }
-import ./recording { Recording }
+import ./recording { Reading, Recording }
 import ./scores { Score, is_mean, lateness_at, score_of, warning_at }
 
 // The incidents and the alarms are in the order of their starts.
@@ -35,11 +35,15 @@ pub fn report_of(
   recording: Recording,
   observed: Duration,
 ) -> Report {
-  proved require in_order(incidents) and ids_differ(incidents) and start_in_order(alarms)
+  proved require in_order(incidents) and ids_differ(incidents) and are_apart(alarms, 0s)
   proved require window.is_valid() and observed > 0s
   claim credits_agree(result.incidents, result.alarms)
   claim no_incident_credited_twice(result.alarms)
   claim passes_over_none(result, window)
+  claim every judged in result.incidents {
+    has_right_reason(judged, alarms, window, recording.readings)
+  }
+
   claim counts_agree(result) and averages_agree(result, window)
 
   catchers = catchers_of(incidents, alarms, window)
@@ -71,7 +75,7 @@ fn judge_incidents(
   window: Window,
   recording: Recording,
 ) -> List<JudgedIncident> {
-  proved require in_order(incidents) and start_in_order(alarms)
+  proved require in_order(incidents) and are_apart(alarms, 0s) and window.is_valid()
   proved require is_assignment(catchers, incidents, alarms, window)
   proved require every i, _ in catchers { takes_first_free(catchers, i, incidents, alarms, window) }
   claim result.size == incidents.size
@@ -90,6 +94,7 @@ fn judge_incidents(
     }
   }
 
+  claim every judged in result { has_right_reason(judged, alarms, window, recording.readings) }
   claim no_alarm_catches_twice(result)
   claim every judged in result {
     every alarm in alarms {
@@ -163,6 +168,9 @@ fn judge_alarms(
 }
 
 fn why_missed(incident: Incident, alarms: [Alarm], window: Window, recording: Recording) -> Miss {
+  proved require are_apart(alarms, 0s) and window.is_valid()
+  claim result == reason_for_miss(incident, alarms, window, recording.readings)
+
   if not has_data(recording, incident, window) { return :no_data }
 
   // This is the first alarm that didn't start before the window opened.
@@ -183,8 +191,17 @@ fn why_missed(incident: Incident, alarms: [Alarm], window: Window, recording: Re
 }
 
 fn has_data(recording: Recording, incident: Incident, window: Window) -> Bool {
+  proved require window.is_valid()
+  claim result == had_data(recording.readings, incident, window)
+
   next =
     recording.readings.partition_point(reading => incident.start - reading.end >= window.max_lead)
+  prove if recording.readings.get(next) is some(first)
+      and incident.start - first.start >= window.min_lead {
+    at = max(first.start, incident.start - window.max_lead)
+    is_in_window(at, incident, window) and first.start <= at < first.end
+  }
+
   recording.readings.get(next) is some(reading)
     and incident.start - reading.start >= window.min_lead
 }
@@ -287,4 +304,53 @@ pub spec fn passes_over_none(report: Report, window: Window) -> Bool {
       }
     }
   }
+}
+
+pub spec fn has_right_reason(
+  judged: JudgedIncident,
+  alarms: [Alarm],
+  window: Window,
+  readings: [Reading],
+) -> Bool {
+  if judged.outcome is :missed(reason) {
+    reason == reason_for_miss(judged.incident, alarms, window, readings)
+  }
+}
+
+pub spec fn reason_for_miss(
+  incident: Incident,
+  alarms: [Alarm],
+  window: Window,
+  readings: [Reading],
+) -> Miss {
+  if not had_data(readings, incident, window) {
+    :no_data
+  } else if any alarm in alarms { is_useful(alarm, incident, window) } {
+    :alarm_taken
+  } else if any alarm in alarms { was_already_ringing(alarm, incident, window) } {
+    :already_ringing
+  } else if any alarm in alarms {
+    lead(alarm, incident) < window.min_lead and alarm.start <= incident.end
+  } {
+    :too_late
+  } else {
+    :no_alarm
+  }
+}
+
+pub spec fn had_data(readings: [Reading], incident: Incident, window: Window) -> Bool {
+  any at: Moment {
+    is_in_window(at, incident, window)
+      and any reading in readings { reading.start <= at < reading.end }
+  }
+}
+
+pub spec fn is_in_window(at: Moment, incident: Incident, window: Window) -> Bool {
+  window.min_lead <= incident.start - at <= window.max_lead
+}
+
+// Whether the alarm started before the window opened, and hadn't ended by then.
+pub spec fn was_already_ringing(alarm: Alarm, incident: Incident, window: Window) -> Bool {
+  opens = incident.start.micros() - window.max_lead.micros()
+  alarm.start.micros() < opens and not (alarm.end is some(end) and end.micros() <= opens)
 }
