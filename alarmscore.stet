@@ -15,7 +15,7 @@ import ./core/reports {
   report_of,
 }
 import ./core/scores { is_daily_rate, score_of }
-import ./core/tradeoffs { are_best_of, best_tradeoffs }
+import ./core/tradeoffs { are_best_of, are_ranked, best_tradeoffs }
 
 pub type Problem = problem.Problem
 pub type Sample = recording.Sample
@@ -58,6 +58,7 @@ pub type Scorer {
 // The incidents may be in any order, and may overlap.
 pub fn Scorer.new(take recording: Recording, incidents: [Incident], window: Window) -> Scorer
     fails Problem {
+  claim never panics
   claim succeeds == (window.is_valid() and are_valid(incidents))
   claim if succeeds {
     is_permutation(result.incidents, incidents) and result.window == window
@@ -76,6 +77,7 @@ pub fn Scorer.best(self, candidates: Candidates) -> List<Score> fails Problem {
   claim never panics
   claim succeeds == candidates.are_valid()
   claim if succeeds { are_best_of(result, @sweep(candidates)) }
+  claim if succeeds { not result.is_empty() and are_ranked(result) }
 
   best_tradeoffs(@sweep(candidates))
 }

@@ -18,6 +18,7 @@ pub type Recording { pub readonly readings: List<Reading> }
 // samples and the gaps may be in any order, and gaps may overlap.
 pub fn Recording.new(samples: [Sample], gaps: [Gap], stale_after: Duration) -> Recording
     fails Problem {
+  claim never panics
   claim if succeeds {
     every reading in result.readings {
       (every gap in gaps { not overlaps(reading, gap) })

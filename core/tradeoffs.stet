@@ -7,6 +7,9 @@ import ./scores { Score }
 // tie on all three measures are all kept, with the fewest extra alarms first.
 pub fn best_tradeoffs(scores: [Score]) -> List<Score> {
   claim are_best_of(result, scores)
+  claim are_ranked(result)
+  claim result.is_empty() == scores.is_empty()
+  claim result.size == scores.count(score => not is_beaten(score, scores))
 
   ranked = scores.sorted_by(score => {
     (-score.catches, score.false_alarms, score.lateness, score.extra_alarms)
@@ -16,6 +19,10 @@ pub fn best_tradeoffs(scores: [Score]) -> List<Score> {
   // is compared with just one of each group of winners that tie.
   var best = List<Score>(), rivals = List<Score>()
   for done, score in ranked {
+    invariant are_ranked(best)
+      and every kept in best { done > 0 and rank(kept) <= rank(ranked[done - 1]) }
+    invariant best.is_empty() == (done == 0) and rivals.is_empty() == (done == 0)
+    invariant best.size == ranked[..done].count(seen => not is_beaten(seen, scores))
     invariant every rival in rivals { is_among(rival, ranked) }
     invariant every seen in ranked[..done] { is_among(seen, best) or is_beaten(seen, ranked) }
     invariant every seen in ranked[..done] {
@@ -61,4 +68,13 @@ spec fn is_among(score: Score, scores: [Score]) -> Bool {
 pub spec fn are_best_of(best: [Score], scores: [Score]) -> Bool {
   (every score in best { is_among(score, scores) and not is_beaten(score, scores) })
     and every score in scores { is_among(score, best) or is_beaten(score, scores) }
+}
+
+// Whether the scores are ordered by catches, false alarms, lateness and then extra alarms.
+pub spec fn are_ranked(scores: [Score]) -> Bool {
+  every j in 1..scores.size { rank(scores[j - 1]) <= rank(scores[j]) }
+}
+
+spec fn rank(score: Score) -> (Int, Int, Duration, Int) {
+  (-score.catches, score.false_alarms, score.lateness, score.extra_alarms)
 }
