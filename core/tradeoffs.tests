@@ -38,3 +38,9 @@ test "ties are all kept, with the fewest extra alarms first and otherwise in the
   scores = [scored(1.0, 5, 5m, 5, 3), scored(3.0, 5, 5m, 5), scored(2.0, 5, 5m, 5)]
   expect best_names(scores) == [3.0, 2.0, 1.0]
 }
+
+// Comparing each of these with all the others would run far past a test's time limit.
+test "a large sweep in which everything ties is picked over quickly" {
+  scores = List.filled_by(200_000, n => scored(F64(n), 5, 5m, 5))
+  expect best_tradeoffs(scores) == scores
+}

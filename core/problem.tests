@@ -1,0 +1,24 @@
+const noon = Moment.from_seconds(1_796_126_400)
+
+test "a refusal says what's wrong, and where" {
+  (problem, message) = each(
+    (Problem.nan_score(noon), "the score at 2026-12-01T12:00:00.000Z isn't a number"),
+    (
+      Problem.conflicting_scores(noon),
+      "there are two different scores at 2026-12-01T12:00:00.000Z",
+    ),
+    (Problem.backward_gap(noon), "the gap at 2026-12-01T12:00:00.000Z ends before it starts"),
+    (Problem.stale_at_once, "stale_after has to be more than 0"),
+    (Problem.no_data, "there are no scores outside the gaps"),
+    (Problem.nan_threshold, "a threshold isn't a number"),
+    (Problem.negative_hold(-2s), "the hold of -2s is negative"),
+    (Problem.negative_snooze(-2s), "the snooze of -2s is negative"),
+    (Problem.no_candidates, "there has to be at least one threshold, one hold and one snooze"),
+    (Problem.backward_window, "min_lead is more than max_lead"),
+    (Problem.endless_window, "the window is longer than a Duration can hold"),
+    (Problem.backward_incident("a"), "incident a ends before it starts"),
+    (Problem.repeated_incident("a"), "incident a is listed twice"),
+  )
+
+  expect "{problem}" == message
+}
