@@ -277,7 +277,4 @@ proof fn is_combined(candidates: Candidates, t: Size, h: Size, s: Size) {
   claim any listed in candidates.settings() { identical(listed, setting) }
 
   prove identical(with_hold(setting.threshold, setting.hold, candidates.snoozes)[s], setting)
-  prove any listed in with_threshold(setting.threshold, candidates.holds, candidates.snoozes) {
-    identical(listed, setting)
-  }
 }

@@ -34,14 +34,7 @@ pub fn runs_of(recording: Recording, threshold: F64) -> List<Run> {
   }
 
   var runs = List<Run>()
-  for i, reading in recording.readings {
-    invariant every run in runs { i > 0 and run.end <= recording.readings[i - 1].end }
-    invariant in_order(runs) and are_whole(runs)
-    invariant every run in runs { is_backed(run, recording.readings, threshold) }
-    invariant every done in 0..i {
-      any run in runs { includes(run, recording.readings[done], threshold) }
-    }
-
+  for reading in recording.readings {
     is_high = reading.score >= threshold
     if edit runs.last() is some(run) and run.end == reading.start and run.is_high == is_high {
       run.end = reading.end
@@ -71,23 +64,10 @@ pub fn alarms_of(runs: [Run], hold: Duration, snooze: Duration) -> List<Alarm> {
   var alarms = List<Alarm>()
   for done, run in runs {
     invariant every alarm in alarms {
-      any earlier in runs { confirms(earlier, alarm.start, hold) }
-    }
-
-    invariant every alarm in alarms {
-      if alarm.end is some(end) {
-        alarm.start < end and any earlier in runs { clears(earlier, end) }
-      }
-    }
-
-    invariant every alarm in alarms {
       done > 0
         and alarm.start < runs[done - 1].end
         and (alarm.end else alarm.start) < runs[done - 1].end
     }
-
-    invariant are_apart(alarms, snooze)
-    invariant every earlier in 0..done { is_heeded(runs[earlier], alarms, hold, snooze) }
 
     var start = run.start + hold
     if edit alarms.last() is some(previous) {

@@ -29,7 +29,6 @@ pub fn in_time_order(incidents: [Incident]) -> List<Incident> fails Problem {
 
   sorted = incidents.sorted_by(incident => incident.start)
   var ids = Set<Text>()
-  prove ids_differ(sorted) == ids_differ(incidents)
   for done, incident in sorted {
     invariant every id in ids {
       any i in 0..done { sorted[i].id == id }

@@ -88,10 +88,8 @@ fn readings_of(samples: [Sample], gaps: [Gap], stale_after: Duration) -> List<Re
   var readings = List<Reading>(), next_gap = 0
   readings.reserve(samples.size)
   for i, sample in samples {
-    invariant in_order(readings)
     invariant every reading in readings { i == samples.size or reading.end <= samples[i].at }
     invariant every g in 0..next_gap { i > 0 and gaps[g].end <= samples[i - 1].at }
-    invariant invent_nothing(readings, samples, gaps, stale_after)
 
     // A repeated sample leaves its time to the last of its copies.
     invariant every done in 0..i {
@@ -110,14 +108,9 @@ fn readings_of(samples: [Sample], gaps: [Gap], stale_after: Duration) -> List<Re
     if samples.get(i + 1) is some(next) { end = min(end, next.at) }
     if gaps.get(next_gap) is some(gap) { end = min(end, gap.start) }
 
+    // The gaps are sorted by their start, so no later one can cut this reading shorter.
     prove every at: Moment {
       if sample.at <= at < end { stands(sample, at, samples, gaps, stale_after) }
-    }
-
-    prove every at: Moment {
-      if stands(sample, at, samples, gaps, stale_after) {
-        at < end or (i + 1 < samples.size and samples[i + 1].at == sample.at)
-      }
     }
 
     // Nothing is left of a sample that's repeated, or inside a gap.

@@ -136,7 +136,6 @@ fn judge_alarms(
 
   var credits: List<Size?> = List.filled(alarms.size, none)
   for i, catcher in catchers {
-    invariant credits.size == alarms.size
     invariant credits.count(credit => credit is not none)
       == catchers[..i].count(earlier => earlier is not none)
     invariant every a, credit in credits {
@@ -145,12 +144,6 @@ fn judge_alarms(
 
     invariant every done in 0..i {
       if catchers[done] is some(a) { credits[a] == some(done) }
-    }
-
-    invariant every a, credit in credits {
-      if credit is some(at) {
-        at < incidents.size and is_useful(alarms[a], incidents[at], window)
-      }
     }
 
     if catcher is some(a) { credits[a] = i }

@@ -21,7 +21,6 @@ pub fn best_tradeoffs(scores: [Score]) -> List<Score> {
   for done, score in ranked {
     invariant are_ranked(best)
       and every kept in best { done > 0 and rank(kept) <= rank(ranked[done - 1]) }
-    invariant best.is_empty() == (done == 0) and rivals.is_empty() == (done == 0)
     invariant best.size == ranked[..done].count(seen => not is_beaten(seen, scores))
     invariant every rival in rivals { is_among(rival, ranked) }
     invariant every seen in ranked[..done] { is_among(seen, best) or is_beaten(seen, ranked) }

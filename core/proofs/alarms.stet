@@ -11,7 +11,6 @@ proof fn due_in_one_run(runs: [Run], readings: [Reading], at: Moment, setting: S
 
   claim any run in runs { confirms(run, at, setting.hold) }
 
-  prove was_seen(readings, at, setting.threshold, is_high: true)
   prove every run in runs {
     if run.is_high and run.start <= at < run.end { at - run.start >= setting.hold }
   } by {
@@ -27,8 +26,6 @@ pub proof fn rules_fix_the_alarms(a: [Alarm], b: [Alarm], readings: [Reading], s
   claim a == b
 
   agree_up_to(a, b, min(a.size, b.size), readings, setting)
-  if a.size > b.size { next_comes_no_later(a, b, b.size, readings, setting) }
-  if b.size > a.size { next_comes_no_later(b, a, a.size, readings, setting) }
 }
 
 proof fn agree_up_to(a: [Alarm], b: [Alarm], count: Int, readings: [Reading], setting: Setting) {
@@ -38,7 +35,11 @@ proof fn agree_up_to(a: [Alarm], b: [Alarm], count: Int, readings: [Reading], se
 
   if count > 0 {
     agree_up_to(a, b, count - 1, readings, setting)
+
+    // The next alarm in a is due, so b can't be later with its own.
     next_comes_no_later(a, b, count - 1, readings, setting)
+
+    // Nor can a be later than b. Both alarms then end at the next low score.
     next_comes_no_later(b, a, count - 1, readings, setting)
   }
 }

@@ -14,14 +14,6 @@ pub proof fn catches_leave_false_alarms(
     <= alarms.size
 
   count_by_alarm(catchers, alarms.size)
-  prove alarms.count(alarm => is_false(alarm, incidents, window))
-    == range_list(0, alarms.size)
-      .count(a => 0 <= a < alarms.size and is_false(alarms[a], incidents, window))
-  counts_overlap(
-    range_list(0, alarms.size),
-    a => is_taken(a, catchers),
-    a => 0 <= a < alarms.size and is_false(alarms[a], incidents, window),
-  )
 }
 
 spec fn is_taken(a: Int, catchers: [Size?]) -> Bool {
@@ -52,8 +44,6 @@ proof fn count_by_alarm(catchers: [Size?], alarm_count: Int) {
         a => is_taken(a, catchers),
         a => is_taken(a, earlier),
       )
-    } else {
-      count_same(range_list(0, alarm_count), a => is_taken(a, catchers), a => is_taken(a, earlier))
     }
   }
 }
@@ -94,13 +84,11 @@ proof fn stays_ahead(
       // The alarms so far are too early for the incidents that are left.
       count_by_alarm(other[..done], alarms.size)
       prove every a in 0..next + 1 { is_taken(a, other) == is_taken(a, other[..done]) }
-      prove taken_count(other, next + 1) == taken_count(other[..done], next + 1)
       prove taken_count(other[..done], next + 1) <= taken_count(other[..done], alarms.size)
       stays_ahead(catchers, other, done, next + 1, incidents, alarms, window)
     } else if next < alarms.size and is_useful(alarms[next], incidents[done], window) {
       // This is a catch, and the other assignment gains at most one by either count.
       prove takes_first_free(catchers, done, incidents, alarms, window)
-      prove catchers[done] is some(a) and a == next
       stays_ahead(catchers, other, done + 1, next + 1, incidents, alarms, window)
     } else {
       // This is a miss, so the alarms that are left are too late for the incidents so far.
