@@ -59,6 +59,7 @@ pub type Scorer {
 pub fn Scorer.new(take recording: Recording, incidents: [Incident], window: Window) -> Scorer
     fails Problem {
   claim never panics
+  claim terminates
   claim succeeds == (window.is_valid() and are_valid(incidents))
   claim if succeeds {
     is_permutation(result.incidents, incidents) and result.window == window
@@ -75,6 +76,7 @@ pub fn Scorer.new(take recording: Recording, incidents: [Incident], window: Wind
 // false alarms while being no worse on the others. Those with the most catches come first.
 pub fn Scorer.best(self, candidates: Candidates) -> List<Score> fails Problem {
   claim never panics
+  claim terminates
   claim succeeds == candidates.are_valid()
   claim if succeeds { are_best_of(result, @sweep(candidates)) }
   claim if succeeds { not result.is_empty() and are_ranked(result) }
@@ -85,6 +87,7 @@ pub fn Scorer.best(self, candidates: Candidates) -> List<Score> fails Problem {
 // Scores every candidate, in the order given. The snooze varies fastest, and the threshold slowest.
 pub fn Scorer.sweep(self, candidates: Candidates) -> List<Score> fails Problem {
   claim never panics
+  claim terminates
   claim succeeds == candidates.are_valid()
   claim if succeeds { @are_scores_of(result, candidates.settings()) }
 
@@ -126,6 +129,7 @@ pub fn Scorer.sweep(self, candidates: Candidates) -> List<Score> fails Problem {
 // Sums up how one setting would have done.
 pub fn Scorer.score(self, setting: Setting) -> Score fails Problem {
   claim never panics
+  claim terminates
   claim succeeds == setting.is_valid()
   claim if succeeds { identical(result, @replay(setting).score) }
 
@@ -137,6 +141,7 @@ pub fn Scorer.score(self, setting: Setting) -> Score fails Problem {
 // Scores one setting, and says what became of each incident and each alarm.
 pub fn Scorer.replay(self, setting: Setting) -> Report fails Problem {
   claim never panics
+  claim terminates
   claim fails == (setting.threshold.is_nan() or setting.hold < 0s or setting.snooze < 0s)
 
   // Each incident has one outcome, and a catch takes an alarm of its own that started in time.

@@ -19,6 +19,7 @@ pub type Recording { pub readonly readings: List<Reading> }
 pub fn Recording.new(samples: [Sample], gaps: [Gap], stale_after: Duration) -> Recording
     fails Problem {
   claim never panics
+  claim terminates
   claim if succeeds {
     every reading in result.readings {
       (every gap in gaps { not overlaps(reading, gap) })
