@@ -73,24 +73,68 @@ A year of scores, one a second, takes about 3 seconds and 1.7 GB to load and swe
 settings (bench/main.stet).
 
 ## What's proved
-For every input that's accepted:
-- Observed time is the sum of stretches that don't overlap each other or any gap, each of which
-  begins at a sample and lasts no longer than `stale_after`.
-- In a replay, each incident has exactly one outcome, and no alarm catches two incidents.
-- An alarm that catches an incident started inside its window, so it wasn't already ringing.
+These hold for every input. The claims are on `Recording.new` and `Recording.observed` in
+core/recording.stet, and on Scorer's functions in alarmscore.stet.
+
+**Data**
+- A recording has a sample's score at exactly the moments when that sample stands: until the next
+  sample or gap, and for `stale_after` at most. Nothing is lost, and nothing is made up.
+- Observed time is the total of those moments, so it has no part of a gap or of a stale score.
+
+**Alarms**
 - An alarm starts only after high scores for the whole hold, with no moment of data missing.
-- Only a low score ends an alarm. The next one starts after that, and after the snooze.
-- A replay never calls an alarm false if it started in an incident's window, or after that but by
-  the incident's end. It calls every other alarm false.
+- Whenever the hold has been met, an alarm is ringing, unless one's snooze is still running.
+- An alarm ends at the first low score, and at nothing else. The next one starts after that, and
+  after the snooze.
+- Only one list of alarms meets those three rules, and it's the one that `replay` gives.
+
+**Catches**
+- Each incident has exactly one outcome, and no alarm catches two incidents.
+- An alarm is marked as credited with an incident's id just if it's that incident's catch, and no
+  two alarms are credited with one id.
+- A catch started inside its window, so it wasn't already ringing. It's the first alarm there that
+  no earlier incident took, and an incident is missed only if there's none.
+- No other way of assigning the alarms would catch more incidents.
+- A miss is given the first reason that applies.
+- An alarm that isn't credited is extra if it started in an incident's window, or after that but by
+  the incident's end, and it names the earliest such incident. Every other alarm is false.
+
+**Scores**
+- A report's catches, misses, false alarms and extra alarms are the counts of its own outcomes and
+  verdicts.
+- Its `lateness` and `warning` are the averages given above, rounded toward 0 to a microsecond.
+  Lateness is never negative, or longer than the window.
+- `false_alarms_per_day` is the false alarms over the observed days, to about 1 part in 10^14.
+- `score` gives exactly the score of `replay`. `sweep` gives that score for every combination, in
+  order.
 - Of the scores that `sweep` gives, `best` returns those that no other beats, and only those.
+  There's always at least one. They're ordered by catches, false alarms, lateness and then extra
+  alarms.
+
+**Refusals**
+- `Recording` fails just if a score is NaN, a moment has two different scores, a gap ends before it
+  starts, `stale_after` isn't positive, or there's no data.
+- `Scorer` fails just if an id is repeated, an incident ends before it starts, or the window is
+  backward or longer than a Duration can hold.
+- A setting fails just if its threshold is NaN, or its hold or snooze is negative. `sweep` and
+  `best` fail just if a combination does, or there's none.
+- Each of the six calls in the table comes to an end, and none of them panics.
+
+### Where the proofs stop
+- They say nothing about time or memory, and a call can still run out of memory.
+- They take your input as true. A dropout that you don't declare counts as observed for
+  `stale_after`, and an alarm for an incident that you don't list may count as false.
+- No score stands at the very last moment that a Moment can hold.
+- `best` compares only the candidates that you give it, and compares lateness after rounding.
 
 ## What's only tested
-These are compared with a step-by-step model on random histories, whose steps are as short as a
-microsecond (tests/model.tests):
-- No valid sample is lost, and every alarm that's due starts and ends on time.
-- Each score's numbers, and that `sweep` tries every combination and agrees with `replay`.
-- The reason for a miss, and which alarms a report marks as credited or extra.
-- No other way of assigning the alarms would catch more incidents.
+- Which `Problem` a refusal gives, and its message.
+- That ties keep the order in which they were given: incidents that start together, which decides
+  who gets an alarm that both could take, and best settings that tie on everything.
+- That picking the best settings stays fast when many tie. Other speeds are only measured by hand.
+- The demo.
 
-Examples test which input is refused, the order of the best settings, and extreme times. Indexes and
-arithmetic that the compiler can't prove safe are checked at run time.
+A claim could misread a rule, so the tests check the proved rules too. tests/model.tests compares
+whole reports with a step-by-step model on random histories, whose steps are as short as a
+microsecond. tests/edges.tests tries a microsecond on each side of the edges of a window, hold,
+snooze and gap, and tests/extremes.tests tries the ends of the ranges of times.
