@@ -20,6 +20,12 @@ test "a sample at a gap's start is ignored, and one at its end is kept" {
   expect recording.readings == [reading(4, 9, 3.0)]
 }
 
+test "a sample inside a gap is ignored, even if it's NaN or its moment has another score" {
+  inside: List<Sample> = each([sample(2, 0.0 / 0.0)], [sample(3, 7.0), sample(3, 8.0)])
+  recording = Recording([sample(0, 1.0)] + inside + [sample(4, 2.0)], [gap(2, 4)], 5m)
+  expect recording.readings == [reading(0, 2, 1.0), reading(4, 9, 2.0)]
+}
+
 test "input may be unsorted and repeated, and gaps may be nested or empty" {
   samples = [sample(30, 3.0), sample(0, 1.0), sample(15, 2.0), sample(0, 1.0)]
   recording = Recording(samples, [gap(11, 12), gap(32, 32), gap(10, 20)], 5m)
