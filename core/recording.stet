@@ -34,7 +34,7 @@ pub fn Recording.new(samples: [Sample], gaps: [Gap], stale_after: Duration) -> R
   // Nothing is refused but input with no clear meaning, or with no data.
   claim succeeds
     == (stale_after > 0s
-      and are_clear(samples)
+      and are_clear_outside(samples, gaps)
       and (every gap in gaps { gap.start <= gap.end })
       and any sample in samples { stands(sample, sample.at, samples, gaps, stale_after) })
 
@@ -217,6 +217,18 @@ pub spec fn are_clear(samples: [Sample]) -> Bool {
   every a in samples {
     not a.score.is_nan() and every b in samples { a.at != b.at or a.score == b.score }
   }
+}
+
+// Whether every score outside the gaps is a number, and no moment outside them has two.
+pub spec fn are_clear_outside(samples: [Sample], gaps: [Gap]) -> Bool {
+  every a in samples {
+    is_in_gap(a.at, gaps)
+      or (not a.score.is_nan() and every b in samples { a.at != b.at or a.score == b.score })
+  }
+}
+
+pub spec fn is_in_gap(at: Moment, gaps: [Gap]) -> Bool {
+  any gap in gaps { gap.start <= at < gap.end }
 }
 
 spec fn in_time_order(samples: [Sample]) -> Bool {

@@ -26,6 +26,34 @@ test "a sample inside a gap is ignored, even if it's NaN or its moment has anoth
   expect recording.readings == [reading(0, 2, 1.0), reading(4, 9, 2.0)]
 }
 
+type Answer = accepted(List<Reading>) | refused(Problem)
+
+fn answer_for(samples: [Sample], gaps: [Gap]) -> Answer {
+  recording = Recording(samples, gaps, 3m) catch problem { return :refused(problem) }
+  :accepted(recording.readings)
+}
+
+// There are few minutes, so samples often share one, or lie at the edge of a gap.
+type Minute = Int where 0 <= it < 12
+type Mark = low | high | infinite | nan
+
+table value_of(mark: Mark) -> F64 {
+  :low      => 0.0
+  :high     => 1.0
+  :infinite => F64.infinity()
+  :nan      => 0.0 / 0.0
+}
+
+test "the samples inside gaps change neither the readings nor a refusal" (
+  points: List<(Minute, Mark)>,
+  outages: List<(Minute, Minute)>,
+) {
+  samples = points.map(((at, mark)) => sample(at, value_of(mark)))
+  gaps = outages.map(((a, b)) => gap(min(a, b), max(a, b)))
+  outside = samples.filter(kept => not gaps.any(outage => outage.start <= kept.at < outage.end))
+  expect answer_for(samples, gaps) == answer_for(outside, gaps)
+}
+
 test "input may be unsorted and repeated, and gaps may be nested or empty" {
   samples = [sample(30, 3.0), sample(0, 1.0), sample(15, 2.0), sample(0, 1.0)]
   recording = Recording(samples, [gap(11, 12), gap(32, 32), gap(10, 20)], 5m)
