@@ -28,10 +28,11 @@ SPEC.md is a short brief, and leaves these open. Each says what the package does
 
 ## Other rules
 - A gap includes its start but not its end. A window and an incident include both of their ends.
-- A sample inside a gap is ignored, and a score from before a gap doesn't come back after it.
+- A sample inside a gap is ignored, whatever its score. A score from before a gap doesn't come back
+  after it.
 - The last sample stands for `stale_after`, like any other. A gap can cut that short.
 - No score stands at the last moment that a Moment can hold, some 18,000 years from now.
-- A repeated sample is harmless, but two different scores for one moment are refused.
+- A repeated sample is harmless, but two different scores for a moment outside the gaps are refused.
 - Infinite scores and thresholds are allowed.
 - The score has to be still high at the moment when the hold has passed.
 - The hold runs during a snooze, so an alarm that's due starts as soon as the snooze ends.

@@ -49,8 +49,9 @@ demo/main.stet is a fuller program to start from, which tunes an alarm on a mont
 | `scorer.score(setting)` | Returns the score of one setting. |
 | `scorer.replay(setting)` | Adds a verdict on each alarm, and each incident's catch or the reason for its miss. |
 
-Samples, gaps and incidents may be in any order. Input with no clear meaning, such as a NaN score or
-an incident id that's listed twice, fails with a `Problem`. So does a recording with no data.
+Samples, gaps and incidents may be in any order. Input with no clear meaning, such as a NaN score
+outside the gaps or an incident id that's listed twice, fails with a `Problem`. So does a recording
+with no data.
 
 ## How it judges
 - **Data.** A score stands until the next sample or gap, and for `stale_after` at most. All other
@@ -112,8 +113,8 @@ core/recording.stet, and on Scorer's functions in alarmscore.stet.
   alarms.
 
 **Refusals**
-- `Recording` fails just if a score is NaN, a moment has two different scores, a gap ends before it
-  starts, `stale_after` isn't positive, or there's no data.
+- `Recording` fails just if a moment outside the gaps has a NaN score or two different scores, a gap
+  ends before it starts, `stale_after` isn't positive, or there's no data.
 - `Scorer` fails just if an id is repeated, an incident ends before it starts, or the window is
   backward or longer than a Duration can hold.
 - A setting fails just if its threshold is NaN, or its hold or snooze is negative. `sweep` and

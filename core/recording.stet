@@ -44,37 +44,38 @@ pub fn Recording.new(samples: [Sample], gaps: [Gap], stale_after: Duration) -> R
   }
 
   sorted_samples = samples.sorted_by(sample => sample.at)
-  check_scores(sorted_samples)
-
   sorted_gaps = gaps.filter(gap => gap.start < gap.end).sorted_by(gap => gap.start)
+  check_scores(sorted_samples, sorted_gaps)
+
   readings = readings_of(sorted_samples, sorted_gaps, stale_after)
   if readings.is_empty() { fail Problem.no_data }
   Recording { readings }
 }
 
 // NaN is below every threshold, so it would pass for quiet. And with two scores for one moment, the
-// answer would depend on the order of the samples.
-fn check_scores(sorted_samples: [Sample]) {
-  proved require in_time_order(sorted_samples)
-  claim succeeds == are_clear(sorted_samples)
+// answer would depend on the order of the samples. Neither matters inside a gap, where no score is
+// used.
+fn check_scores(samples: [Sample], gaps: [Gap]) {
+  proved require in_time_order(samples) and start_in_order(gaps)
+  claim succeeds == are_clear_outside(samples, gaps)
 
-  for i, sample in sorted_samples {
+  var next_gap = 0
+  for i, sample in samples {
+    invariant every g in 0..next_gap { i > 0 and gaps[g].end <= samples[i - 1].at }
+
+    while next_gap < gaps.size and gaps[next_gap].end <= sample.at { next_gap += 1 }
+    if gaps.get(next_gap) is some(gap) and gap.start <= sample.at { continue }
+
     if sample.score.is_nan() { fail Problem.nan_score(sample.at) }
-    if i > 0
-        and sorted_samples[i - 1].at == sample.at
-        and sorted_samples[i - 1].score != sample.score {
+    if i > 0 and samples[i - 1].at == sample.at and samples[i - 1].score != sample.score {
       fail Problem.conflicting_scores(sample.at)
     }
   }
 }
 
 fn readings_of(samples: [Sample], gaps: [Gap], stale_after: Duration) -> List<Reading> {
-  proved require in_time_order(samples) and are_clear(samples) and stale_after > 0s
-  proved require every gap in gaps { gap.start < gap.end }
-  proved require every j in 0..gaps.size {
-    every i in 0..j { gaps[i].start <= gaps[j].start }
-  }
-
+  proved require in_time_order(samples) and are_clear_outside(samples, gaps) and stale_after > 0s
+  proved require start_in_order(gaps) and every gap in gaps { gap.start < gap.end }
   claim in_order(result)
   claim lose_nothing(result, samples, gaps, stale_after)
   claim invent_nothing(result, samples, gaps, stale_after)
@@ -212,13 +213,6 @@ pub spec fn invent_nothing(
   }
 }
 
-// Whether every score is a number, and no moment has two.
-pub spec fn are_clear(samples: [Sample]) -> Bool {
-  every a in samples {
-    not a.score.is_nan() and every b in samples { a.at != b.at or a.score == b.score }
-  }
-}
-
 // Whether every score outside the gaps is a number, and no moment outside them has two.
 pub spec fn are_clear_outside(samples: [Sample], gaps: [Gap]) -> Bool {
   every a in samples {
@@ -234,5 +228,11 @@ pub spec fn is_in_gap(at: Moment, gaps: [Gap]) -> Bool {
 spec fn in_time_order(samples: [Sample]) -> Bool {
   every j in 0..samples.size {
     every i in 0..j { samples[i].at <= samples[j].at }
+  }
+}
+
+spec fn start_in_order(gaps: [Gap]) -> Bool {
+  every j in 0..gaps.size {
+    every i in 0..j { gaps[i].start <= gaps[j].start }
   }
 }

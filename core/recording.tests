@@ -54,6 +54,13 @@ test "the samples inside gaps change neither the readings nor a refusal" (
   expect answer_for(samples, gaps) == answer_for(outside, gaps)
 }
 
+// Searching all the gaps for each of these would run far past a test's time limit.
+test "many NaN scores, each in a gap of its own, are passed over quickly" {
+  samples = List.filled_by(400_000, n => sample(n, if n % 2 == 0 { 1.0 } else { 0.0 / 0.0 }))
+  gaps = List.filled_by(200_000, n => gap(2 * n + 1, 2 * n + 2))
+  expect Recording(samples, gaps, 5m).observed() == 200_000 * 1m
+}
+
 test "input may be unsorted and repeated, and gaps may be nested or empty" {
   samples = [sample(30, 3.0), sample(0, 1.0), sample(15, 2.0), sample(0, 1.0)]
   recording = Recording(samples, [gap(11, 12), gap(32, 32), gap(10, 20)], 5m)
@@ -70,6 +77,12 @@ test "input with no clear meaning is refused" {
   ) fails Problem.conflicting_scores(minute(3))
   expect Recording(one, [gap(5, 4)], 1m) fails Problem.backward_gap(minute(5))
   expect Recording(one, [], each(0s, -1m)) fails Problem.stale_at_once
+}
+
+test "a NaN just outside a gap is still refused" {
+  at = each(minute(2) - 1us, minute(4))
+  samples = [sample(0, 1.0), sample(3, 0.0 / 0.0), Sample { at, score: 0.0 / 0.0 }]
+  expect Recording(samples, [gap(2, 4)], 1m) fails Problem.nan_score(at)
 }
 
 test "a recording with no data is refused, and not taken for a quiet one" {
