@@ -109,8 +109,8 @@ core/recording.stet, and on Scorer's functions in alarmscore.stet.
 - `score` gives exactly the score of `replay`. `sweep` gives that score for every combination, in
   order.
 - Of the scores that `sweep` gives, `best` returns those that no other beats, and only those.
-  There's always at least one. They're ordered by catches, false alarms, lateness and then extra
-  alarms.
+  It returns as many as there are, and there's always at least one. They're ordered by catches,
+  false alarms, lateness and then extra alarms.
 
 **Refusals**
 - `Recording` fails just if a moment outside the gaps has a NaN score or two different scores, a gap

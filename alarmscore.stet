@@ -15,7 +15,7 @@ import ./core/reports {
   report_of,
 }
 import ./core/scores { is_daily_rate, score_of }
-import ./core/tradeoffs { are_best_of, are_ranked, best_tradeoffs }
+import ./core/tradeoffs { are_best_of, are_ranked, best_tradeoffs, unbeaten_count }
 
 pub type Problem = problem.Problem
 pub type Sample = recording.Sample
@@ -79,6 +79,7 @@ pub fn Scorer.best(self, candidates: Candidates) -> List<Score> fails Problem {
   claim terminates
   claim succeeds == candidates.are_valid()
   claim if succeeds { are_best_of(result, @sweep(candidates)) }
+  claim if succeeds { result.size == unbeaten_count(@sweep(candidates)) }
   claim if succeeds { not result.is_empty() and are_ranked(result) }
 
   best_tradeoffs(@sweep(candidates))

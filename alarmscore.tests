@@ -110,6 +110,12 @@ test "missing an incident never makes a setting look less late" {
   expect best.map(score => score.setting.threshold) == [5.0]
 }
 
+test "a candidate that's listed twice is among the best twice" {
+  scorer = Scorer(recording_of("000090000000"), [incident("a", 10, 11)], usual)
+  best = scorer.best(Candidates { thresholds: [5.0, 10.0, 5.0] })
+  expect best.map(score => score.setting.threshold) == [5.0, 5.0]
+}
+
 test "candidates that are missing or bad are refused" {
   scorer = Scorer(recording_of("0"), [], usual)
   expect scorer.best(Candidates { thresholds: [] }) fails Problem.no_candidates

@@ -9,7 +9,7 @@ pub fn best_tradeoffs(scores: [Score]) -> List<Score> {
   claim are_best_of(result, scores)
   claim are_ranked(result)
   claim result.is_empty() == scores.is_empty()
-  claim result.size == scores.count(score => not is_beaten(score, scores))
+  claim result.size == unbeaten_count(scores)
 
   ranked = scores.sorted_by(score => {
     (-score.catches, score.false_alarms, score.lateness, score.extra_alarms)
@@ -58,6 +58,10 @@ spec fn is_beaten(score: Score, scores: [Score]) -> Bool {
   any other in scores {
     gains_something(other, score) and not gains_something(score, other)
   }
+}
+
+pub spec fn unbeaten_count(scores: [Score]) -> Int {
+  scores.count(score => not is_beaten(score, scores))
 }
 
 spec fn is_among(score: Score, scores: [Score]) -> Bool {
