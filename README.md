@@ -56,10 +56,13 @@ with no data.
 ## How it judges
 - **Data.** A score stands until the next sample or gap, and for `stale_after` at most. All other
   time is without data. Set `stale_after` to the longest normal wait between samples, since a
-  dropout that you don't declare as a gap counts as observed for that long.
+  dropout that you don't declare as a gap counts as observed for that long. So does the time after
+  the last sample, which makes false alarms look rarer. If `stale_after` is long, declare a gap
+  from the end of your recording, as in `Gap { start: end, end: end + stale_after }`.
 - **Alarms.** An alarm starts once the score has been at or above the `threshold` for the `hold`,
   with no break in the data, and no sooner than the `snooze` after the previous alarm started. It
-  rings until a score is below the threshold.
+  rings until a score is below the threshold. Nothing is ringing when the recording begins, so begin
+  it well before the first incident's window, or a score that was high all along can earn a catch.
 - **Catches.** An incident's useful window runs from `max_lead` to `min_lead` before its start. The
   first alarm that *starts* in it is the catch, unless an earlier incident took that one. Use a
   negative `min_lead` if an alarm soon after the start still helps.
@@ -68,10 +71,12 @@ with no data.
 - **Lateness** is the time from a window's opening to the catch, averaged over all incidents, with a
   miss counted as the whole window. `warning` is how far ahead the catches came, on average.
 - **Best.** One setting beats another if it's better on catches, lateness or false alarms, and worse
-  on none. Settings that tie are all returned.
+  on none. Extra alarms don't count. Settings that tie are all returned.
 
-A year of scores, one a second, takes about 3 seconds and 1.7 GB to load and sweep with 1,000
-settings (bench/main.stet).
+A year of scores, one a second, takes about 3 seconds and 1.7 GB to load and sweep with 10
+thresholds, 10 holds and 10 snoozes (bench/main.stet). Each threshold reads all the scores, so 1,000
+thresholds take about 35 seconds. A hold or snooze costs more the more often the score crosses the
+threshold: on pure noise, the 10 by 10 by 10 sweep takes about 16 seconds.
 
 ## What's proved
 These hold for every input. The claims are on `Recording.new` and `Recording.observed` in
@@ -124,7 +129,11 @@ core/recording.stet, and on Scorer's functions in alarmscore.stet.
 ### Where the proofs stop
 - They say nothing about time or memory, and a call can still run out of memory.
 - They take your input as true. A dropout that you don't declare counts as observed for
-  `stale_after`, and an alarm for an incident that you don't list may count as false.
+  `stale_after`, as does the time after the last sample. An alarm for an incident that you don't
+  list may count as false.
+- "Already ringing" means in the replay. They can't tell whether the score was already high before
+  the recording began, or went high during a gap.
+- Where windows overlap, the assignment catches the most incidents, but another may be less late.
 - No score stands at the very last moment that a Moment can hold.
 - `best` compares only the candidates that you give it, and compares lateness after rounding.
 
@@ -132,7 +141,8 @@ core/recording.stet, and on Scorer's functions in alarmscore.stet.
 - Which `Problem` a refusal gives, and its message.
 - That ties keep the order in which they were given: incidents that start together, which decides
   who gets an alarm that both could take, and best settings that tie on everything.
-- That picking the best settings stays fast when many tie. Other speeds are only measured by hand.
+- That picking the best settings stays fast when many tie, and loading does when there are many
+  gaps. Other speeds are only measured by hand.
 - The demo.
 
 A claim could misread a rule, so the tests check the proved rules too. tests/model.tests compares

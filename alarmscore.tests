@@ -35,6 +35,14 @@ test "time without data doesn't dilute false alarms, whether or not it was decla
   expect Scorer(recording, [], usual).score(plain).false_alarms_per_day == 8.0
 }
 
+test "a gap from the end of the recording keeps the last score from counting as observed" {
+  samples = [sample(0, 9.0), sample(30, 0.0)]
+  stale_after = each(24h, Duration.from_seconds(Int.max_value()))
+  end = samples[1].at + 30m
+  recording = Recording(samples, [Gap { start: end, end: end + stale_after }], stale_after)
+  expect Scorer(recording, [], usual).score(plain).false_alarms_per_day == 24.0
+}
+
 test "an incident with no data before it is a miss" {
   score = Scorer(recording_of("000"), [incident("a", 500, 501)], usual).score(plain)
   expect score.catches == 0 and score.misses == 1
