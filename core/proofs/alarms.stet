@@ -56,5 +56,6 @@ proof fn next_comes_no_later(
   require 0 <= next < a.size, next <= b.size, every i in 0..next { a[i] == b[i] }
   claim next < b.size and b[next].start <= a[next].start
 
+  // The alarm is due, and none of the earlier ones is still ringing or snoozed then.
   prove is_ringing_or_snoozed(b, a[next].start, setting.snooze)
 }
