@@ -1,41 +1,15 @@
 # Notes
 
 ## Open questions
-SPEC.md is a short brief, and leaves these open. Each says what the package does today.
+Each says what the package does today.
 
-- **When does a recording end?** The package isn't told, so the last sample stands for
-  `stale_after`, unless a gap cuts that short. That time counts as observed, and can confirm a hold.
-  Three false alarms in ten minutes are 432 a day with a `stale_after` of a minute, 3 a day with one
-  of a day, and almost 0 with an endless one. `Recording` could require an end instead, which every
-  caller would have to add.
-- **Can an alarm earn a catch if nobody saw the score rise?** Yes. If the recording begins inside a
-  window, or data comes back there with the first high score, the alarm starts then. So a threshold
-  that's always exceeded can get a catch with no lateness and no false alarm, and be the only best
-  setting. Denying such catches would also deny real warnings from a detector that's just restarted.
-- **Can one alarm warn of two incidents?** No. If two start together, a setting that rings once
-  catches one, and a setting that flaps catches both, so the flapping one beats its snoozed twin.
-  The alternative is to credit an alarm to every incident whose window it starts in.
-- **Who gets an alarm that's in two windows?** The earlier incident, even if the later one would be
-  less late. So a slower setting can win: with windows of minutes 4 to 8 and 8 to 12, an alarm at 8
-  scores a lateness of 4 minutes, and the same alarm held until 9 scores 2.5. The alternative is the
-  least late of the assignments that catch the most.
-- **What is lateness?** It's how long after the useful window opened the alarm came, averaged over
-  all incidents, with a miss counted as the whole window. Averaged over the catches alone, it would
-  make a setting look worse for catching one more incident near the end of its window.
-- **Is an incident a miss if its window had no data?** Yes, since nobody was warned. The report
-  gives that as the reason, so that the owner can tell it from the detector's own failures. But one
-  moment of data in the window is enough for the reason to be `no_alarm`. An incident from before or
-  after the recording is a miss too.
-- **Is a repeated or late alarm for a real incident a false alarm?** No. It's counted apart, as an
-  extra alarm, which only breaks ties in the order of the best settings. So a setting that rings ten
-  times for an incident beats one that rings once, a minute later. Extra alarms could instead be a
-  fourth measure, which would keep both.
-- **When does a snooze begin?** When an alarm starts. It holds back new alarms, and never makes one
-  that's still ringing ring again. An alarm that a hold or a snooze delays into a window is a catch,
-  even if the score was high before that opened.
-- **Does losing data end an alarm?** No, however long the loss. Only a low score does. Otherwise a
-  stuck detector would earn a fresh catch each time that its data came back. The price is that a
-  real warning just after a long outage is missed, if the score before the outage was high too.
+- **May a choice use incidents from after its cut?** Yes. No later *score* affects it, but alarms
+  are judged over the whole history. So an alarm just before a cut isn't needless if it catches an
+  incident that starts after the cut, though nobody could have known that at the cut. Leaving out
+  the later incidents would count a good warning as a false alarm.
+- **Does a trial model the switch between settings?** No. A later score is that of a setting that
+  had been in use all along. So just after a cut, it can get a catch from an alarm before the cut,
+  which the previous round's setting might not have raised.
 
 ## Rules that must always hold
 1. An incident is credited at most once, however many alarms it causes, and one alarm is credited
@@ -46,9 +20,56 @@ SPEC.md is a short brief, and leaves these open. Each says what the package does
    confirm an alarm, and it doesn't clear one.
 4. Nobody is interrupted before the hold has passed, or during a snooze.
 5. Every alarm that has nothing to do with an incident is counted as false, and no other is.
-6. No setting is recommended if another beats it, and none is left out unless another beats it.
+6. No setting is among the best if another beats it, and none is left out unless another beats it.
+7. For one setting, the counts, observed time and ringing time of two adjoining periods add up to
+   those of the two joined.
+8. A choice fits its budget, and no candidate that fits beats it.
+9. No score at or after a cut changes what's chosen at that cut.
 
 ## Other rules
+### Settled by the owner
+- A recording has no declared end. Its last sample stands for `stale_after`, unless a gap cuts that
+  short. That time counts as observed, and can confirm a hold.
+- An alarm can earn a catch though nobody saw the score rise, as when the recording begins inside a
+  window, or data comes back there with the first high score.
+- One alarm can't warn of two incidents, even if they start together.
+- An alarm that's in two windows goes to the earlier incident, even if the later would be less late.
+- Lateness is how long after the useful window opened the alarm came, averaged over all incidents,
+  with a miss counted as the whole window.
+- An incident is a miss even if its window had no data, or lay outside the recording. The reason is
+  then `no_data`, but one moment of data in the window is enough to rule that reason out.
+- A repeated or late alarm for a real incident is extra, and not false. Among the best settings,
+  extra alarms only break ties in the order.
+- A snooze begins when an alarm starts. It holds back new alarms, and never makes one that's still
+  ringing ring again. An alarm that a hold or a snooze delays into a window is a catch.
+- Losing data doesn't end an alarm, however long the loss. Only a low score does.
+
+### Burden and periods
+- Needless alarms are the false ones and the extra ones. Ringing time is the observed time during
+  which any alarm rings, credited or not.
+- A period includes its start but not its end, and may reach past the recording. One that's empty,
+  backward or without observed time is refused.
+- Alarms are formed and judged over the whole history. An alarm then belongs to the period in which
+  it starts, and an incident to the one in which its window closes. A period's report, counts and
+  averages cover only those, and its observed and ringing time are cut to it.
+- An incident whose window closes outside the range of a Moment, or at its last moment, is in no
+  period. It still counts in the whole history.
+
+### Choices and trials
+- A candidate fits a budget if neither its needless alarms per observed day nor its ringing share is
+  above its limit. The figures are compared as its score gives them, with no tolerance.
+- A limit may be left out, 0, infinite or a share above 1. One that's negative or NaN is refused.
+- Of all the candidates that fit, the choice has the most catches, then the least lateness, the
+  fewest false alarms, the fewest extra alarms and the least ringing time, and then comes first in a
+  sweep. If none fits, that's an answer, and not a refusal.
+- A trial's round chooses on the time from the period's start to its cut, and scores that choice on
+  the time from there to the next cut or the period's end.
+- A trial needs a cut. Its cuts have to rise strictly, and lie strictly inside its period.
+- A trial is refused at the first cut with no observed time before it, none after it, or nothing
+  that fits, and the first of those reasons is given. Bad cuts, and a bad period or budget, are
+  refused before any round is played.
+
+### Details
 - A gap includes its start but not its end. A window and an incident include both of their ends.
 - A sample inside a gap is ignored, whatever its score. A score from before a gap doesn't come back
   after it.
