@@ -117,8 +117,10 @@ pub fn Scorer.sweep(self, candidates: Candidates) -> List<Score> fails Problem {
         setting = Setting { threshold, hold, snooze }
         proof is_combined(candidates, t, h, s)
         setting.check()
-        alarms = alarms_of(runs, hold, snooze)
-        scores.push(score_of(setting, alarms, @incidents, @window, @observed))
+        raised = alarms_of(runs, hold, snooze)
+        scores.push(
+          score_of(setting, raised.alarms, raised.ringing, @incidents, @window, @observed)
+        )
       }
     }
   }
@@ -135,8 +137,8 @@ pub fn Scorer.score(self, setting: Setting) -> Score fails Problem {
   claim if succeeds { identical(result, @replay(setting).score) }
 
   setting.check()
-  alarms = alarms_under(@recording, setting)
-  score_of(setting, alarms, @incidents, @window, @observed)
+  raised = alarms_under(@recording, setting)
+  score_of(setting, raised.alarms, raised.ringing, @incidents, @window, @observed)
 }
 
 // Scores one setting, and says what became of each incident and each alarm.
@@ -237,8 +239,8 @@ pub fn Scorer.replay(self, setting: Setting) -> Report fails Problem {
   }
 
   setting.check()
-  alarms = alarms_under(@recording, setting)
-  report_of(setting, alarms, @incidents, @window, @recording, @observed)
+  raised = alarms_under(@recording, setting)
+  report_of(setting, raised.alarms, raised.ringing, @incidents, @window, @recording, @observed)
 }
 
 // The claims above are written in terms of these definitions.

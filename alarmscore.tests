@@ -19,7 +19,23 @@ test "a score counts each alarm once" {
     false_alarms: 1,
     false_alarms_per_day: 40.0,
     extra_alarms: 3,
+    observed: 36m,
+    needless_alarms_per_day: 160.0,
+    ringing: 5m,
+    ringing_share: 5.0 / 36.0,
   }
+}
+
+test "ringing time leaves out a hold, a snooze and time without data" {
+  (chart, setting, ringing) = each(
+    ("0000", plain, 0s),
+    ("0999", plain, 3m),
+    ("099...990", plain, 4m),
+    ("09999.990", Setting { ..plain, hold: 3m }, 3m),
+    ("909999990", Setting { ..plain, snooze: 5m }, 4m),
+  )
+
+  expect Scorer(recording_of(chart), [], usual).score(setting).ringing == ringing
 }
 
 test "a detector that's stuck high catches nothing, even if its data comes and goes" {

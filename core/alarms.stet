@@ -12,6 +12,9 @@ pub data Setting { threshold: F64, hold: Duration = 0s, snooze: Duration = 0s }
 // One interruption. It ends at the next low score, and has no end if there never was one.
 pub data Alarm { start: Moment, end: Moment? }
 
+// A setting's alarms, and the observed time for which they rang.
+pub data Raised { alarms: List<Alarm>, ringing: Duration }
+
 // A stretch of unbroken data that stayed on one side of a threshold. It doesn't include its end.
 pub data Run { start: Moment, end: Moment, is_high: Bool }
 
@@ -46,22 +49,23 @@ pub fn runs_of(recording: Recording, threshold: F64) -> List<Run> {
   runs
 }
 
-pub fn alarms_of(runs: [Run], hold: Duration, snooze: Duration) -> List<Alarm> {
+// The ringing time is added up here, since a second pass over the runs would slow down a sweep.
+pub fn alarms_of(runs: [Run], hold: Duration, snooze: Duration) -> Raised {
   proved require in_order(runs) and hold >= 0s and snooze >= 0s
-  claim every alarm in result {
+  claim every alarm in result.alarms {
     any run in runs { confirms(run, alarm.start, hold) }
   }
 
-  claim every alarm in result {
+  claim every alarm in result.alarms {
     if alarm.end is some(end) {
       alarm.start < end and any run in runs { clears(run, end) }
     }
   }
 
-  claim are_apart(result, snooze)
-  claim every run in runs { is_heeded(run, result, hold, snooze) }
+  claim are_apart(result.alarms, snooze)
+  claim every run in runs { is_heeded(run, result.alarms, hold, snooze) }
 
-  var alarms = List<Alarm>()
+  var alarms = List<Alarm>(), ringing = 0s
   for done, run in runs {
     invariant every alarm in alarms {
       done > 0
@@ -73,26 +77,29 @@ pub fn alarms_of(runs: [Run], hold: Duration, snooze: Duration) -> List<Alarm> {
     if edit alarms.last() is some(previous) {
       if previous.end is none {
         // A high run here follows a loss of data, and the same alarm rings on through it.
-        if not run.is_high { previous.end = run.start }
+        if run.is_high { ringing += run.end - run.start } else { previous.end = run.start }
         continue
       }
 
       start = max(start, previous.start + snooze)
     }
 
-    if run.is_high and start < run.end { alarms.push(Alarm { start, end: none }) }
+    if run.is_high and start < run.end {
+      alarms.push(Alarm { start, end: none })
+      ringing += run.end - start
+    }
   }
 
-  alarms
+  Raised { alarms, ringing }
 }
 
 // The alarms that the recording would have caused under the setting.
-pub fn alarms_under(recording: Recording, setting: Setting) -> List<Alarm> {
+pub fn alarms_under(recording: Recording, setting: Setting) -> Raised {
   proved require setting.hold >= 0s and setting.snooze >= 0s
-  claim are_alarms_of(result, recording.readings, setting)
+  claim are_alarms_of(result.alarms, recording.readings, setting)
 
   runs = runs_of(recording, setting.threshold)
-  alarms = alarms_of(runs, setting.hold, setting.snooze)
+  raised = alarms_of(runs, setting.hold, setting.snooze)
   prove every at: Moment {
     if is_due(recording.readings, at, setting) {
       any run in runs { confirms(run, at, setting.hold) }
@@ -101,7 +108,7 @@ pub fn alarms_under(recording: Recording, setting: Setting) -> List<Alarm> {
     due_in_one_run(runs, recording.readings, at, setting)
   }
 
-  alarms
+  raised
 }
 
 // The claims above are written in terms of these definitions.

@@ -30,6 +30,7 @@ pub type Verdict = credited(Text) | extra(Text) | false_alarm
 pub fn report_of(
   setting: Setting,
   alarms: [Alarm],
+  ringing: Duration,
   incidents: [Incident],
   window: Window,
   recording: Recording,
@@ -48,7 +49,7 @@ pub fn report_of(
 
   catchers = catchers_of(incidents, alarms, window)
   report = Report {
-    score: score_of(setting, alarms, incidents, window, observed),
+    score: score_of(setting, alarms, ringing, incidents, window, observed),
     incidents: judge_incidents(incidents, alarms, catchers, window, recording),
     alarms: judge_alarms(incidents, alarms, catchers, window),
   }

@@ -25,11 +25,26 @@ pub data Score {
 
   // The alarms for a real incident that earned no catch, because they were repeats or too late.
   extra_alarms: Size,
+
+  // The package always sets the rest. They have defaults for callers that build a Score without
+  // them.
+
+  // The time that had data.
+  observed: Duration = 0s,
+
+  // The false alarms and the extra ones.
+  needless_alarms_per_day: F64 = 0.0,
+
+  // The observed time during which an alarm rang, credited or not, and its share of all of that
+  // time.
+  ringing: Duration = 0s,
+  ringing_share: F64 = 0.0,
 }
 
 pub fn score_of(
   setting: Setting,
   alarms: [Alarm],
+  ringing: Duration,
   incidents: [Incident],
   window: Window,
   observed: Duration,
@@ -98,6 +113,10 @@ pub fn score_of(
     false_alarms,
     false_alarms_per_day: per_day(false_alarms, observed),
     extra_alarms: alarms.size - catches - false_alarms,
+    observed,
+    needless_alarms_per_day: per_day(alarms.size - catches, observed),
+    ringing,
+    ringing_share: F64(ringing.micros()) / F64(observed.micros()),
   }
 }
 

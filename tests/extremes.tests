@@ -13,6 +13,7 @@ test "averages are exact even if their totals are too long for a Duration" {
   score = scorer.score(Setting { threshold: F64.infinity() })
   expect scorer.observed == forever and score.catches == 1 and score.warning == forever
   expect score.lateness.micros() == Int(i128(forever.micros()) * 99 / 100)
+  expect score.ringing == forever and score.ringing_share == 1.0
 }
 
 test "an endless hold never rings, and an endless snooze rings once" {
@@ -54,4 +55,5 @@ test "valid input of any size is scored" (
   expect best == [report.score]
   expect 0s <= report.score.lateness <= window.max_lead - window.min_lead
   expect report.score.false_alarms_per_day.is_finite()
+  expect 0.0 <= report.score.ringing_share <= 1.0
 }

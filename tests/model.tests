@@ -142,6 +142,10 @@ fn History.why_missed(self, incident: Incident, alarms: [Alarm]) -> Miss {
   }
 }
 
+fn daily(count: Int, observed: Duration) -> F64 {
+  F64(count * 24h.micros()) / F64(observed.micros())
+}
+
 // The package lets each incident choose an alarm. Here each alarm chooses an incident.
 fn History.report(self, setting: Setting) -> Report {
   raised = @alarms(setting)
@@ -183,6 +187,14 @@ fn History.report(self, setting: Setting) -> Report {
   }
 
   false_alarms = alarms.count(judged => judged.verdict is :false_alarm)
+  extra_alarms = alarms.count(judged => judged.verdict is :extra(_))
+  ticks = @observed_ticks()
+  observed = ticks.size * @scale.tick
+  ringing_ticks = ticks.count(at => {
+    raised.any(alarm => alarm.start <= at < (alarm.end else @scale.moment(999)))
+  })
+
+  ringing = ringing_ticks * @scale.tick
   score = Score {
     setting,
     catches: catchers.size,
@@ -190,8 +202,12 @@ fn History.report(self, setting: Setting) -> Report {
     lateness: if incidents.is_empty() { 0s } else { lateness / incidents.size },
     warning: if catchers.is_empty() { none } else { warning / catchers.size },
     false_alarms,
-    false_alarms_per_day: F64(false_alarms * 24h.micros()) / F64(@observed().micros()),
-    extra_alarms: alarms.count(judged => judged.verdict is :extra(_)),
+    false_alarms_per_day: daily(false_alarms, observed),
+    extra_alarms,
+    observed,
+    needless_alarms_per_day: daily(false_alarms + extra_alarms, observed),
+    ringing,
+    ringing_share: F64(ringing_ticks) / F64(ticks.size),
   }
 
   Report { score, incidents, alarms }
