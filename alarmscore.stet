@@ -5,8 +5,9 @@ pub module
 
 import ./core/alarms { alarms_of, alarms_under, are_alarms_of, are_apart, runs_of, was_seen }
 import ./core/incidents {
-  are_valid, ids_differ, in_order, in_time_order, is_useful, none_catches_more,
+  are_valid, closes_within, ids_differ, in_order, in_time_order, is_useful, none_catches_more,
 }
+import ./core/periods { is_within }
 import ./core/problem
 import ./core/recording
 import ./core/reports {
@@ -18,12 +19,14 @@ import ./core/scores { is_daily_rate, score_of }
 import ./core/tradeoffs { are_best_of, are_ranked, best_tradeoffs, unbeaten_count }
 
 pub type Problem = problem.Problem
+pub type TuningProblem = problem.TuningProblem
 pub type Sample = recording.Sample
 pub type Gap = recording.Gap
 pub type Reading = recording.Reading
 pub type Recording = recording.Recording
 pub type Incident = incidents.Incident
 pub type Window = incidents.Window
+pub type Period = periods.Period
 pub type Setting = alarms.Setting
 pub type Alarm = alarms.Alarm
 pub type Score = scores.Score
@@ -92,41 +95,7 @@ pub fn Scorer.sweep(self, candidates: Candidates) -> List<Score> fails Problem {
   claim succeeds == candidates.are_valid()
   claim if succeeds { @are_scores_of(result, candidates.settings()) }
 
-  var scores = List<Score>()
-  for t, threshold in candidates.thresholds {
-    invariant @are_scores_of(
-      scores,
-      combine(candidates.thresholds[..t], candidates.holds, candidates.snoozes),
-    )
-
-    runs = runs_of(@recording, threshold)
-    spec before_holds = settings_of(scores)
-    for h, hold in candidates.holds {
-      invariant @are_scores_of(
-        scores,
-        before_holds + with_threshold(threshold, candidates.holds[..h], candidates.snoozes),
-      )
-
-      spec before_snoozes = settings_of(scores)
-      for s, snooze in candidates.snoozes {
-        invariant @are_scores_of(
-          scores,
-          before_snoozes + with_hold(threshold, hold, candidates.snoozes[..s]),
-        )
-
-        setting = Setting { threshold, hold, snooze }
-        proof is_combined(candidates, t, h, s)
-        setting.check()
-        raised = alarms_of(runs, hold, snooze)
-        scores.push(
-          score_of(setting, raised.alarms, raised.ringing, @incidents, @window, @observed)
-        )
-      }
-    }
-  }
-
-  if scores.is_empty() { fail Problem.no_candidates }
-  scores
+  @sweep_over(candidates, none, @observed)
 }
 
 // Sums up how one setting would have done.
@@ -136,9 +105,7 @@ pub fn Scorer.score(self, setting: Setting) -> Score fails Problem {
   claim succeeds == setting.is_valid()
   claim if succeeds { identical(result, @replay(setting).score) }
 
-  setting.check()
-  raised = alarms_under(@recording, setting)
-  score_of(setting, raised.alarms, raised.ringing, @incidents, @window, @observed)
+  @score_over(setting, none, @observed)
 }
 
 // Scores one setting, and says what became of each incident and each alarm.
@@ -239,8 +206,100 @@ pub fn Scorer.replay(self, setting: Setting) -> Report fails Problem {
   }
 
   setting.check()
-  raised = alarms_under(@recording, setting)
+  raised = alarms_under(@recording, setting, none)
   report_of(setting, raised.alarms, raised.ringing, @incidents, @window, @recording, @observed)
+}
+
+// The next four calls are the same as those above, for one period. Alarms are still formed and
+// judged over the whole history. An alarm then belongs to the period in which it starts, and an
+// incident to the one in which its window closes.
+
+pub fn Scorer.best_in(self, period: Period, candidates: Candidates) -> List<Score>
+    fails Problem | TuningProblem {
+  best_tradeoffs(@sweep_in(period, candidates))
+}
+
+pub fn Scorer.sweep_in(self, period: Period, candidates: Candidates) -> List<Score>
+    fails Problem | TuningProblem {
+  @sweep_over(candidates, period, @observed_time(period))
+}
+
+pub fn Scorer.score_in(self, period: Period, setting: Setting) -> Score
+    fails Problem | TuningProblem {
+  @score_over(setting, period, @observed_time(period))
+}
+
+pub fn Scorer.replay_in(self, period: Period, setting: Setting) -> Report
+    fails Problem | TuningProblem {
+  score = @score_in(period, setting)
+  whole = @replay(setting)
+  Report {
+    score,
+    incidents: whole.incidents.filter(judged => closes_within(judged.incident, period, @window)),
+    alarms: whole.alarms.filter(judged => is_within(judged.alarm.start, period)),
+  }
+}
+
+// Refuses a period that has no observed time to measure against.
+fn Scorer.observed_time(self, period: Period) -> Duration fails TuningProblem {
+  period.check()
+  observed = @recording.observed_in(period)
+  if observed == 0s { fail TuningProblem.unobserved_period }
+  observed
+}
+
+fn Scorer.score_over(self, setting: Setting, period: Period?, observed: Duration) -> Score
+    fails Problem {
+  proved require observed > 0s
+
+  setting.check()
+  raised = alarms_under(@recording, setting, period)
+  score_of(setting, raised.alarms, raised.ringing, @incidents, @window, period, observed)
+}
+
+fn Scorer.sweep_over(
+  self,
+  candidates: Candidates,
+  period: Period?,
+  observed: Duration,
+) -> List<Score> fails Problem {
+  proved require observed > 0s
+
+  var scores = List<Score>()
+  for t, threshold in candidates.thresholds {
+    invariant @are_scores_of(
+      scores,
+      combine(candidates.thresholds[..t], candidates.holds, candidates.snoozes),
+    )
+
+    runs = runs_of(@recording, threshold)
+    spec before_holds = settings_of(scores)
+    for h, hold in candidates.holds {
+      invariant @are_scores_of(
+        scores,
+        before_holds + with_threshold(threshold, candidates.holds[..h], candidates.snoozes),
+      )
+
+      spec before_snoozes = settings_of(scores)
+      for s, snooze in candidates.snoozes {
+        invariant @are_scores_of(
+          scores,
+          before_snoozes + with_hold(threshold, hold, candidates.snoozes[..s]),
+        )
+
+        setting = Setting { threshold, hold, snooze }
+        proof is_combined(candidates, t, h, s)
+        setting.check()
+        raised = alarms_of(runs, hold, snooze, period)
+        scores.push(
+          score_of(setting, raised.alarms, raised.ringing, @incidents, @window, period, observed)
+        )
+      }
+    }
+  }
+
+  if scores.is_empty() { fail Problem.no_candidates }
+  scores
 }
 
 // The claims above are written in terms of these definitions.

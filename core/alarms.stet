@@ -2,6 +2,7 @@
 
 part proofs/alarms
 
+import ./periods { Period, time_within }
 import ./problem { Problem }
 import ./recording { Reading, Recording }
 
@@ -12,7 +13,7 @@ pub data Setting { threshold: F64, hold: Duration = 0s, snooze: Duration = 0s }
 // One interruption. It ends at the next low score, and has no end if there never was one.
 pub data Alarm { start: Moment, end: Moment? }
 
-// A setting's alarms, and the observed time for which they rang.
+// All of a setting's alarms, and the observed time for which they rang in some period.
 pub data Raised { alarms: List<Alarm>, ringing: Duration }
 
 // A stretch of unbroken data that stayed on one side of a threshold. It doesn't include its end.
@@ -50,7 +51,7 @@ pub fn runs_of(recording: Recording, threshold: F64) -> List<Run> {
 }
 
 // The ringing time is added up here, since a second pass over the runs would slow down a sweep.
-pub fn alarms_of(runs: [Run], hold: Duration, snooze: Duration) -> Raised {
+pub fn alarms_of(runs: [Run], hold: Duration, snooze: Duration, period: Period?) -> Raised {
   proved require in_order(runs) and hold >= 0s and snooze >= 0s
   claim every alarm in result.alarms {
     any run in runs { confirms(run, alarm.start, hold) }
@@ -77,7 +78,12 @@ pub fn alarms_of(runs: [Run], hold: Duration, snooze: Duration) -> Raised {
     if edit alarms.last() is some(previous) {
       if previous.end is none {
         // A high run here follows a loss of data, and the same alarm rings on through it.
-        if run.is_high { ringing += run.end - run.start } else { previous.end = run.start }
+        if run.is_high {
+          ringing += time_within(run.start, run.end, period)
+        } else {
+          previous.end = run.start
+        }
+
         continue
       }
 
@@ -86,7 +92,7 @@ pub fn alarms_of(runs: [Run], hold: Duration, snooze: Duration) -> Raised {
 
     if run.is_high and start < run.end {
       alarms.push(Alarm { start, end: none })
-      ringing += run.end - start
+      ringing += time_within(start, run.end, period)
     }
   }
 
@@ -94,12 +100,12 @@ pub fn alarms_of(runs: [Run], hold: Duration, snooze: Duration) -> Raised {
 }
 
 // The alarms that the recording would have caused under the setting.
-pub fn alarms_under(recording: Recording, setting: Setting) -> Raised {
+pub fn alarms_under(recording: Recording, setting: Setting, period: Period?) -> Raised {
   proved require setting.hold >= 0s and setting.snooze >= 0s
   claim are_alarms_of(result.alarms, recording.readings, setting)
 
   runs = runs_of(recording, setting.threshold)
-  raised = alarms_of(runs, setting.hold, setting.snooze)
+  raised = alarms_of(runs, setting.hold, setting.snooze, period)
   prove every at: Moment {
     if is_due(recording.readings, at, setting) {
       any run in runs { confirms(run, at, setting.hold) }

@@ -3,7 +3,7 @@ import ./helpers { alarm, recording_of }
 fn alarms_in(chart: Str, hold: Duration = 0s, snooze: Duration = 0s) -> List<Alarm> {
   require hold >= 0s and snooze >= 0s
 
-  alarms_of(runs_of(recording_of(chart), 5.0), hold, snooze).alarms
+  alarms_of(runs_of(recording_of(chart), 5.0), hold, snooze, period: none).alarms
 }
 
 test "an alarm rings from a score that reaches the threshold until one that doesn't" {

@@ -3,6 +3,7 @@
 part proofs/incidents
 
 import ./alarms { Alarm }
+import ./periods { Period }
 import ./problem { Problem }
 
 // An incident includes both its start and its end, so it may be a single moment.
@@ -103,6 +104,13 @@ pub fn causes_of(incidents: [Incident], alarms: [Alarm], window: Window) -> List
   }
 
   causes
+}
+
+// An incident belongs to the period in which its window closes. That time isn't worked out, since
+// it may be outside the range of a Moment.
+pub fn closes_within(incident: Incident, period: Period?, window: Window) -> Bool {
+  bounds = period else return true
+  incident.start - bounds.end < window.min_lead <= incident.start - bounds.start
 }
 
 // Whether the incident has ended, and its window has closed.

@@ -34,3 +34,17 @@ pub Problem is Shown {
     }
   }
 }
+
+// The ways in which a period can be refused. These aren't cases of Problem, since a caller may
+// match every one of those.
+pub type TuningProblem = backward_period | empty_period | unobserved_period
+
+pub TuningProblem is Shown {
+  fn text(self) -> Text {
+    match self {
+      :backward_period => "the period ends before it starts"
+      :empty_period => "the period ends when it starts"
+      :unobserved_period => "the period has no observed time"
+    }
+  }
+}

@@ -22,3 +22,13 @@ test "a refusal says what's wrong, and where" {
 
   expect "{problem}" == message
 }
+
+test "so does a refusal while tuning" {
+  (problem, message) = each(
+    (TuningProblem.backward_period, "the period ends before it starts"),
+    (TuningProblem.empty_period, "the period ends when it starts"),
+    (TuningProblem.unobserved_period, "the period has no observed time"),
+  )
+
+  expect "{problem}" == message
+}

@@ -1,5 +1,6 @@
 // Works out when the detector had data, and what its score was then.
 
+import ./periods { Period, time_within }
 import ./problem { Problem }
 
 pub data Sample { at: Moment, score: F64 }
@@ -135,6 +136,14 @@ pub fn Recording.observed(self) -> Duration {
 
     total += reading.end - reading.start
   }
+
+  total
+}
+
+// The time in the period that had data.
+pub fn Recording.observed_in(self, period: Period) -> Duration {
+  var total = 0s
+  for reading in @readings { total += time_within(reading.start, reading.end, period) }
 
   total
 }

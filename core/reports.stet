@@ -49,7 +49,7 @@ pub fn report_of(
 
   catchers = catchers_of(incidents, alarms, window)
   report = Report {
-    score: score_of(setting, alarms, ringing, incidents, window, observed),
+    score: score_of(setting, alarms, ringing, incidents, window, none, observed),
     incidents: judge_incidents(incidents, alarms, catchers, window, recording),
     alarms: judge_alarms(incidents, alarms, catchers, window),
   }

@@ -2,9 +2,10 @@
 
 import ./alarms { Alarm, Setting }
 import ./incidents {
-  Incident, Window, catchers_of, catches_leave_false_alarms, causes_of, explains, in_order,
-  is_useful, start_in_order,
+  Incident, Window, catchers_of, catches_leave_false_alarms, causes_of, closes_within, explains,
+  in_order, is_useful, start_in_order,
 }
+import ./periods { Period, is_within }
 
 pub data Score {
   setting: Setting,
@@ -41,12 +42,15 @@ pub data Score {
   ringing_share: F64 = 0.0,
 }
 
+// The alarms and the incidents are those of the whole history, and `ringing` and `observed` are the
+// period's.
 pub fn score_of(
   setting: Setting,
   alarms: [Alarm],
   ringing: Duration,
   incidents: [Incident],
   window: Window,
+  period: Period?,
   observed: Duration,
 ) -> Score {
   proved require in_order(incidents) and start_in_order(alarms)
@@ -79,45 +83,48 @@ pub fn score_of(
   claim 0s <= result.lateness <= window.max_lead - window.min_lead
   claim is_daily_rate(result.false_alarms_per_day, result.false_alarms, observed)
 
-  var catches: Size = 0, total_warning: i128 = 0
+  // A catch and its alarm may be in different periods, so they're counted separately.
+  var catches: Size = 0, credited: Size = 0, total_warning: i128 = 0
   for i, catcher in catchers_of(incidents, alarms, window) {
-    invariant catches == chosen[..i].count(earlier => earlier is not none)
-    invariant total_warning == range_list(0, i).sum(j => warning_at(j, chosen, incidents, alarms))
-    invariant range_list(0, i).sum(j => lateness_at(j, chosen, incidents, alarms, window))
-      == i * window.max_lead.micros() - total_warning - (i - catches) * window.min_lead.micros()
-    invariant catches * window.min_lead.micros()
-      <= total_warning
-      <= catches * window.max_lead.micros()
-    invariant catches <= incidents[..i].count(incident => {
-      any alarm in alarms { is_useful(alarm, incident, window) }
-    })
-
     a = catcher else continue
-    catches += 1
-    total_warning += (incidents[i].start - alarms[a].start).micros()
+    if is_within(alarms[a].start, period) { credited += 1 }
+    if closes_within(incidents[i], period, window) {
+      catches += 1
+      total_warning += (incidents[i].start - alarms[a].start).micros()
+    }
   }
 
-  misses = incidents.size - catches
-  total_lateness = i128(incidents.size) * window.max_lead.micros()
+  incident_count = incidents.count(incident => closes_within(incident, period, window))
+  misses = incident_count - catches
+  total_lateness = i128(incident_count) * window.max_lead.micros()
     - total_warning
     - i128(misses) * window.min_lead.micros()
 
-  false_alarms = causes_of(incidents, alarms, window).count(cause => cause is none)
-  proof catches_leave_false_alarms(chosen, incidents, alarms, window)
+  started = started_within(alarms, period)
+  needless_alarms = started.size - credited
+  false_alarms = causes_of(incidents, started, window).count(cause => cause is none)
   Score {
     setting,
     catches,
     misses,
-    lateness: mean(total_lateness, incidents.size) else 0s,
+    lateness: mean(total_lateness, incident_count) else 0s,
     warning: mean(total_warning, catches),
     false_alarms,
     false_alarms_per_day: per_day(false_alarms, observed),
-    extra_alarms: alarms.size - catches - false_alarms,
+    extra_alarms: needless_alarms - false_alarms,
     observed,
-    needless_alarms_per_day: per_day(alarms.size - catches, observed),
+    needless_alarms_per_day: per_day(needless_alarms, observed),
     ringing,
     ringing_share: F64(ringing.micros()) / F64(observed.micros()),
   }
+}
+
+fn started_within(alarms: [Alarm], period: Period?) -> [Alarm] {
+  proved require start_in_order(alarms)
+
+  bounds = period else return alarms
+  before_end = alarms[..alarms.partition_point(alarm => alarm.start < bounds.end)]
+  before_end[before_end.partition_point(alarm => alarm.start < bounds.start)..]
 }
 
 fn per_day(count: Size, observed: Duration) -> F64 {

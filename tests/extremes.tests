@@ -1,6 +1,6 @@
 // Tries the ends of the ranges of times and scores.
 
-import alarmscore { Candidates, Gap, Incident, Recording, Sample, Scorer, Setting, Window }
+import alarmscore { Candidates, Gap, Incident, Period, Recording, Sample, Scorer, Setting, Window }
 
 const forever = Duration.from_seconds(Int.max_value())
 const first = Moment.epoch() - forever
@@ -26,6 +26,18 @@ test "an endless hold never rings, and an endless snooze rings once" {
 test "no score stands at the last moment that a Moment can hold" {
   expect Recording([Sample { at: last - 1us, score: 1.0 }], [], 1h).observed() == 1us
   expect Recording([Sample { at: last, score: 1.0 }], [], 1h) fails :no_data
+}
+
+test "an incident whose window closes outside the range of a Moment is in no period" {
+  (start, lead) = each((first, 1us), (last, 0s), (last, -1us))
+  recording = Recording([Sample { at: first, score: 0.0 }], [], forever)
+  scorer = Scorer(recording, [Incident { id: "a", start, end: start }], Window {
+    max_lead: lead,
+    min_lead: lead,
+  })
+
+  expect scorer.score(Setting { threshold: 1.0 }).misses == 1
+  expect scorer.score_in(Period { start: first, end: last }, Setting { threshold: 1.0 }).misses == 0
 }
 
 test "valid input of any size is scored" (

@@ -2,8 +2,8 @@
 // The model is written from SPEC.md and NOTES.md, and calls nothing of the package's.
 
 import alarmscore {
-  Alarm, Candidates, Gap, Incident, JudgedAlarm, JudgedIncident, Miss, Outcome, Problem, Recording,
-  Report, Sample, Score, Scorer, Setting, Verdict, Window,
+  Alarm, Candidates, Gap, Incident, JudgedAlarm, JudgedIncident, Miss, Outcome, Period, Problem,
+  Recording, Report, Sample, Score, Scorer, Setting, TuningProblem, Verdict, Window,
 }
 import random
 
@@ -90,6 +90,13 @@ fn History.observed_ticks(self) -> List<Moment> {
   List.filled_by(horizon, n => @scale.moment(n)).filter(at => @score_at(at) is not none)
 }
 
+fn History.ticks_in(self, period: Period) -> List<Moment> {
+  @observed_ticks().filter(at => period.start <= at < period.end)
+}
+
+// This is long enough to hold every alarm, and the close of every window.
+fn History.all_time(self) -> Period { Period { start: @scale.moment(-99), end: @scale.moment(99) } }
+
 fn History.observed(self) -> Duration { @observed_ticks().size * @scale.tick }
 
 fn History.alarms(self, setting: Setting) -> List<Alarm> {
@@ -147,7 +154,7 @@ fn daily(count: Int, observed: Duration) -> F64 {
 }
 
 // The package lets each incident choose an alarm. Here each alarm chooses an incident.
-fn History.report(self, setting: Setting) -> Report {
+fn History.report(self, setting: Setting, period: Period) -> Report {
   raised = @alarms(setting)
   in_order = @incidents.sorted_by(incident => incident.start)
   var catchers = Map<Text, Alarm>(), alarms = List<JudgedAlarm>()
@@ -169,11 +176,11 @@ fn History.report(self, setting: Setting) -> Report {
       :false_alarm
     }
 
-    alarms.push(JudgedAlarm { alarm, verdict })
+    if period.start <= alarm.start < period.end { alarms.push(JudgedAlarm { alarm, verdict }) }
   }
 
   var incidents = List<JudgedIncident>(), lateness = 0s, warning = 0s
-  for incident in in_order {
+  for incident in in_order.filter(listed => period.start <= @closes(listed) < period.end) {
     outcome: Outcome = if catchers.get(incident.id) is some(alarm) {
       lateness += alarm.start - @opens(incident)
       warning += incident.start - alarm.start
@@ -186,9 +193,10 @@ fn History.report(self, setting: Setting) -> Report {
     incidents.push(JudgedIncident { incident, outcome })
   }
 
+  catches = incidents.count(judged => judged.outcome is :caught(_))
   false_alarms = alarms.count(judged => judged.verdict is :false_alarm)
   extra_alarms = alarms.count(judged => judged.verdict is :extra(_))
-  ticks = @observed_ticks()
+  ticks = @ticks_in(period)
   observed = ticks.size * @scale.tick
   ringing_ticks = ticks.count(at => {
     raised.any(alarm => alarm.start <= at < (alarm.end else @scale.moment(999)))
@@ -197,10 +205,10 @@ fn History.report(self, setting: Setting) -> Report {
   ringing = ringing_ticks * @scale.tick
   score = Score {
     setting,
-    catches: catchers.size,
+    catches,
     misses: incidents.count(judged => judged.outcome is :missed(_)),
     lateness: if incidents.is_empty() { 0s } else { lateness / incidents.size },
-    warning: if catchers.is_empty() { none } else { warning / catchers.size },
+    warning: if catches == 0 { none } else { warning / catches },
     false_alarms,
     false_alarms_per_day: daily(false_alarms, observed),
     extra_alarms,
@@ -229,7 +237,7 @@ test "replays, sweeps and the best settings agree with the model" (seed: u32) {
     for hold in candidates.holds {
       for snooze in candidates.snoozes {
         setting = Setting { threshold, hold, snooze }
-        report = history.report(setting)
+        report = history.report(setting, history.all_time())
         expect scorer.replay(setting) == report
         scores.push(report.score)
       }
@@ -238,7 +246,72 @@ test "replays, sweeps and the best settings agree with the model" (seed: u32) {
 
   expect scorer.sweep(candidates) == scores
 
-  best = scorer.best(candidates)
+  expect_best_of(scores, scorer.best(candidates))
+}
+
+fn settings_of(candidates: Candidates) -> List<Setting> {
+  candidates.thresholds.flat_map(threshold => {
+    candidates.holds.flat_map(hold => candidates.snoozes.map(snooze => Setting {
+      threshold,
+      hold,
+      snooze,
+    }))
+  })
+}
+
+// A tick from a little before a history to a little after it.
+type Tick = Int where -6 <= it <= horizon + 6
+
+fn Scale.period(self, start: Int, end: Int) -> Period {
+  Period { start: @moment(start), end: @moment(end) }
+}
+
+test "periods agree with the model" (seed: u32, a: Tick, b: Tick) {
+  history = history_of(seed, each(scales))
+  scorer = history.scorer() catch :no_data { return }
+  candidates = candidates_of(history.scale.tick)
+  period = history.scale.period(min(a, b), max(a, b) + 1)
+  if history.ticks_in(period).is_empty() {
+    expect scorer.sweep_in(period, candidates) fails TuningProblem.unobserved_period
+    return
+  }
+
+  var scores = List<Score>()
+  for setting in settings_of(candidates) {
+    report = history.report(setting, period)
+    expect scorer.replay_in(period, setting) == report
+    scores.push(report.score)
+  }
+
+  expect scorer.sweep_in(period, candidates) == scores
+  expect_best_of(scores, scorer.best_in(period, candidates))
+}
+
+test "adjoining periods add up, wherever they meet" (seed: u32) {
+  history = history_of(seed, each(scales))
+  scorer = history.scorer() catch :no_data { return }
+  candidates = candidates_of(history.scale.tick)
+  whole = scorer.sweep(candidates)
+  for cut in 0..horizon {
+    before = scorer.sweep_in(history.scale.period(-99, cut), candidates) catch :unobserved_period {
+      continue
+    }
+
+    after = scorer.sweep_in(history.scale.period(cut, 99), candidates) catch :unobserved_period {
+      continue
+    }
+
+    for i, joined in whole {
+      (a, b) = (before[i], after[i])
+      expect a.catches + b.catches == joined.catches and a.misses + b.misses == joined.misses
+      expect a.false_alarms + b.false_alarms == joined.false_alarms
+      expect a.extra_alarms + b.extra_alarms == joined.extra_alarms
+      expect a.observed + b.observed == joined.observed and a.ringing + b.ringing == joined.ringing
+    }
+  }
+}
+
+fn expect_best_of(scores: [Score], best: [Score]) {
   expect not best.is_empty()
   for score in scores {
     no_worse = scores.filter(other => is_no_worse(other, score))

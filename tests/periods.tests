@@ -1,0 +1,85 @@
+// Scores a part of a history.
+
+import alarmscore {
+  Alarm, Candidates, Gap, JudgedAlarm, Period, Problem, Scorer, Setting, TuningProblem,
+}
+import ./hours { hour, hourly, hours, incident, scores }
+
+const plain = Setting { threshold: 1.0 }
+
+fn false_alarm(start: Int, end: Int) -> JudgedAlarm {
+  JudgedAlarm { alarm: Alarm { start: hour(start), end: hour(end) }, verdict: :false_alarm }
+}
+
+test "an alarm rings on into the next period, and earns no catch there" {
+  scorer = hourly(scores([20, 21, 22, 23, 24, 25, 26, 27]), [incident(28, 29)])
+  first = scorer.replay_in(hours(0, 24), plain)
+  expect first.incidents.is_empty() and first.alarms == [false_alarm(20, 28)]
+  expect first.score.false_alarms == 1 and first.score.ringing == 4h
+
+  second = scorer.replay_in(hours(24, 48), plain)
+  expect second.alarms.is_empty() and second.score.ringing == 4h and second.score.misses == 1
+  expect second.incidents.map(judged => judged.outcome) == [:missed(:already_ringing)]
+}
+
+test "a snooze carries into a period" {
+  scorer = hourly(scores([22, 25, 26, 27, 28, 29]))
+  report = scorer.replay_in(hours(24, 48), Setting { ..plain, snooze: 6h })
+  expect report.alarms == [false_alarm(28, 30)]
+  expect report.score.false_alarms == 1 and report.score.ringing == 2h
+}
+
+test "a hold carries into a period" {
+  report = hourly(scores([22, 23, 24, 25])).replay_in(hours(24, 48), Setting { ..plain, hold: 3h })
+  expect report.alarms == [false_alarm(25, 26)] and report.score.ringing == 1h
+}
+
+test "a catch and its alarm can be in different periods" {
+  scorer = hourly(scores([23]), [incident(25, 26)])
+  first = scorer.replay_in(hours(0, 24), plain)
+  expect first.incidents.is_empty()
+  expect first.alarms.map(judged => judged.verdict) == [:credited("at 25")]
+  expect first.score.catches == 0 and first.score.needless_alarms_per_day == 0.0
+  expect first.score.false_alarms == 0 and first.score.extra_alarms == 0
+
+  second = scorer.replay_in(hours(24, 48), plain)
+  expect second.alarms.is_empty() and second.score.extra_alarms == 0
+  expect second.score.catches == 1 and second.score.lateness == 1h and second.score.warning == 2h
+}
+
+test "only observed time counts, in a period that reaches past the recording" {
+  scorer =
+    hourly(scores(List.filled_by(12, n => 10 + n)), gaps: [Gap { start: hour(12), end: hour(18) }])
+  score = scorer.score_in(hours(-100, 30), plain)
+  expect score.observed == 24h and score.needless_alarms_per_day == 1.0
+  expect score.ringing == 6h and score.ringing_share == 0.25
+}
+
+type Call = score | replay | sweep | best
+
+fn ask(scorer: Scorer, call: Call, period: Period) {
+  match call {
+    :score => _ = scorer.score_in(period, plain)
+    :replay => _ = scorer.replay_in(period, plain)
+    :sweep => _ = scorer.sweep_in(period, Candidates { thresholds: [1.0] })
+    :best => _ = scorer.best_in(period, Candidates { thresholds: [1.0] })
+  }
+}
+
+test "a period that's empty, backward or without observed time is refused" {
+  call = each(Call.all)
+  scorer =
+    hourly(scores(List.filled_by(12, n => 10 + n)), gaps: [Gap { start: hour(12), end: hour(18) }])
+  expect ask(scorer, call, hours(12, 18)) fails TuningProblem.unobserved_period
+  expect ask(scorer, call, hours(48, 60)) fails TuningProblem.unobserved_period
+  expect ask(scorer, call, hours(5, 5)) fails TuningProblem.empty_period
+  expect ask(scorer, call, hours(6, 5)) fails TuningProblem.backward_period
+}
+
+test "bad settings are refused in a period too" {
+  scorer = hourly(scores([]))
+  expect scorer.score_in(hours(0, 9), Setting { ..plain, hold: -1s }) fails Problem.negative_hold(
+    -1s
+  )
+  expect scorer.best_in(hours(0, 9), Candidates { thresholds: [] }) fails Problem.no_candidates
+}
