@@ -4,6 +4,7 @@
 pub module
 
 import ./core/alarms { alarms_of, alarms_under, are_alarms_of, are_apart, runs_of, was_seen }
+import ./core/budgets { choice_among }
 import ./core/incidents {
   are_valid, closes_within, ids_differ, in_order, in_time_order, is_useful, none_catches_more,
 }
@@ -30,6 +31,7 @@ pub type Period = periods.Period
 pub type Setting = alarms.Setting
 pub type Alarm = alarms.Alarm
 pub type Score = scores.Score
+pub type Budget = budgets.Budget
 pub type Report = reports.Report
 pub type JudgedIncident = reports.JudgedIncident
 pub type Outcome = reports.Outcome
@@ -238,6 +240,22 @@ pub fn Scorer.replay_in(self, period: Period, setting: Setting) -> Report
     incidents: whole.incidents.filter(judged => closes_within(judged.incident, period, @window)),
     alarms: whole.alarms.filter(judged => is_within(judged.alarm.start, period)),
   }
+}
+
+// Of all the candidates that fit the budget, returns the score with the most catches, and then the
+// least lateness, false alarms, extra alarms and ringing time. A tie goes to the first in a sweep.
+// Returns none if no candidate fits.
+pub fn Scorer.choose(self, candidates: Candidates, budget: Budget) -> Score?
+    fails Problem | TuningProblem {
+  budget.check()
+  choice_among(@sweep(candidates), budget)
+}
+
+// Chooses in the same way, on the scores for one period.
+pub fn Scorer.choose_in(self, period: Period, candidates: Candidates, budget: Budget) -> Score?
+    fails Problem | TuningProblem {
+  budget.check()
+  choice_among(@sweep_in(period, candidates), budget)
 }
 
 // Refuses a period that has no observed time to measure against.

@@ -35,9 +35,14 @@ pub Problem is Shown {
   }
 }
 
-// The ways in which a period can be refused. These aren't cases of Problem, since a caller may
-// match every one of those.
-pub type TuningProblem = backward_period | empty_period | unobserved_period
+// The ways in which a period or a budget can be refused. These aren't cases of Problem, since a
+// caller may match every one of those.
+pub type TuningProblem =
+  | backward_period
+  | empty_period
+  | unobserved_period
+  | bad_needless_limit
+  | bad_ringing_limit
 
 pub TuningProblem is Shown {
   fn text(self) -> Text {
@@ -45,6 +50,8 @@ pub TuningProblem is Shown {
       :backward_period => "the period ends before it starts"
       :empty_period => "the period ends when it starts"
       :unobserved_period => "the period has no observed time"
+      :bad_needless_limit => "the limit on needless alarms is negative or isn't a number"
+      :bad_ringing_limit => "the limit on the ringing share is negative or isn't a number"
     }
   }
 }

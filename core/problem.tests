@@ -28,6 +28,14 @@ test "so does a refusal while tuning" {
     (TuningProblem.backward_period, "the period ends before it starts"),
     (TuningProblem.empty_period, "the period ends when it starts"),
     (TuningProblem.unobserved_period, "the period has no observed time"),
+    (
+      TuningProblem.bad_needless_limit,
+      "the limit on needless alarms is negative or isn't a number",
+    ),
+    (
+      TuningProblem.bad_ringing_limit,
+      "the limit on the ringing share is negative or isn't a number",
+    ),
   )
 
   expect "{problem}" == message

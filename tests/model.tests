@@ -2,8 +2,8 @@
 // The model is written from SPEC.md and NOTES.md, and calls nothing of the package's.
 
 import alarmscore {
-  Alarm, Candidates, Gap, Incident, JudgedAlarm, JudgedIncident, Miss, Outcome, Period, Problem,
-  Recording, Report, Sample, Score, Scorer, Setting, TuningProblem, Verdict, Window,
+  Alarm, Budget, Candidates, Gap, Incident, JudgedAlarm, JudgedIncident, Miss, Outcome, Period,
+  Problem, Recording, Report, Sample, Score, Scorer, Setting, TuningProblem, Verdict, Window,
 }
 import random
 
@@ -309,6 +309,50 @@ test "adjoining periods add up, wherever they meet" (seed: u32) {
       expect a.observed + b.observed == joined.observed and a.ringing + b.ringing == joined.ringing
     }
   }
+}
+
+// The limits are in the range of a history's figures, and are sometimes exactly one of them.
+fn budget_of(seed: u32, tick: Duration) -> Budget {
+  var rng = random.new(seed)
+  Budget {
+    needless_alarms_per_day: if rng.below(4) == 0 { none } else { daily(rng.below(4), 12 * tick) },
+    ringing_share: if rng.below(4) == 0 { none } else { F64(rng.below(9)) / 8.0 },
+  }
+}
+
+fn is_kept(budget: Budget, score: Score) -> Bool {
+  score.needless_alarms_per_day <= (budget.needless_alarms_per_day else F64.infinity())
+    and score.ringing_share <= (budget.ringing_share else 1.0)
+}
+
+fn least_of(scores: [Score], measure: fn(Score) -> Int) -> List<Score> {
+  scores.filter(score => scores.all(other => measure(score) <= measure(other)))
+}
+
+// Narrows the field one measure at a time.
+fn History.choice(self, period: Period, budget: Budget) -> Score? {
+  var left = settings_of(candidates_of(@scale.tick))
+    .map(setting => @report(setting, period).score)
+    .filter(score => is_kept(budget, score))
+
+  left = least_of(left, score => score.misses)
+  left = least_of(left, score => score.lateness.micros())
+  left = least_of(left, score => score.false_alarms)
+  left = least_of(left, score => score.extra_alarms)
+  left = least_of(left, score => score.ringing.micros())
+  left.first()
+}
+
+test "choices agree with the model" (seed: u32, budget_seed: u32, start: Tick) {
+  history = history_of(seed, each(scales))
+  scorer = history.scorer() catch :no_data { return }
+  candidates = candidates_of(history.scale.tick)
+  budget = budget_of(budget_seed, history.scale.tick)
+  expect scorer.choose(candidates, budget) == history.choice(history.all_time(), budget)
+
+  period = history.scale.period(start, start + 20)
+  if history.ticks_in(period).is_empty() { return }
+  expect scorer.choose_in(period, candidates, budget) == history.choice(period, budget)
 }
 
 fn expect_best_of(scores: [Score], best: [Score]) {
