@@ -4,7 +4,7 @@
 pub module
 
 import ./core/alarms { alarms_of, alarms_under, are_alarms_of, are_apart, runs_of, was_seen }
-import ./core/budgets { choice_among }
+import ./core/budgets { choice_among, fits }
 import ./core/incidents {
   are_valid, closes_within, ids_differ, in_order, in_time_order, is_useful, none_catches_more,
 }
@@ -18,6 +18,7 @@ import ./core/reports {
 }
 import ./core/scores { is_daily_rate, score_of }
 import ./core/tradeoffs { are_best_of, are_ranked, best_tradeoffs, unbeaten_count }
+import ./core/trials { check_cuts, trial_of }
 
 pub type Problem = problem.Problem
 pub type TuningProblem = problem.TuningProblem
@@ -32,6 +33,8 @@ pub type Setting = alarms.Setting
 pub type Alarm = alarms.Alarm
 pub type Score = scores.Score
 pub type Budget = budgets.Budget
+pub type Round = trials.Round
+pub type Trial = trials.Trial
 pub type Report = reports.Report
 pub type JudgedIncident = reports.JudgedIncident
 pub type Outcome = reports.Outcome
@@ -256,6 +259,45 @@ pub fn Scorer.choose_in(self, period: Period, candidates: Candidates, budget: Bu
     fails Problem | TuningProblem {
   budget.check()
   choice_among(@sweep_in(period, candidates), budget)
+}
+
+// Plays a round for each cut. It chooses on the time from the period's start to that cut, and then
+// scores the choice on the time from there to the next cut, or to the period's end.
+pub fn Scorer.trial(
+  self,
+  period: Period,
+  cuts: [Moment],
+  candidates: Candidates,
+  budget: Budget,
+) -> Trial fails Problem | TuningProblem {
+  period.check()
+  check_cuts(cuts, period)
+  budget.check()
+
+  var rounds = List<Round>()
+  for i, cut in cuts {
+    before = Period { start: period.start, end: cut }
+    after = Period { start: cut, end: cuts.get(i + 1) else period.end }
+    rounds.push(@play_round(before, after, candidates, budget))
+  }
+
+  trial_of(rounds)
+}
+
+fn Scorer.play_round(
+  self,
+  before: Period,
+  after: Period,
+  candidates: Candidates,
+  budget: Budget,
+) -> Round fails Problem | TuningProblem {
+  cut = after.start
+  if @recording.observed_in(before) == 0s { fail TuningProblem.unobserved_before(cut) }
+  if @recording.observed_in(after) == 0s { fail TuningProblem.unobserved_after(cut) }
+
+  chosen = @choose_in(before, candidates, budget) else fail TuningProblem.nothing_fits(cut)
+  later = @score_in(after, chosen.setting)
+  Round { cut, chosen, later, kept_budget: fits(later, budget) }
 }
 
 // Refuses a period that has no observed time to measure against.

@@ -35,14 +35,20 @@ pub Problem is Shown {
   }
 }
 
-// The ways in which a period or a budget can be refused. These aren't cases of Problem, since a
-// caller may match every one of those.
+// The ways in which a period, a budget or a trial can be refused. These aren't cases of Problem,
+// since a caller may match every one of those.
 pub type TuningProblem =
   | backward_period
   | empty_period
   | unobserved_period
   | bad_needless_limit
   | bad_ringing_limit
+  | no_cuts
+  | cut_outside_period(Moment)
+  | cut_out_of_order(Moment)
+  | unobserved_before(Moment)
+  | unobserved_after(Moment)
+  | nothing_fits(Moment)
 
 pub TuningProblem is Shown {
   fn text(self) -> Text {
@@ -52,6 +58,12 @@ pub TuningProblem is Shown {
       :unobserved_period => "the period has no observed time"
       :bad_needless_limit => "the limit on needless alarms is negative or isn't a number"
       :bad_ringing_limit => "the limit on the ringing share is negative or isn't a number"
+      :no_cuts => "a trial needs at least one cut"
+      :cut_outside_period(cut) => "the cut at {cut} isn't strictly inside the period"
+      :cut_out_of_order(cut) => "the cut at {cut} isn't later than the one before it"
+      :unobserved_before(cut) => "the round at {cut} has no observed time before its cut"
+      :unobserved_after(cut) => "the round at {cut} has no observed time after its cut"
+      :nothing_fits(cut) => "no candidate fits the budget at the cut at {cut}"
     }
   }
 }

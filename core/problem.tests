@@ -40,3 +40,22 @@ test "so does a refusal while tuning" {
 
   expect "{problem}" == message
 }
+
+test "a trial's refusal names the cut" {
+  (problem, message) = each(
+    (TuningProblem.no_cuts, "a trial needs at least one cut"),
+    (TuningProblem.cut_outside_period(noon), "the cut at {noon} isn't strictly inside the period"),
+    (TuningProblem.cut_out_of_order(noon), "the cut at {noon} isn't later than the one before it"),
+    (
+      TuningProblem.unobserved_before(noon),
+      "the round at {noon} has no observed time before its cut",
+    ),
+    (
+      TuningProblem.unobserved_after(noon),
+      "the round at {noon} has no observed time after its cut",
+    ),
+    (TuningProblem.nothing_fits(noon), "no candidate fits the budget at the cut at {noon}"),
+  )
+
+  expect "{problem}" == message
+}

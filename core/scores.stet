@@ -127,8 +127,8 @@ fn started_within(alarms: [Alarm], period: Period?) -> [Alarm] {
   before_end[before_end.partition_point(alarm => alarm.start < bounds.start)..]
 }
 
-fn per_day(count: Size, observed: Duration) -> F64 {
-  proved require observed > 0s
+pub fn per_day(count: Int, observed: Duration) -> F64 {
+  proved require count >= 0 and observed > 0s
   claim is_daily_rate(result, count, observed)
 
   F64(count) * F64(24h.micros()) / F64(observed.micros())
@@ -154,7 +154,7 @@ pub spec fn is_mean(average: Duration?, total_micros: Int, count: Int) -> Bool {
 }
 
 // Whether that many a day, kept up for the observed time, comes to the count, apart from rounding.
-pub spec fn is_daily_rate(rate: F64, count: Size, observed: Duration) -> Bool {
+pub spec fn is_daily_rate(rate: F64, count: Int, observed: Duration) -> Bool {
   (rate * (F64(observed.micros()) / 86_400e6) - F64(count)).abs() <= F64(count) * 1e-14
 }
 

@@ -1,6 +1,8 @@
 // Tries the ends of the ranges of times and scores.
 
-import alarmscore { Candidates, Gap, Incident, Period, Recording, Sample, Scorer, Setting, Window }
+import alarmscore {
+  Budget, Candidates, Gap, Incident, Period, Recording, Sample, Scorer, Setting, Window,
+}
 
 const forever = Duration.from_seconds(Int.max_value())
 const first = Moment.epoch() - forever
@@ -49,6 +51,7 @@ test "valid input of any size is scored" (
   width: Duration,
   hold: Duration,
   snooze: Duration,
+  cut: Moment,
 ) {
   var samples = List<Sample>()
   for at, score in Map.of_pairs(points) { samples.push(Sample { at, score: F64(score) }) }
@@ -62,10 +65,18 @@ test "valid input of any size is scored" (
 
   window = Window { max_lead: min_lead + width.abs(), min_lead }
   scorer = Scorer(recording, incidents, window)
-  best = scorer.best(Candidates { thresholds: [0.0], holds: [hold.abs()], snoozes: [snooze.abs()] })
+  candidates = Candidates { thresholds: [0.0], holds: [hold.abs()], snoozes: [snooze.abs()] }
+  best = scorer.best(candidates)
   report = scorer.replay(best[0].setting)
   expect best == [report.score]
   expect 0s <= report.score.lateness <= window.max_lead - window.min_lead
   expect report.score.false_alarms_per_day.is_finite()
   expect 0.0 <= report.score.ringing_share <= 1.0
+
+  if scorer.recording.readings.any(reading => reading.start < cut)
+      and scorer.recording.readings.any(reading => reading.end > cut) {
+    round = scorer.trial(Period { start: first, end: last }, [cut], candidates, Budget {}).rounds[0]
+    expect round.chosen.observed + round.later.observed == scorer.observed
+    expect round.chosen.ringing + round.later.ringing == report.score.ringing
+  }
 }

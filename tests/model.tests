@@ -3,7 +3,8 @@
 
 import alarmscore {
   Alarm, Budget, Candidates, Gap, Incident, JudgedAlarm, JudgedIncident, Miss, Outcome, Period,
-  Problem, Recording, Report, Sample, Score, Scorer, Setting, TuningProblem, Verdict, Window,
+  Problem, Recording, Report, Round, Sample, Score, Scorer, Setting, Trial, TuningProblem, Verdict,
+  Window,
 }
 import random
 
@@ -353,6 +354,70 @@ test "choices agree with the model" (seed: u32, budget_seed: u32, start: Tick) {
   period = history.scale.period(start, start + 20)
   if history.ticks_in(period).is_empty() { return }
   expect scorer.choose_in(period, candidates, budget) == history.choice(period, budget)
+}
+
+fn History.trial(self, period: Period, cuts: [Moment], budget: Budget) -> Trial
+    fails TuningProblem {
+  var rounds = List<Round>()
+  for cut in cuts {
+    before = Period { ..period, end: cut }
+    after = Period { start: cut, end: cuts.first_where(next => next > cut) else period.end }
+    if @ticks_in(before).is_empty() { fail TuningProblem.unobserved_before(cut) }
+    if @ticks_in(after).is_empty() { fail TuningProblem.unobserved_after(cut) }
+
+    chosen = @choice(before, budget) else fail TuningProblem.nothing_fits(cut)
+    later = @report(chosen.setting, after).score
+    rounds.push(Round { cut, chosen, later, kept_budget: is_kept(budget, later) })
+  }
+
+  needless_alarms = rounds.sum(round => round.later.false_alarms + round.later.extra_alarms)
+  observed = @ticks_in(Period { ..period, start: cuts[0] }).size * @scale.tick
+  Trial {
+    rounds,
+    catches: rounds.sum(round => round.later.catches),
+    misses: rounds.sum(round => round.later.misses),
+    needless_alarms,
+    observed,
+    needless_alarms_per_day: daily(needless_alarms, observed),
+  }
+}
+
+test "trials agree with the model" (seed: u32, plan_seed: u32) {
+  history = history_of(seed, each(scales))
+  scorer = history.scorer() catch :no_data { return }
+  candidates = candidates_of(history.scale.tick)
+  budget = budget_of(plan_seed, history.scale.tick)
+
+  var rng = random.new(plan_seed ^ 1)
+  period = history.scale.period(rng.below(9) - 4, 35 + rng.below(20))
+  cuts = List.filled_by(1 + rng.below(3), n => history.scale.moment(5 + 10 * n + rng.below(10)))
+  expected = history.trial(period, cuts, budget) catch problem {
+    _ = scorer.trial(period, cuts, candidates, budget) catch TuningProblem(given) {
+      expect given == problem
+      return
+    }
+
+    panic("the trial should have been refused: {problem}")
+  }
+
+  expect scorer.trial(period, cuts, candidates, budget) == expected
+}
+
+test "no score at or after a cut changes the choice there" (seed: u32, other_seed: u32, at: Tick) {
+  history = history_of(seed, each(scales))
+  before = history.scale.period(-9, at)
+  if history.ticks_in(before).is_empty() { return }
+
+  // The later samples are replaced by others, at other times.
+  others = history_of(other_seed, history.scale).samples.filter(sample => sample.at >= before.end)
+  samples = history.samples.filter(sample => sample.at < before.end) + others
+  changed = History { ..history, samples }
+  candidates = candidates_of(history.scale.tick)
+  budget = budget_of(other_seed, history.scale.tick)
+  expect changed.scorer().sweep_in(before, candidates)
+    == history.scorer().sweep_in(before, candidates)
+  expect changed.scorer().choose_in(before, candidates, budget)
+    == history.scorer().choose_in(before, candidates, budget)
 }
 
 fn expect_best_of(scores: [Score], best: [Score]) {

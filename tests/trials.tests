@@ -1,0 +1,87 @@
+// Chooses on the time before each cut, and tries the choice on the time after it.
+
+import alarmscore { Budget, Candidates, Gap, Problem, Scorer, Trial, TuningProblem }
+import ./hours { hour, hourly, hours, incident, scores }
+
+const both = Candidates { thresholds: [1.0, 2.0] }
+const one_a_day = Budget { needless_alarms_per_day: 1.0 }
+
+fn usual_scores() -> List<F64> { scores([10, 28, 30, 32, 58], twos: [12, 36], length: 72) }
+
+fn three_days(levels: [F64] = usual_scores(), gaps: [Gap] = []) -> Scorer {
+  hourly(levels, [incident(13, 14), incident(37, 38), incident(61, 62)], gaps)
+}
+
+fn trial(scorer: Scorer, cuts: [Int], candidates: Candidates = both) -> Trial {
+  scorer.trial(hours(0, 72), cuts.map(cut => hour(cut)), candidates, one_a_day)
+}
+
+test "each round chooses on all the time before its cut, and is scored until the next" {
+  played = trial(three_days(), [24, 48])
+  expect played.rounds.map(round => (round.cut, round.chosen.setting.threshold, round.kept_budget))
+    == [(hour(24), 1.0, false), (hour(48), 2.0, true)]
+
+  (first, second) = (played.rounds[0], played.rounds[1])
+  expect first.chosen.catches == 1 and first.chosen.extra_alarms == 1
+  expect first.later.catches == 1 and first.later.false_alarms == 3
+  expect second.chosen.catches == 2 and second.chosen.needless_alarms_per_day == 0.0
+  expect second.later.misses == 1 and second.later.ringing == 0s
+  expect second.later.false_alarms == 0 and second.later.extra_alarms == 0
+
+  expect played.catches == 1 and played.misses == 1 and played.needless_alarms == 3
+  expect played.observed == 48h and played.needless_alarms_per_day == 1.5
+}
+
+test "scores from the last cut on change neither choice" {
+  changed = three_days(usual_scores()[..48] + List.filled(24, 9.0))
+  expect trial(changed, [24, 48]).rounds.map(round => round.chosen)
+    == trial(three_days(), [24, 48]).rounds.map(round => round.chosen)
+}
+
+test "a trial is refused if nothing fits at a cut" {
+  expect trial(three_days(), [24, 48], Candidates {
+    thresholds: [1.0],
+  }) fails TuningProblem.nothing_fits(hour(48))
+}
+
+test "cuts have to rise strictly, and be strictly inside the period" {
+  scorer = three_days()
+  expect trial(scorer, []) fails TuningProblem.no_cuts
+  expect trial(scorer, [48, 24]) fails TuningProblem.cut_out_of_order(hour(24))
+  expect trial(scorer, [24, 24]) fails TuningProblem.cut_out_of_order(hour(24))
+  expect trial(scorer, [24, 72]) fails TuningProblem.cut_outside_period(hour(72))
+  expect trial(scorer, [0, 24]) fails TuningProblem.cut_outside_period(hour(0))
+
+  edges = [hour(0) + 1us, hour(72) - 1us]
+  expect scorer.trial(hours(0, 72), edges, both, one_a_day).observed == 72h - 1us
+}
+
+test "the first cut that has no observed time on one side is named" {
+  scorer =
+    three_days(gaps: [Gap { start: hour(0), end: hour(5) }, Gap { start: hour(48), end: hour(55) }])
+  expect trial(scorer, [3, 5, 48, 55]) fails TuningProblem.unobserved_before(hour(3))
+  expect trial(scorer, [24, 48, 50, 55]) fails TuningProblem.unobserved_after(hour(48))
+  expect trial(scorer, [40, 48, 55], Candidates {
+    thresholds: [1.0],
+  }) fails TuningProblem.nothing_fits(hour(40))
+
+  expect scorer.trial(
+    hours(80, 99),
+    [hour(90)],
+    both,
+    one_a_day,
+  ) fails TuningProblem.unobserved_before(hour(90))
+}
+
+test "a trial with a bad period, budget or list of candidates is refused" {
+  scorer = three_days()
+  negative = Budget { ringing_share: -1.0 }
+  expect scorer.trial(hours(72, 0), [hour(24)], both, one_a_day) fails TuningProblem.backward_period
+  expect scorer.trial(
+    hours(0, 72),
+    [hour(24)],
+    both,
+    negative,
+  ) fails TuningProblem.bad_ringing_limit
+  expect trial(scorer, [24], Candidates { thresholds: [] }) fails Problem.no_candidates
+}
