@@ -3,7 +3,8 @@
 A detector can be right nearly every second and still be useless to the person on call. This Stet
 package replays a detector's scores under candidate thresholds, holds and snoozes, judges the alarms
 against real incidents, and returns the settings with the best tradeoffs among catches, lateness and
-false alarms per observed day.
+false alarms per observed day. It can also choose one setting within a budget, and try that choice on
+later data.
 
 ## Using it
 Add it to your program with `stet add PATH_TO_THIS_FOLDER local/alarmscore`.
@@ -48,17 +49,81 @@ demo/main.stet is a fuller program to start from, which tunes an alarm on a mont
 | `scorer.sweep(candidates)` | Returns the score of every combination of threshold, hold and snooze. |
 | `scorer.score(setting)` | Returns the score of one setting. |
 | `scorer.replay(setting)` | Adds a verdict on each alarm, and each incident's catch or the reason for its miss. |
+| `scorer.choose(candidates, budget)` | Returns one score that fits the budget, or none if no candidate does. |
+| `scorer.best_in(period, …)`, `sweep_in`, `score_in`, `replay_in`, `choose_in` | Do the same for one period. |
+| `scorer.trial(period, cuts, candidates, budget)` | Chooses at each cut, and scores the choice on the time after it. |
 
 Samples, gaps and incidents may be in any order. Input with no clear meaning, such as a NaN score
 outside the gaps or an incident id that's listed twice, fails with a `Problem`. So does a recording
-with no data.
+with no data. A bad period, budget or trial fails with a `TuningProblem`.
+
+## Trying a choice on later data
+A setting looks better on the data that chose it than it will in use. A trial shows by how much. For
+each cut, it chooses on the time from the period's start to that cut, and then scores the choice
+until the next cut, or the period's end.
+
+```stet
+import local/alarmscore { Budget, Candidates, Incident, Period, Recording, Sample, Scorer, Window }
+
+fn hour(n: Int) -> Moment { Moment.epoch() + n * 1h }
+
+fn score_at(n: Int) -> F64 {
+  if [12, 36].has(n) { 2.0 } else if [10, 28, 30, 32, 58].has(n) { 1.0 } else { 0.0 }
+}
+
+fn main() {
+  samples = List.filled_by(72, n => Sample { at: hour(n), score: score_at(n) })
+  incidents = [13, 37, 61].map(n => Incident { id: "{n}", start: hour(n), end: hour(n + 1) })
+  scorer = Scorer(Recording(samples, [], 1h), incidents, Window { max_lead: 3h, min_lead: 1h })
+
+  trial = scorer.trial(
+    Period { start: hour(0), end: hour(72) },
+    cuts: [hour(24), hour(48)],
+    candidates: Candidates { thresholds: [1.0, 2.0] },
+    budget: Budget { needless_alarms_per_day: 1.0, ringing_share: 0.25 },
+  )
+
+  for round in trial.rounds {
+    Console.print("{round.cut}: chose threshold {round.chosen.setting.threshold}")
+    Console.print("  then caught {round.later.catches}, kept the budget: {round.kept_budget}")
+  }
+
+  Console.print("{trial.catches} caught, {trial.misses} missed")
+  Console.print("{trial.needless_alarms_per_day} needless alarms a day")
+}
+```
+```text
+1970-01-02T00:00:00.000Z: chose threshold 1
+  then caught 1, kept the budget: false
+1970-01-03T00:00:00.000Z: chose threshold 2
+  then caught 0, kept the budget: true
+1 caught, 1 missed
+1.5 needless alarms a day
+```
+The cuts have to rise strictly, and lie strictly inside the period. If a round has no observed time
+before or after its cut, or nothing fits, the trial is refused, and names the first such cut and why.
+
+### Leaving out the warm-up and the time after the end
+Nothing is ringing when a recording begins, so a score that was high all along starts a new alarm
+there, which can earn a catch. And the last sample counts as observed for `stale_after`, which makes
+needless alarms look rarer. A period leaves out both:
+
+```stet
+warm_up = longest_hold + (window.max_lead - window.min_lead) + 1s
+period = Period { start: first_sample.at + warm_up, end: last_sample.at }
+```
+The scores before the period still run the holds and snoozes, and start the alarms that ring into
+it. The warm-up is longer than the hold and the window together, because an incident counts where
+its window closes, even if its catch came before the period. Add the longest snooze as well, to
+leave out the snooze that such a first alarm starts. If you know when the recording stopped, end the
+period there. An incident whose window closes outside the period is left out too.
 
 ## How it judges
 - **Data.** A score stands until the next sample or gap, and for `stale_after` at most. All other
   time is without data. Set `stale_after` to the longest normal wait between samples, since a
   dropout that you don't declare as a gap counts as observed for that long. So does the time after
-  the last sample, which makes false alarms look rarer. If `stale_after` is long, declare a gap
-  from the end of your recording, as in `Gap { start: end, end: end + stale_after }`.
+  the last sample, which makes false alarms look rarer. If `stale_after` is long, use a period,
+  or declare a gap from the end of your recording, as in `Gap { start: end, end: end + stale_after }`.
 - **Alarms.** An alarm starts once the score has been at or above the `threshold` for the `hold`,
   with no break in the data, and no sooner than the `snooze` after the previous alarm started. It
   rings until a score is below the threshold. Nothing is ringing when the recording begins, so begin
@@ -72,6 +137,19 @@ with no data.
   miss counted as the whole window. `warning` is how far ahead the catches came, on average.
 - **Best.** One setting beats another if it's better on catches, lateness or false alarms, and worse
   on none. Extra alarms don't count. Settings that tie are all returned.
+- **Burden.** *Needless* alarms are the false and the extra ones. *Ringing* time is the observed time
+  during which any alarm rings, credited or not. Each score gives its `observed` time,
+  `needless_alarms_per_day`, `ringing` and `ringing_share`.
+- **Periods.** A period includes its start but not its end, and may reach past the recording. One
+  that's empty, backward or without observed time is refused. Alarms are formed and judged over the
+  whole history. An alarm then belongs to the period in which it starts, and an incident to the one
+  in which its window closes, so a catch and its alarm may be in different periods. Observed and
+  ringing time are cut to the period, and include the ringing of an alarm that started earlier.
+- **Choice.** A candidate fits a `Budget` if neither its `needless_alarms_per_day` nor its
+  `ringing_share` is above the limit. Either limit may be left out, but without the second, one alarm
+  that never stops can fit. Of all the candidates that fit, and not only the best, the choice has the
+  most catches, then the least lateness, the fewest false alarms, the fewest extra alarms and the
+  least ringing time, and then comes first in a sweep.
 
 A year of scores, one a second, takes about 3 seconds and 1.7 GB to load and sweep with 10
 thresholds, 10 holds and 10 snoozes (bench/main.stet). Each threshold reads all the scores, so 1,000

@@ -1,7 +1,10 @@
 // Tunes an alarm on a pump's vibration, from a made-up month of scores. Vibration builds up before
 // each breakdown, but it also spikes for no reason, and the sensor was offline for two days.
 
-import alarmscore { Candidates, Gap, Incident, Recording, Report, Sample, Score, Scorer, Window }
+import alarmscore {
+  Budget, Candidates, Gap, Incident, Period, Recording, Report, Sample, Score, Scorer, Trial,
+  Window,
+}
 import random
 
 const day = 24h
@@ -39,6 +42,8 @@ fn vibration(incidents: [Incident]) -> List<Sample> {
 
 fn minutes(time: Duration) -> Text { "{time / 1m}m" }
 
+fn caught(score: Score) -> Text { "{score.catches} of {score.catches + score.misses}" }
+
 fn print_row(cells: [Text]) {
   Console.print(cells.map(cell => cell.pad_start(10)).join(""))
 }
@@ -50,7 +55,7 @@ fn print_scores(scores: [Score]) {
       score.setting.threshold.to_fixed(1),
       minutes(score.setting.hold),
       minutes(score.setting.snooze),
-      "{score.catches} of {score.catches + score.misses}",
+      caught(score),
       minutes(score.lateness),
       score.false_alarms_per_day.to_fixed(2),
       "{score.extra_alarms}",
@@ -68,6 +73,26 @@ fn print_incidents(report: Report) {
   }
 }
 
+fn print_trial(trial: Trial) {
+  for round in trial.rounds {
+    setting = round.chosen.setting
+    waits = "hold {minutes(setting.hold)}, snooze {minutes(setting.snooze)}"
+    verdict = if round.kept_budget { "within budget" } else { "over budget" }
+    Console.print("  day {(round.cut - month_start) / day}: threshold {setting.threshold}, {waits}")
+    Console.print("    until then: {summary(round.chosen)}")
+    Console.print("    afterward:  {summary(round.later)}, {verdict}")
+  }
+
+  rate = trial.needless_alarms_per_day.to_fixed(2)
+  Console.print(
+    "On later data: caught {trial.catches} of {trial.catches + trial.misses}, {rate} needless a day"
+  )
+}
+
+fn summary(score: Score) -> Text {
+  "caught {caught(score)}, {score.needless_alarms_per_day.to_fixed(2)} needless a day"
+}
+
 fn main() {
   incidents = breakdowns()
   outage = Gap { start: month_start + 11 * day, end: month_start + 13 * day }
@@ -75,12 +100,13 @@ fn main() {
 
   // It takes 15 minutes to switch to the spare pump.
   scorer = Scorer(recording, incidents, Window { max_lead: 1h, min_lead: 15m })
-  best = scorer.best(Candidates {
+  candidates = Candidates {
     thresholds: [0.3, 0.4, 0.5, 0.6],
     holds: [0s, 3m, 10m],
     snoozes: [0s, 30m],
-  })
+  }
 
+  best = scorer.best(candidates)
   Console.print("The best tradeoffs over {scorer.observed / day} observed days:")
   print_scores(best)
 
@@ -88,4 +114,11 @@ fn main() {
     Console.print("\nWith the first of those that has at most one false alarm in two days:")
     print_incidents(scorer.replay(choice.setting))
   }
+
+  // The period leaves out two hours of warm-up, and the time after the last sample.
+  period = Period { start: month_start + 2h, end: month_start + 30 * day - 1m }
+  cuts = [7, 14, 21].map(days => month_start + days * day)
+  budget = Budget { needless_alarms_per_day: 0.5, ringing_share: 0.05 }
+  Console.print("\nChoosing each week, with at most one needless alarm in two days:")
+  print_trial(scorer.trial(period, cuts, candidates, budget))
 }

@@ -1,7 +1,8 @@
 // Scores a part of a history.
 
 import alarmscore {
-  Alarm, Candidates, Gap, JudgedAlarm, Period, Problem, Scorer, Setting, TuningProblem,
+  Alarm, Candidates, Gap, JudgedAlarm, Period, Problem, Recording, Sample, Scorer, Setting,
+  TuningProblem, Window,
 }
 import ./hours { hour, hourly, hours, incident, scores }
 
@@ -82,4 +83,23 @@ test "bad settings are refused in a period too" {
     -1s
   )
   expect scorer.best_in(hours(0, 9), Candidates { thresholds: [] }) fails Problem.no_candidates
+}
+
+test "a period leaves out a recording's warm-up and the time after its end, as the README says" {
+  // The score is stuck high, and the first window is from hour 1 to hour 3.
+  samples = List.filled_by(24, n => Sample { at: hour(n), score: 1.0 })
+  window = Window { max_lead: 3h, min_lead: 1h }
+  scorer = Scorer(
+    Recording(samples, [], 100h),
+    [incident(4, 5), incident(12, 13), incident(40, 41)],
+    window,
+  )
+  setting = Setting { ..plain, hold: 1h }
+  whole = scorer.score(setting)
+  expect whole.catches == 1 and whole.misses == 2 and whole.observed == 123h
+
+  warm_up = setting.hold + (window.max_lead - window.min_lead) + 1s
+  score = scorer.score_in(Period { start: samples[0].at + warm_up, end: samples[23].at }, setting)
+  expect score.catches == 0 and score.misses == 1
+  expect score.observed == 20h - 1s and score.ringing_share == 1.0
 }
