@@ -3,22 +3,28 @@
 
 pub module
 
-import ./core/alarms { alarms_of, alarms_under, are_alarms_of, are_apart, runs_of, was_seen }
-import ./core/budgets { choice_among, fits }
-import ./core/incidents {
-  are_valid, closes_within, ids_differ, in_order, in_time_order, is_useful, none_catches_more,
+part proofs/scorer
+
+import ./core/alarms {
+  alarms_of, alarms_under, no_more_than_micros, any_rings, are_alarms_of, are_apart, ringing_micros,
+  rules_fix_the_alarms, runs_of, was_seen,
 }
-import ./core/periods { is_within }
+import ./core/budgets { choice_among, fits, is_affordable, is_choice, is_sound }
+import ./core/incidents {
+  are_valid, catchers_of, closes_within, is_counted, ids_differ, in_order, in_time_order, is_useful,
+  none_catches_more,
+}
+import ./core/periods { is_in, is_within, moments_of, moments_join }
 import ./core/problem
-import ./core/recording
+import ./core/recording { is_observed, observed_micros }
 import ./core/reports {
   averages_agree, counts_agree, credits_agree, has_right_reason, is_false_just_if_unexplained,
   names_first_cause, no_alarm_catches_twice, no_incident_credited_twice, passes_over_none,
-  report_of,
+  report_of, score_sums_up_part, sums_up_part,
 }
-import ./core/scores { is_daily_rate, score_of }
+import ./core/scores { follows_from, is_daily_rate, rates_agree, score_of }
 import ./core/tradeoffs { are_best_of, are_ranked, best_tradeoffs, unbeaten_count }
-import ./core/trials { check_cuts, trial_of }
+import ./core/trials { are_valid_cuts, check_cuts, totals_agree, totals_fit, trial_of }
 
 pub type Problem = problem.Problem
 pub type TuningProblem = problem.TuningProblem
@@ -210,6 +216,8 @@ pub fn Scorer.replay(self, setting: Setting) -> Report fails Problem {
     )
   }
 
+  claim if succeeds { @has_right_burden(result.score, result, none) }
+
   setting.check()
   raised = alarms_under(@recording, setting, none)
   report_of(setting, raised.alarms, raised.ringing, @incidents, @window, @recording, @observed)
@@ -221,21 +229,58 @@ pub fn Scorer.replay(self, setting: Setting) -> Report fails Problem {
 
 pub fn Scorer.best_in(self, period: Period, candidates: Candidates) -> List<Score>
     fails Problem | TuningProblem {
+  claim never panics
+  claim terminates
+  claim succeeds == (@has_data_in(period) and candidates.are_valid())
+  claim if succeeds { are_best_of(result, @sweep_in(period, candidates)) }
+  claim if succeeds { result.size == unbeaten_count(@sweep_in(period, candidates)) }
+  claim if succeeds { not result.is_empty() and are_ranked(result) }
+
   best_tradeoffs(@sweep_in(period, candidates))
 }
 
 pub fn Scorer.sweep_in(self, period: Period, candidates: Candidates) -> List<Score>
     fails Problem | TuningProblem {
+  claim never panics
+  claim terminates
+  claim succeeds == (@has_data_in(period) and candidates.are_valid())
+  claim if succeeds { identical(settings_of(result), candidates.settings()) }
+  claim if succeeds {
+    every score in result { identical(score, @score_in(period, score.setting)) }
+  }
+
   @sweep_over(candidates, period, @observed_time(period))
 }
 
 pub fn Scorer.score_in(self, period: Period, setting: Setting) -> Score
     fails Problem | TuningProblem {
-  @score_over(setting, period, @observed_time(period))
+  claim never panics
+  claim terminates
+  claim succeeds == (@has_data_in(period) and setting.is_valid())
+  claim if succeeds { identical(result.setting, setting) }
+  claim if succeeds { sums_up_part(result, @replay(setting), period, @window) }
+  claim if succeeds { @has_right_burden(result, @replay(setting), period) }
+
+  score = @score_over(setting, period, @observed_time(period))
+  proof is_part_of_replay(self, setting, period, score.observed)
+  score
 }
 
 pub fn Scorer.replay_in(self, period: Period, setting: Setting) -> Report
     fails Problem | TuningProblem {
+  claim never panics
+  claim terminates
+  claim succeeds == (@has_data_in(period) and setting.is_valid())
+  claim if succeeds { identical(result.score, @score_in(period, setting)) }
+  claim if succeeds {
+    result.incidents
+      == @replay(setting).incidents.filter(judged => is_counted(judged.incident, period, @window))
+  }
+
+  claim if succeeds {
+    result.alarms == @replay(setting).alarms.filter(judged => is_in(judged.alarm.start, period))
+  }
+
   score = @score_in(period, setting)
   whole = @replay(setting)
   Report {
@@ -250,6 +295,12 @@ pub fn Scorer.replay_in(self, period: Period, setting: Setting) -> Report
 // Returns none if no candidate fits.
 pub fn Scorer.choose(self, candidates: Candidates, budget: Budget) -> Score?
     fails Problem | TuningProblem {
+  claim never panics
+  claim terminates
+  claim succeeds == (candidates.are_valid() and budget.is_valid())
+  claim if succeeds { is_choice(result, @sweep(candidates), budget) }
+  claim if succeeds { is_sound(result, @sweep(candidates), budget) }
+
   budget.check()
   choice_among(@sweep(candidates), budget)
 }
@@ -257,6 +308,12 @@ pub fn Scorer.choose(self, candidates: Candidates, budget: Budget) -> Score?
 // Chooses in the same way, on the scores for one period.
 pub fn Scorer.choose_in(self, period: Period, candidates: Candidates, budget: Budget) -> Score?
     fails Problem | TuningProblem {
+  claim never panics
+  claim terminates
+  claim succeeds == (@has_data_in(period) and candidates.are_valid() and budget.is_valid())
+  claim if succeeds { is_choice(result, @sweep_in(period, candidates), budget) }
+  claim if succeeds { is_sound(result, @sweep_in(period, candidates), budget) }
+
   budget.check()
   choice_among(@sweep_in(period, candidates), budget)
 }
@@ -270,15 +327,47 @@ pub fn Scorer.trial(
   candidates: Candidates,
   budget: Budget,
 ) -> Trial fails Problem | TuningProblem {
+  claim never panics
+  claim terminates
+  claim succeeds
+    == (are_valid_cuts(cuts, period)
+      and candidates.are_valid()
+      and budget.is_valid()
+      and every i in 0..cuts.size {
+        @can_play(before_cut(period, cuts, i), after_cut(period, cuts, i), candidates, budget)
+      })
+
+  claim if succeeds { result.rounds.size == cuts.size and totals_agree(result) }
+  claim if succeeds {
+    every i, round in result.rounds {
+      @is_round(round, before_cut(period, cuts, i), after_cut(period, cuts, i), candidates, budget)
+    }
+  }
+
   period.check()
   check_cuts(cuts, period)
   budget.check()
 
   var rounds = List<Round>()
   for i, cut in cuts {
+    invariant rounds.size == i and every done, round in rounds {
+      @is_round(
+        round,
+        before_cut(period, cuts, done),
+        after_cut(period, cuts, done),
+        candidates,
+        budget,
+      )
+    }
+
+    invariant @totals_fit_in(rounds, Period { start: cuts[0], end: cuts.get(i) else period.end })
+
     before = Period { start: period.start, end: cut }
     after = Period { start: cut, end: cuts.get(i + 1) else period.end }
-    rounds.push(@play_round(before, after, candidates, budget))
+    prove before == before_cut(period, cuts, i) and after == after_cut(period, cuts, i)
+    round = @play_round(before, after, candidates, budget)
+    proof totals_still_fit(self, rounds, round, cuts[0], after)
+    rounds.push(round)
   }
 
   trial_of(rounds)
@@ -291,6 +380,9 @@ fn Scorer.play_round(
   candidates: Candidates,
   budget: Budget,
 ) -> Round fails Problem | TuningProblem {
+  claim succeeds == @can_play(before, after, candidates, budget)
+  claim if succeeds { @is_round(result, before, after, candidates, budget) }
+
   cut = after.start
   if @recording.observed_in(before) == 0s { fail TuningProblem.unobserved_before(cut) }
   if @recording.observed_in(after) == 0s { fail TuningProblem.unobserved_after(cut) }
@@ -302,6 +394,11 @@ fn Scorer.play_round(
 
 // Refuses a period that has no observed time to measure against.
 fn Scorer.observed_time(self, period: Period) -> Duration fails TuningProblem {
+  claim succeeds == @has_data_in(period)
+  claim if succeeds {
+    result > 0s and result.micros() == observed_micros(@recording.readings, period)
+  }
+
   period.check()
   observed = @recording.observed_in(period)
   if observed == 0s { fail TuningProblem.unobserved_period }
@@ -311,6 +408,9 @@ fn Scorer.observed_time(self, period: Period) -> Duration fails TuningProblem {
 fn Scorer.score_over(self, setting: Setting, period: Period?, observed: Duration) -> Score
     fails Problem {
   proved require observed > 0s
+  claim never panics
+  claim terminates
+  claim succeeds == setting.is_valid()
 
   setting.check()
   raised = alarms_under(@recording, setting, period)
@@ -324,27 +424,37 @@ fn Scorer.sweep_over(
   observed: Duration,
 ) -> List<Score> fails Problem {
   proved require observed > 0s
+  claim succeeds == candidates.are_valid()
+  claim if succeeds {
+    @are_scores_over(result, candidates.settings(), period, observed)
+  }
 
   var scores = List<Score>()
   for t, threshold in candidates.thresholds {
-    invariant @are_scores_of(
+    invariant @are_scores_over(
       scores,
       combine(candidates.thresholds[..t], candidates.holds, candidates.snoozes),
+      period,
+      observed,
     )
 
     runs = runs_of(@recording, threshold)
     spec before_holds = settings_of(scores)
     for h, hold in candidates.holds {
-      invariant @are_scores_of(
+      invariant @are_scores_over(
         scores,
         before_holds + with_threshold(threshold, candidates.holds[..h], candidates.snoozes),
+        period,
+        observed,
       )
 
       spec before_snoozes = settings_of(scores)
       for s, snooze in candidates.snoozes {
-        invariant @are_scores_of(
+        invariant @are_scores_over(
           scores,
           before_snoozes + with_hold(threshold, hold, candidates.snoozes[..s]),
+          period,
+          observed,
         )
 
         setting = Setting { threshold, hold, snooze }
@@ -369,6 +479,74 @@ spec fn Scorer.are_scores_of(self, scores: [Score], settings: [Setting]) -> Bool
   identical(settings_of(scores), settings) and every score in scores {
     score.setting.is_valid() and identical(score, @score(score.setting))
   }
+}
+
+spec fn Scorer.are_scores_over(
+  self,
+  scores: [Score],
+  settings: [Setting],
+  period: Period?,
+  observed: Duration,
+) -> Bool {
+  observed > 0s and identical(settings_of(scores), settings) and every score in scores {
+    score.setting.is_valid() and identical(score, @score_over(score.setting, period, observed))
+  }
+}
+
+// An empty or backward period has no moments, and so no data.
+spec fn Scorer.has_data_in(self, period: Period) -> Bool {
+  observed_micros(@recording.readings, period) > 0
+}
+
+// Whether the score has the period's observed time, and the part of it in which one of the whole
+// report's alarms rang, with the rates that follow.
+spec fn Scorer.has_right_burden(self, score: Score, whole: Report, period: Period?) -> Bool {
+  alarms_rung = whole.alarms.map(judged => judged.alarm)
+  score.observed.micros() == observed_micros(@recording.readings, period)
+    and score.ringing.micros() == ringing_micros(alarms_rung, @recording.readings, period)
+    and 0s <= score.ringing <= score.observed
+    and rates_agree(score)
+}
+
+spec fn before_cut(period: Period, cuts: [Moment], i: Int) -> Period {
+  Period { ..period, end: cuts.get(i) else period.end }
+}
+
+spec fn after_cut(period: Period, cuts: [Moment], i: Int) -> Period {
+  Period { start: cuts.get(i) else period.end, end: cuts.get(i + 1) else period.end }
+}
+
+spec fn Scorer.can_play(
+  self,
+  before: Period,
+  after: Period,
+  candidates: Candidates,
+  budget: Budget,
+) -> Bool {
+  @has_data_in(before)
+    and @has_data_in(after)
+    and candidates.are_valid()
+    and budget.is_valid()
+    and @choose_in(before, candidates, budget) returns some(_)
+}
+
+spec fn Scorer.is_round(
+  self,
+  round: Round,
+  before: Period,
+  after: Period,
+  candidates: Candidates,
+  budget: Budget,
+) -> Bool {
+  @can_play(before, after, candidates, budget)
+    and round.cut == after.start
+    and @choose_in(before, candidates, budget) returns some(chosen)
+    and identical(round.chosen, chosen)
+    and round.chosen.setting.is_valid()
+    and @score_in(after, round.chosen.setting) returns later
+    and identical(round.later, later)
+    and round.later.observed > 0s
+    and round.kept_budget == is_affordable(round.later, budget)
 }
 
 spec fn settings_of(scores: [Score]) -> [Setting] { scores.map(score => score.setting) }

@@ -2,9 +2,9 @@
 
 part proofs/alarms
 
-import ./periods { Period, time_within }
+import ./periods { Period, count_grows, is_in, moments_of, time_within }
 import ./problem { Problem }
-import ./recording { Reading, Recording }
+import ./recording { Reading, Recording, is_observed }
 
 // A score is high if it's at least `threshold`. An alarm starts once the score has been high for
 // `hold` without a break, but no sooner than `snooze` after the previous alarm started.
@@ -65,6 +65,7 @@ pub fn alarms_of(runs: [Run], hold: Duration, snooze: Duration, period: Period?)
 
   claim are_apart(result.alarms, snooze)
   claim every run in runs { is_heeded(run, result.alarms, hold, snooze) }
+  claim result.ringing.micros() == rung_in(runs, result.alarms, period)
 
   var alarms = List<Alarm>(), ringing = 0s
   for done, run in runs {
@@ -74,6 +75,9 @@ pub fn alarms_of(runs: [Run], hold: Duration, snooze: Duration, period: Period?)
         and (alarm.end else alarm.start) < runs[done - 1].end
     }
 
+    invariant ringing.micros() == rung_in(runs[..done], alarms, period)
+
+    spec before = alarms
     var start = run.start + hold
     if edit alarms.last() is some(previous) {
       if previous.end is none {
@@ -84,6 +88,14 @@ pub fn alarms_of(runs: [Run], hold: Duration, snooze: Duration, period: Period?)
           previous.end = run.start
         }
 
+        proof ring_one_more(
+          runs,
+          done,
+          before,
+          alarms,
+          if run.is_high { run.start } else { run.end },
+          period,
+        )
         continue
       }
 
@@ -94,6 +106,15 @@ pub fn alarms_of(runs: [Run], hold: Duration, snooze: Duration, period: Period?)
       alarms.push(Alarm { start, end: none })
       ringing += time_within(start, run.end, period)
     }
+
+    proof ring_one_more(
+      runs,
+      done,
+      before,
+      alarms,
+      if run.is_high { start } else { run.end },
+      period,
+    )
   }
 
   Raised { alarms, ringing }
@@ -103,6 +124,7 @@ pub fn alarms_of(runs: [Run], hold: Duration, snooze: Duration, period: Period?)
 pub fn alarms_under(recording: Recording, setting: Setting, period: Period?) -> Raised {
   proved require setting.hold >= 0s and setting.snooze >= 0s
   claim are_alarms_of(result.alarms, recording.readings, setting)
+  claim result.ringing.micros() == ringing_micros(result.alarms, recording.readings, period)
 
   runs = runs_of(recording, setting.threshold)
   raised = alarms_of(runs, setting.hold, setting.snooze, period)
@@ -114,6 +136,7 @@ pub fn alarms_under(recording: Recording, setting: Setting, period: Period?) -> 
     due_in_one_run(runs, recording.readings, at, setting)
   }
 
+  proof rung_when_observed(runs, raised.alarms, recording.readings, setting.threshold, period)
   raised
 }
 
@@ -174,6 +197,26 @@ pub spec fn includes(run: Run, reading: Reading, threshold: F64) -> Bool {
 
 pub spec fn is_ringing(alarm: Alarm, at: Moment) -> Bool {
   alarm.start <= at and not (alarm.end is some(end) and end <= at)
+}
+
+pub spec fn any_rings(alarms: [Alarm], at: Moment) -> Bool {
+  any alarm in alarms { is_ringing(alarm, at) }
+}
+
+// How many of the period's microseconds had both data and a ringing alarm.
+pub spec fn ringing_micros(alarms: [Alarm], readings: [Reading], period: Period?) -> Int {
+  moments_of(period).count(at => is_observed(readings, at) and any_rings(alarms, at))
+}
+
+// The same, with runs in place of readings.
+pub spec fn rung_in(runs: [Run], alarms: [Alarm], period: Period?) -> Int {
+  claim 0 <= result <= 1 << 60
+
+  moments_of(period).count(at => rings_in(runs, alarms, at))
+}
+
+spec fn rings_in(runs: [Run], alarms: [Alarm], at: Moment) -> Bool {
+  any_rings(alarms, at) and any run in runs { run.start <= at < run.end }
 }
 
 // Whether an alarm is ringing at that moment, or started less than the snooze before it.

@@ -3,7 +3,7 @@
 part proofs/incidents
 
 import ./alarms { Alarm }
-import ./periods { Period }
+import ./periods { Period, is_in }
 import ./problem { Problem }
 
 // An incident includes both its start and its end, so it may be a single moment.
@@ -109,6 +109,8 @@ pub fn causes_of(incidents: [Incident], alarms: [Alarm], window: Window) -> List
 // An incident belongs to the period in which its window closes. That time isn't worked out, since
 // it may be outside the range of a Moment.
 pub fn closes_within(incident: Incident, period: Period?, window: Window) -> Bool {
+  claim result == is_counted(incident, period, window)
+
   bounds = period else return true
   incident.start - bounds.end < window.min_lead <= incident.start - bounds.start
 }
@@ -142,6 +144,12 @@ pub spec fn start_in_order(alarms: [Alarm]) -> Bool {
   every j in 0..alarms.size {
     every i in 0..j { alarms[i].start < alarms[j].start }
   }
+}
+
+// Whether the incident's window closes in the period.
+pub spec fn is_counted(incident: Incident, period: Period?, window: Window) -> Bool {
+  closes = incident.start.micros() - window.min_lead.micros()
+  if period is some(bounds) { bounds.start.micros() <= closes < bounds.end.micros() }
 }
 
 pub spec fn lead(alarm: Alarm, incident: Incident) -> Duration { incident.start - alarm.start }
@@ -182,6 +190,20 @@ pub spec fn is_assignment(
       a < alarms.size and is_useful(alarms[a], incidents[i], window)
     }
   }
+}
+
+pub spec fn is_taken(a: Int, catchers: [Size?]) -> Bool {
+  any catcher in catchers { catcher is some(taken) and taken == a }
+}
+
+// Whether there's an alarm at that position, which started in the period.
+pub spec fn starts_in(a: Int, alarms: [Alarm], period: Period?) -> Bool {
+  alarms.get(a) is some(alarm) and is_in(alarm.start, period)
+}
+
+// How many of the alarms that started in the period were credited.
+pub spec fn credited_count(catchers: [Size?], alarms: [Alarm], period: Period?) -> Int {
+  range_list(0, alarms.size).count(a => starts_in(a, alarms, period) and is_taken(a, catchers))
 }
 
 pub spec fn catch_count(catchers: [Size?]) -> Int { catchers.count(catcher => catcher is not none) }

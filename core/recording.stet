@@ -1,6 +1,8 @@
 // Works out when the detector had data, and what its score was then.
 
-import ./periods { Period, time_within }
+part proofs/recording
+
+import ./periods { Period, count_grows, moments_of, time_within }
 import ./problem { Problem }
 
 pub data Sample { at: Moment, score: F64 }
@@ -129,11 +131,14 @@ fn readings_of(samples: [Sample], gaps: [Gap], stale_after: Duration) -> List<Re
 pub fn Recording.observed(self) -> Duration {
   claim result > 0s
   claim result.micros() == @readings.sum(reading => (reading.end - reading.start).micros())
+  claim result.micros() == observed_micros(@readings, none)
 
   var total = 0s
   for i, reading in @readings {
     invariant if i > 0 { 0s < total <= @readings[i - 1].end - @readings[0].start }
+    invariant total.micros() == observed_micros(@readings[..i], none)
 
+    proof observe_one_more(@readings, i, none)
     total += reading.end - reading.start
   }
 
@@ -142,8 +147,15 @@ pub fn Recording.observed(self) -> Duration {
 
 // The time in the period that had data.
 pub fn Recording.observed_in(self, period: Period) -> Duration {
+  claim result.micros() == observed_micros(@readings, period)
+
   var total = 0s
-  for reading in @readings { total += time_within(reading.start, reading.end, period) }
+  for i, reading in @readings {
+    invariant total.micros() == observed_micros(@readings[..i], period)
+
+    proof observe_one_more(@readings, i, period)
+    total += time_within(reading.start, reading.end, period)
+  }
 
   total
 }
@@ -154,6 +166,17 @@ pub spec fn in_order(readings: [Reading]) -> Bool {
   (every reading in readings { reading.start < reading.end }) and every j in 0..readings.size {
     every i in 0..j { readings[i].end <= readings[j].start }
   }
+}
+
+pub spec fn is_observed(readings: [Reading], at: Moment) -> Bool {
+  any reading in readings { reading.start <= at < reading.end }
+}
+
+// How many of the period's microseconds had data.
+pub spec fn observed_micros(readings: [Reading], period: Period?) -> Int {
+  claim 0 <= result <= 1 << 60
+
+  moments_of(period).count(at => is_observed(readings, at))
 }
 
 // Whether any moment of the reading is inside the gap.

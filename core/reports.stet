@@ -1,12 +1,18 @@
 // Says what became of each incident and each alarm.
 
+part proofs/reports
+
 import ./alarms { Alarm, Setting, are_apart }
 import ./incidents {
-  Incident, Window, catchers_of, causes_of, explains, ids_differ, in_order, is_assignment,
-  is_useful, lead, start_in_order, takes_first_free,
+  Incident, Window, catch_count, catchers_of, causes_of, explains, credited_count, ids_differ,
+  in_order, is_counted, is_false, is_taken, starts_in, is_assignment, is_useful, lead,
+  start_in_order, takes_first_free,
 }
+import ./periods { Period, is_in }
 import ./recording { Reading, Recording }
-import ./scores { Score, is_mean, lateness_at, score_of, warning_at }
+import ./scores {
+  Score, catch_at, counts_at, follows_from, is_mean, lateness_at, score_of, warning_at,
+}
 
 // The incidents and the alarms are in the order of their starts.
 pub data Report { score: Score, incidents: List<JudgedIncident>, alarms: List<JudgedAlarm> }
@@ -37,7 +43,7 @@ pub fn report_of(
   observed: Duration,
 ) -> Report {
   proved require in_order(incidents) and ids_differ(incidents) and are_apart(alarms, 0s)
-  proved require window.is_valid() and observed > 0s
+  proved require window.is_valid() and observed > 0s and ringing >= 0s
   claim credits_agree(result.incidents, result.alarms)
   claim no_incident_credited_twice(result.alarms)
   claim passes_over_none(result, window)
@@ -46,6 +52,7 @@ pub fn report_of(
   }
 
   claim counts_agree(result) and averages_agree(result, window)
+  claim is_judged_by(result, catchers_of(incidents, alarms, window), incidents, alarms, window)
 
   catchers = catchers_of(incidents, alarms, window)
   report = Report {
@@ -54,18 +61,12 @@ pub fn report_of(
     alarms: judge_alarms(incidents, alarms, catchers, window),
   }
 
-  prove report.score.catches == report.incidents.count(judged => judged.outcome is :caught(_))
-  prove report.score.misses == report.incidents.count(judged => judged.outcome is :missed(_))
-  prove report.score.false_alarms == report.alarms.count(judged => judged.verdict is :false_alarm)
-  prove report.score.catches == report.alarms.count(judged => judged.verdict is :credited(_))
-  prove report.alarms.size
-    == report.alarms.count(judged => judged.verdict is :credited(_))
-      + report.alarms.count(judged => judged.verdict is :false_alarm)
-      + report.alarms.count(judged => judged.verdict is :extra(_))
-  prove report.incidents.sum(judged => warning_of(judged))
-    == range_list(0, incidents.size).sum(i => warning_at(i, catchers, incidents, alarms))
-  prove report.incidents.sum(judged => lateness_of(judged, window))
-    == range_list(0, incidents.size).sum(i => lateness_at(i, catchers, incidents, alarms, window))
+  prove counts_agree(report) and averages_agree(report, window) by {
+    prove is_judged_by(report, catchers, incidents, alarms, window)
+    prove catch_count(catchers) == report.alarms.count(judged => judged.verdict is :credited(_))
+    score_sums_up_whole(report, catchers, incidents, alarms, window)
+  }
+
   report
 }
 
@@ -273,6 +274,47 @@ pub spec fn averages_agree(report: Report, window: Window) -> Bool {
   total_warning = report.incidents.sum(judged => warning_of(judged))
   is_mean(report.score.lateness, total_lateness, max(report.incidents.size, 1))
     and is_mean(report.score.warning, total_warning, report.score.catches)
+}
+
+// Whether the score's counts and averages are those of the period's part of a whole report.
+pub spec fn sums_up_part(score: Score, whole: Report, period: Period?, window: Window) -> Bool {
+  incidents = whole.incidents.filter(judged => is_counted(judged.incident, period, window))
+  alarms = whole.alarms.filter(judged => is_in(judged.alarm.start, period))
+  score.catches == incidents.count(judged => judged.outcome is :caught(_))
+    and score.misses == incidents.count(judged => judged.outcome is :missed(_))
+    and score.extra_alarms == alarms.count(judged => judged.verdict is :extra(_))
+    and score.false_alarms == alarms.count(judged => judged.verdict is :false_alarm)
+    and is_mean(
+      score.lateness,
+      incidents.sum(judged => lateness_of(judged, window)),
+      max(incidents.size, 1),
+    )
+    and is_mean(score.warning, incidents.sum(judged => warning_of(judged)), score.catches)
+}
+
+// Whether the report's outcomes and verdicts are those that the catchers give.
+pub spec fn is_judged_by(
+  report: Report,
+  catchers: [Size?],
+  incidents: [Incident],
+  alarms: [Alarm],
+  window: Window,
+) -> Bool {
+  report.incidents.size == incidents.size
+    and report.alarms.size == alarms.size
+    and (every i, judged in report.incidents {
+      judged.incident == incidents[i]
+        and if catch_at(i, catchers, alarms) is some(alarm) {
+          judged.outcome == :caught(alarm)
+        } else {
+          judged.outcome is :missed(_)
+        }
+    })
+    and every a, judged in report.alarms {
+      judged.alarm == alarms[a]
+        and (judged.verdict is :credited(_)) == is_taken(a, catchers)
+        and (judged.verdict is :false_alarm) == is_false(alarms[a], incidents, window)
+    }
 }
 
 // The microseconds from the window's opening to the catch, or for a miss, to its closing.

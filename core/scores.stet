@@ -2,10 +2,10 @@
 
 import ./alarms { Alarm, Setting }
 import ./incidents {
-  Incident, Window, catchers_of, catches_leave_false_alarms, causes_of, closes_within, explains,
-  in_order, is_useful, start_in_order,
+  Incident, Window, catchers_of, catches_leave_false_alarms, causes_of, closes_within,
+  credit_one_more, credited_count, is_counted, is_false, in_order, is_useful, start_in_order,
 }
-import ./periods { Period, is_within }
+import ./periods { Period, is_in, is_within }
 
 pub data Score {
   setting: Setting,
@@ -54,38 +54,43 @@ pub fn score_of(
   observed: Duration,
 ) -> Score {
   proved require in_order(incidents) and start_in_order(alarms)
-  proved require window.is_valid() and observed > 0s
+  proved require window.is_valid() and observed > 0s and ringing >= 0s
   claim identical(result.setting, setting)
-  claim result.catches + result.misses == incidents.size
+  claim result.observed == observed and result.ringing == ringing
   claim result.catches <= incidents.count(incident => {
     any alarm in alarms { is_useful(alarm, incident, window) }
   })
 
-  claim result.false_alarms == alarms.count(alarm => {
-    every incident in incidents { not explains(incident, alarm, window) }
-  })
-
-  // reports.stet restates these in terms of a report's outcomes and verdicts.
+  // reports.stet restates this in terms of a report's outcomes and verdicts.
   spec chosen = catchers_of(incidents, alarms, window)
-  spec positions = range_list(0, incidents.size)
-  claim result.catches == chosen.count(catcher => catcher is not none)
-  claim result.catches + result.false_alarms + result.extra_alarms == alarms.size
-  claim is_mean(
-    result.warning,
-    positions.sum(i => warning_at(i, chosen, incidents, alarms)),
-    result.catches,
-  )
-  claim is_mean(
-    result.lateness,
-    positions.sum(i => lateness_at(i, chosen, incidents, alarms, window)),
-    max(incidents.size, 1),
-  )
+  claim follows_from(result, chosen, incidents, alarms, window, period)
   claim 0s <= result.lateness <= window.max_lead - window.min_lead
-  claim is_daily_rate(result.false_alarms_per_day, result.false_alarms, observed)
+  claim rates_agree(result)
 
   // A catch and its alarm may be in different periods, so they're counted separately.
   var catches: Size = 0, credited: Size = 0, total_warning: i128 = 0
   for i, catcher in catchers_of(incidents, alarms, window) {
+    invariant catches == range_list(0, i).count(
+      j => counts_at(j, incidents, period, window) and catch_at(j, chosen, alarms) is not none
+    )
+    invariant catches <= incidents[..i].count(incident => is_counted(incident, period, window))
+    invariant credited <= i and credited == credited_count(chosen[..i], alarms, period)
+    invariant total_warning
+      == range_list(0, i).sum(j => warning_at(j, chosen, incidents, alarms, window, period))
+    invariant range_list(0, i).sum(j => lateness_at(j, chosen, incidents, alarms, window, period))
+      == incidents[..i].count(incident => is_counted(incident, period, window)) * (
+        window.max_lead.micros() - window.min_lead.micros()
+      )
+        - total_warning
+        + catches * window.min_lead.micros()
+    invariant catches * window.min_lead.micros()
+      <= total_warning
+      <= catches * window.max_lead.micros()
+    invariant catches <= incidents[..i].count(incident => {
+      any alarm in alarms { is_useful(alarm, incident, window) }
+    })
+
+    proof credit_one_more(chosen, i, alarms, period)
     a = catcher else continue
     if is_within(alarms[a].start, period) { credited += 1 }
     if closes_within(incidents[i], period, window) {
@@ -103,6 +108,13 @@ pub fn score_of(
   started = started_within(alarms, period)
   needless_alarms = started.size - credited
   false_alarms = causes_of(incidents, started, window).count(cause => cause is none)
+  prove false_alarms == alarms.count(
+    alarm => is_in(alarm.start, period) and is_false(alarm, incidents, window)
+  ) by {
+    prove false_alarms == started.count(alarm => is_false(alarm, incidents, window))
+  }
+
+  proof catches_leave_false_alarms(chosen, incidents, alarms, window, period)
   Score {
     setting,
     catches,
@@ -115,12 +127,14 @@ pub fn score_of(
     observed,
     needless_alarms_per_day: per_day(needless_alarms, observed),
     ringing,
-    ringing_share: F64(ringing.micros()) / F64(observed.micros()),
+    ringing_share: share_of(ringing, observed),
   }
 }
 
 fn started_within(alarms: [Alarm], period: Period?) -> [Alarm] {
   proved require start_in_order(alarms)
+  claim start_in_order(result)
+  claim result == alarms.filter(alarm => is_in(alarm.start, period))
 
   bounds = period else return alarms
   before_end = alarms[..alarms.partition_point(alarm => alarm.start < bounds.end)]
@@ -132,6 +146,13 @@ pub fn per_day(count: Int, observed: Duration) -> F64 {
   claim is_daily_rate(result, count, observed)
 
   F64(count) * F64(24h.micros()) / F64(observed.micros())
+}
+
+fn share_of(ringing: Duration, observed: Duration) -> F64 {
+  proved require ringing >= 0s and observed > 0s
+  claim is_share(result, ringing, observed)
+
+  F64(ringing.micros()) / F64(observed.micros())
 }
 
 // Rounds toward 0, to a whole microsecond.
@@ -158,32 +179,98 @@ pub spec fn is_daily_rate(rate: F64, count: Int, observed: Duration) -> Bool {
   (rate * (F64(observed.micros()) / 86_400e6) - F64(count)).abs() <= F64(count) * 1e-14
 }
 
+// Whether that share of the observed time comes to the ringing time, apart from rounding.
+pub spec fn is_share(share: F64, ringing: Duration, observed: Duration) -> Bool {
+  (share * F64(observed.micros()) - F64(ringing.micros())).abs() <= F64(ringing.micros()) * 1e-14
+}
+
+// Whether the score's rates and its share follow from its own counts and times.
+pub spec fn rates_agree(score: Score) -> Bool {
+  is_daily_rate(score.false_alarms_per_day, score.false_alarms, score.observed)
+    and is_daily_rate(
+      score.needless_alarms_per_day,
+      score.false_alarms + score.extra_alarms,
+      score.observed,
+    )
+    and is_share(score.ringing_share, score.ringing, score.observed)
+}
+
+// Whether the score's counts and averages are those of the period, given who caught each incident.
+pub spec fn follows_from(
+  score: Score,
+  catchers: [Size?],
+  incidents: [Incident],
+  alarms: [Alarm],
+  window: Window,
+  period: Period?,
+) -> Bool {
+  opaque
+
+  positions = range_list(0, incidents.size)
+  score.catches == positions.count(
+    i => counts_at(i, incidents, period, window) and catch_at(i, catchers, alarms) is not none
+  )
+    and score.catches + score.misses
+      == incidents.count(incident => is_counted(incident, period, window))
+    and score.false_alarms
+      == alarms.count(alarm => is_in(alarm.start, period) and is_false(alarm, incidents, window))
+    and credited_count(catchers, alarms, period) + score.false_alarms + score.extra_alarms
+      == alarms.count(alarm => is_in(alarm.start, period))
+    and is_mean(
+      score.warning,
+      positions.sum(i => warning_at(i, catchers, incidents, alarms, window, period)),
+      score.catches,
+    )
+    and is_mean(
+      score.lateness,
+      positions.sum(i => lateness_at(i, catchers, incidents, alarms, window, period)),
+      max(score.catches + score.misses, 1),
+    )
+}
+
 // The alarm that caught incident i.
 pub spec fn catch_at(i: Int, catchers: [Size?], alarms: [Alarm]) -> Alarm? {
   if 0 <= i < catchers.size and catchers[i] is some(a) { alarms.get(a) } else { none }
 }
 
-// The microseconds from incident i's catch to its start, or 0 for a miss.
-pub spec fn warning_at(i: Int, catchers: [Size?], incidents: [Incident], alarms: [Alarm]) -> Int {
-  if 0 <= i < incidents.size and catch_at(i, catchers, alarms) is some(alarm) {
+// Whether incident i belongs to the period.
+pub spec fn counts_at(i: Int, incidents: [Incident], period: Period?, window: Window) -> Bool {
+  0 <= i < incidents.size and is_counted(incidents[i], period, window)
+}
+
+// The microseconds from incident i's catch to its start, or 0 for a miss or another period's
+// incident.
+pub spec fn warning_at(
+  i: Int,
+  catchers: [Size?],
+  incidents: [Incident],
+  alarms: [Alarm],
+  window: Window,
+  period: Period?,
+) -> Int {
+  if counts_at(i, incidents, period, window) and catch_at(i, catchers, alarms) is some(alarm) {
     (incidents[i].start - alarm.start).micros()
   } else {
     0
   }
 }
 
-// How many microseconds late incident i was caught, where a miss counts as the whole window.
+// How many microseconds late incident i was caught, where a miss counts as the whole window, and
+// another period's incident as 0.
 pub spec fn lateness_at(
   i: Int,
   catchers: [Size?],
   incidents: [Incident],
   alarms: [Alarm],
   window: Window,
+  period: Period?,
 ) -> Int {
+  if not counts_at(i, incidents, period, window) { return 0 }
+
   window.max_lead.micros()
     - if catch_at(i, catchers, alarms) is none {
       window.min_lead.micros()
     } else {
-      warning_at(i, catchers, incidents, alarms)
+      warning_at(i, catchers, incidents, alarms, window, period)
     }
 }

@@ -49,7 +49,7 @@ fn ties(a: Score, b: Score) -> Bool {
 
 // The claims above are written in terms of these definitions.
 
-spec fn gains_something(a: Score, b: Score) -> Bool {
+pub spec fn gains_something(a: Score, b: Score) -> Bool {
   a.catches > b.catches or a.lateness < b.lateness or a.false_alarms < b.false_alarms
 }
 

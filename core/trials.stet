@@ -2,7 +2,7 @@
 
 import ./periods { Period }
 import ./problem { TuningProblem }
-import ./scores { Score, per_day }
+import ./scores { Score, is_daily_rate, per_day }
 
 pub data Round {
   cut: Moment,
@@ -26,6 +26,8 @@ pub data Trial {
 }
 
 pub fn check_cuts(cuts: [Moment], period: Period) fails TuningProblem {
+  claim succeeds == are_valid_cuts(cuts, period)
+
   if cuts.is_empty() { fail TuningProblem.no_cuts }
   for i, cut in cuts {
     if not (period.start < cut < period.end) { fail TuningProblem.cut_outside_period(cut) }
@@ -34,8 +36,18 @@ pub fn check_cuts(cuts: [Moment], period: Period) fails TuningProblem {
 }
 
 pub fn trial_of(take rounds: List<Round>) -> Trial {
+  proved require rounds.size > 0 and every round in rounds { round.later.observed > 0s }
+  proved require totals_fit(rounds, 1 << 60, 1 << 60)
+  claim identical(result.rounds, old rounds) and totals_agree(result)
+
   var catches = 0, misses = 0, needless_alarms = 0, observed = 0s
-  for round in rounds {
+  for done, round in rounds {
+    invariant catches == rounds[..done].sum(played => played.later.catches)
+    invariant misses == rounds[..done].sum(played => played.later.misses)
+    invariant needless_alarms
+      == rounds[..done].sum(played => played.later.false_alarms + played.later.extra_alarms)
+    invariant observed.micros() == rounds[..done].sum(played => played.later.observed.micros())
+
     catches += round.later.catches
     misses += round.later.misses
     needless_alarms += round.later.false_alarms + round.later.extra_alarms
@@ -44,4 +56,29 @@ pub fn trial_of(take rounds: List<Round>) -> Trial {
 
   needless_alarms_per_day = per_day(needless_alarms, observed)
   Trial { rounds, catches, misses, needless_alarms, observed, needless_alarms_per_day }
+}
+
+// The claims above are written in terms of these definitions.
+
+pub spec fn are_valid_cuts(cuts: [Moment], period: Period) -> Bool {
+  cuts.size > 0
+    and (every cut in cuts { period.start < cut < period.end })
+    and every i in 1..cuts.size { cuts[i - 1] < cuts[i] }
+}
+
+// Whether the later scores have at most this many incidents, and no more observed microseconds or
+// needless alarms than `micros`.
+pub spec fn totals_fit(rounds: [Round], incidents: Int, micros: Int) -> Bool {
+  rounds.sum(round => round.later.catches) + rounds.sum(round => round.later.misses) <= incidents
+    and rounds.sum(round => round.later.false_alarms + round.later.extra_alarms) <= micros
+    and rounds.sum(round => round.later.observed.micros()) <= micros
+}
+
+pub spec fn totals_agree(trial: Trial) -> Bool {
+  trial.catches == trial.rounds.sum(round => round.later.catches)
+    and trial.misses == trial.rounds.sum(round => round.later.misses)
+    and trial.needless_alarms
+      == trial.rounds.sum(round => round.later.false_alarms + round.later.extra_alarms)
+    and trial.observed.micros() == trial.rounds.sum(round => round.later.observed.micros())
+    and is_daily_rate(trial.needless_alarms_per_day, trial.needless_alarms, trial.observed)
 }

@@ -59,3 +59,71 @@ proof fn next_comes_no_later(
   // The alarm is due, and none of the earlier ones is still ringing or snoozed then.
   prove is_ringing_or_snoozed(b, a[next].start, setting.snooze)
 }
+
+// If the next run rings from `start` on, and nothing changes before it, just that time is added.
+proof fn ring_one_more(
+  runs: [Run],
+  done: Int,
+  before: [Alarm],
+  after: [Alarm],
+  start: Moment,
+  period: Period?,
+) {
+  require in_order(runs), 0 <= done < runs.size, runs[done].start <= start
+  require every at: Moment {
+    if at < runs[done].start { any_rings(after, at) == any_rings(before, at) }
+  }
+
+  require every at: Moment {
+    if runs[done].start <= at < runs[done].end { any_rings(after, at) == (start <= at) }
+  }
+
+  claim rung_in(runs[..done + 1], after, period)
+    == rung_in(runs[..done], before, period) + time_within(start, runs[done].end, period).micros()
+
+  (earlier, so_far) = (runs[..done], runs[..done + 1])
+  count_grows(
+    period,
+    start,
+    runs[done].end,
+    at => rings_in(earlier, before, at),
+    at => rings_in(so_far, after, at),
+  )
+}
+
+// The runs cover the same moments as the readings.
+proof fn rung_when_observed(
+  runs: [Run],
+  alarms: [Alarm],
+  readings: [Reading],
+  threshold: F64,
+  period: Period?,
+) {
+  require every run in runs { is_backed(run, readings, threshold) }
+  require every reading in readings {
+    any run in runs { includes(run, reading, threshold) }
+  }
+
+  claim rung_in(runs, alarms, period) == ringing_micros(alarms, readings, period)
+
+  count_same(
+    moments_of(period),
+    at => rings_in(runs, alarms, at),
+    at => is_observed(readings, at) and any_rings(alarms, at),
+  )
+}
+
+// No two alarms start in the same microsecond.
+pub proof fn no_more_than_micros(alarms: [Alarm], period: Period) {
+  require are_apart(alarms, 0s), period.start <= period.end
+  decreases alarms.size
+  claim alarms.count(alarm => is_in(alarm.start, period)) <= (period.end - period.start).micros()
+
+  if alarms.last() is some(last) {
+    earlier = alarms[..alarms.size - 1]
+    shorter = if is_in(last.start, period) { Period { ..period, end: last.start } } else { period }
+    no_more_than_micros(earlier, shorter)
+    prove earlier.count(alarm => is_in(alarm.start, period))
+      == earlier.count(alarm => is_in(alarm.start, shorter))
+  }
+}

@@ -8,16 +8,30 @@ pub proof fn catches_leave_false_alarms(
   incidents: [Incident],
   alarms: [Alarm],
   window: Window,
+  period: Period?,
 ) {
   require is_assignment(catchers, incidents, alarms, window)
-  claim catch_count(catchers) + alarms.count(alarm => is_false(alarm, incidents, window))
-    <= alarms.size
-
-  count_by_alarm(catchers, alarms.size)
+  claim credited_count(catchers, alarms, period)
+      + alarms.count(alarm => is_in(alarm.start, period) and is_false(alarm, incidents, window))
+    <= alarms.count(alarm => is_in(alarm.start, period))
 }
 
-spec fn is_taken(a: Int, catchers: [Size?]) -> Bool {
-  any catcher in catchers { catcher is some(taken) and taken == a }
+// The next catch adds its alarm to the credited ones, if that started in the period.
+pub proof fn credit_one_more(catchers: [Size?], i: Int, alarms: [Alarm], period: Period?) {
+  require none_is_shared(catchers), 0 <= i < catchers.size
+  claim credited_count(catchers[..i + 1], alarms, period)
+    == credited_count(catchers[..i], alarms, period)
+      + Int(catchers[i] is some(a) and starts_in(a, alarms, period))
+
+  (earlier, so_far) = (catchers[..i], catchers[..i + 1])
+  if catchers[i] is some(last) and last < alarms.size {
+    count_differs_at(
+      range_list(0, alarms.size),
+      last,
+      a => starts_in(a, alarms, period) and is_taken(a, so_far),
+      a => starts_in(a, alarms, period) and is_taken(a, earlier),
+    )
+  }
 }
 
 // How many of the first alarms were taken.

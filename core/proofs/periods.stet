@@ -1,0 +1,38 @@
+// Lemmas about counting a period's microseconds.
+
+part of periods
+
+// A test that passes on one more stretch of time gains the part of it that's in the period.
+pub proof fn count_grows(
+  period: Period?,
+  start: Moment,
+  end: Moment,
+  before: fn(Moment) -> Bool,
+  after: fn(Moment) -> Bool,
+) {
+  require every at: Moment {
+    if start <= at < end { after(at) and not before(at) } else { after(at) == before(at) }
+  }
+
+  claim moments_of(period).count(after)
+    == moments_of(period).count(before) + time_within(start, end, period).micros()
+
+  bounds = period else all_time
+  count_stretch(bounds.start, bounds.end, start, end)
+  prove moments_of(period).count(after)
+    == moments_of(period).count(before) + moments_of(period).count(at => start <= at < end)
+}
+
+proof fn count_stretch(from: Moment, to: Moment, start: Moment, end: Moment) {
+  decreases to.micros() - from.micros()
+  claim moments_between(from, to).count(at => start <= at < end)
+    == max(min(end, to).micros() - max(start, from).micros(), 0)
+
+  if from < to { count_stretch(from, to - 1us, start, end) }
+}
+
+pub proof fn moments_join(first: Period, second: Period) {
+  require first.start <= first.end, first.end == second.start, second.start <= second.end
+  claim moments_of(Period { start: first.start, end: second.end })
+    == moments_of(first) + moments_of(second)
+}
