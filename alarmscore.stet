@@ -20,7 +20,7 @@ import ./core/recording { is_observed, observed_micros }
 import ./core/reports {
   averages_agree, counts_agree, credits_agree, has_right_reason, is_false_just_if_unexplained,
   names_first_cause, no_alarm_catches_twice, no_incident_credited_twice, passes_over_none,
-  report_of, score_sums_up_part, sums_up_part,
+  report_of, parts_add_up, score_sums_up_part, sums_up_part,
 }
 import ./core/scores { follows_from, is_daily_rate, rates_agree, score_of }
 import ./core/tradeoffs { are_best_of, are_ranked, best_tradeoffs, unbeaten_count }
@@ -472,6 +472,31 @@ fn Scorer.sweep_over(
   scores
 }
 
+// For one setting, two adjoining periods add up to the two joined.
+pub proof fn periods_add_up(scorer: Scorer, setting: Setting, first: Period, second: Period) {
+  require setting.is_valid(), first.end == second.start
+  require scorer.has_data_in(first), scorer.has_data_in(second)
+
+  spec joined = Period { start: first.start, end: second.end }
+  claim is_sum_of(
+    scorer.score_in(joined, setting),
+    scorer.score_in(first, setting),
+    scorer.score_in(second, setting),
+  )
+
+  whole = scorer.replay(setting)
+  times_add_up(whole.alarms.map(judged => judged.alarm), scorer.recording.readings, first, second)
+  parts_add_up(
+    scorer.score_in(joined, setting),
+    scorer.score_in(first, setting),
+    scorer.score_in(second, setting),
+    whole,
+    first,
+    second,
+    scorer.window,
+  )
+}
+
 // The claims above are written in terms of these definitions.
 
 // Whether each of the settings has the score that it would get on its own, in the same order.
@@ -506,6 +531,15 @@ spec fn Scorer.has_right_burden(self, score: Score, whole: Report, period: Perio
     and score.ringing.micros() == ringing_micros(alarms_rung, @recording.readings, period)
     and 0s <= score.ringing <= score.observed
     and rates_agree(score)
+}
+
+spec fn is_sum_of(joined: Score, a: Score, b: Score) -> Bool {
+  joined.catches == a.catches + b.catches
+    and joined.misses == a.misses + b.misses
+    and joined.false_alarms == a.false_alarms + b.false_alarms
+    and joined.extra_alarms == a.extra_alarms + b.extra_alarms
+    and joined.observed.micros() == a.observed.micros() + b.observed.micros()
+    and joined.ringing.micros() == a.ringing.micros() + b.ringing.micros()
 }
 
 spec fn before_cut(period: Period, cuts: [Moment], i: Int) -> Period {

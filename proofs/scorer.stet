@@ -71,3 +71,15 @@ proof fn score_fits_period(scorer: Scorer, period: Period, setting: Setting) {
   prove score.false_alarms + score.extra_alarms <= rung.count(alarm => is_in(alarm.start, period))
   no_more_than_micros(rung, period)
 }
+
+proof fn times_add_up(rung: [Alarm], readings: [Reading], first: Period, second: Period) {
+  require first.start <= first.end, first.end == second.start, second.start <= second.end
+
+  spec joined = Period { start: first.start, end: second.end }
+  claim observed_micros(readings, joined)
+    == observed_micros(readings, first) + observed_micros(readings, second)
+  claim ringing_micros(rung, readings, joined)
+    == ringing_micros(rung, readings, first) + ringing_micros(rung, readings, second)
+
+  moments_join(first, second)
+}

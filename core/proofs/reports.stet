@@ -84,3 +84,56 @@ proof fn alarms_agree(
       + listed.count(judged => judged.verdict is :false_alarm)
       + listed.count(judged => judged.verdict is :extra(_))
 }
+
+// Each incident and each alarm of the joined period is in just one of the two.
+pub proof fn parts_add_up(
+  joined: Score,
+  a: Score,
+  b: Score,
+  whole: Report,
+  first: Period,
+  second: Period,
+  window: Window,
+) {
+  require first.start <= first.end, first.end == second.start, second.start <= second.end
+  require sums_up_part(a, whole, first, window), sums_up_part(b, whole, second, window)
+  require sums_up_part(joined, whole, Period { start: first.start, end: second.end }, window)
+  claim joined.catches == a.catches + b.catches
+  claim joined.misses == a.misses + b.misses
+  claim joined.false_alarms == a.false_alarms + b.false_alarms
+  claim joined.extra_alarms == a.extra_alarms + b.extra_alarms
+
+  incidents_split(whole.incidents, first, second, window, judged => judged.outcome is :caught(_))
+  incidents_split(whole.incidents, first, second, window, judged => judged.outcome is :missed(_))
+  alarms_split(whole.alarms, first, second, judged => judged.verdict is :false_alarm)
+  alarms_split(whole.alarms, first, second, judged => judged.verdict is :extra(_))
+}
+
+proof fn incidents_split(
+  listed: [JudgedIncident],
+  first: Period,
+  second: Period,
+  window: Window,
+  holds: fn(JudgedIncident) -> Bool,
+) {
+  require first.start <= first.end, first.end == second.start, second.start <= second.end
+
+  spec joined = Period { start: first.start, end: second.end }
+  claim listed.filter(judged => is_counted(judged.incident, joined, window)).count(holds)
+    == listed.filter(judged => is_counted(judged.incident, first, window)).count(holds)
+      + listed.filter(judged => is_counted(judged.incident, second, window)).count(holds)
+}
+
+proof fn alarms_split(
+  listed: [JudgedAlarm],
+  first: Period,
+  second: Period,
+  holds: fn(JudgedAlarm) -> Bool,
+) {
+  require first.start <= first.end, first.end == second.start, second.start <= second.end
+
+  spec joined = Period { start: first.start, end: second.end }
+  claim listed.filter(judged => is_in(judged.alarm.start, joined)).count(holds)
+    == listed.filter(judged => is_in(judged.alarm.start, first)).count(holds)
+      + listed.filter(judged => is_in(judged.alarm.start, second)).count(holds)
+}
