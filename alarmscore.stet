@@ -3,7 +3,7 @@
 
 pub module
 
-part proofs/scorer
+part proofs/hindsight, proofs/scorer
 
 import ./core/alarms {
   alarms_of, alarms_under, no_more_than_micros, any_rings, are_alarms_of, are_apart, ringing_micros,
@@ -16,13 +16,16 @@ import ./core/incidents {
 }
 import ./core/periods { is_in, is_within, moments_of, moments_join }
 import ./core/problem
-import ./core/recording { is_observed, observed_micros }
+import ./core/recording { invent_nothing, is_observed, lose_nothing, observed_micros, stands }
 import ./core/reports {
   averages_agree, counts_agree, credits_agree, has_right_reason, is_false_just_if_unexplained,
   names_first_cause, no_alarm_catches_twice, no_incident_credited_twice, passes_over_none,
   report_of, parts_add_up, score_sums_up_part, sums_up_part,
 }
-import ./core/scores { follows_from, is_daily_rate, rates_agree, score_of }
+import ./core/scores {
+  catch_at, counts_at, follows_from, has_usual_rounding, is_daily_rate, lateness_at, warning_at,
+  rates_agree, score_of,
+}
 import ./core/tradeoffs { are_best_of, are_ranked, best_tradeoffs, unbeaten_count }
 import ./core/trials { are_valid_cuts, check_cuts, totals_agree, totals_fit, trial_of }
 
@@ -497,6 +500,38 @@ pub proof fn periods_add_up(scorer: Scorer, setting: Setting, first: Period, sec
   )
 }
 
+// No sample at or after a period's end changes what's chosen on that period. A trial's choice at a
+// cut is the choice on a period that ends there.
+pub proof fn later_scores_change_no_choice(
+  a: Scorer,
+  b: Scorer,
+  samples: [Sample],
+  others: [Sample],
+  gaps: [Gap],
+  stale_after: Duration,
+  period: Period,
+  candidates: Candidates,
+  budget: Budget,
+) {
+  require samples_recur(samples, others, period.end), samples_recur(others, samples, period.end)
+  require Recording(samples, gaps, stale_after) returns loaded and identical(a.recording, loaded)
+  require Recording(others, gaps, stale_after) returns loaded and identical(b.recording, loaded)
+  require a.incidents == b.incidents, a.window == b.window
+  claim if a.choose_in(period, candidates, budget) returns choice {
+    identical(b.choose_in(period, candidates, budget), choice)
+  }
+
+  (a_readings, b_readings) = (a.recording.readings, b.recording.readings)
+  same_samples_give_same_readings(
+    a_readings, b_readings, samples, others, gaps, stale_after, period.end,
+  )
+  same_samples_give_same_readings(
+    b_readings, a_readings, others, samples, gaps, stale_after, period.end,
+  )
+  same_observed_time(a_readings, b_readings, period)
+  if a.has_data_in(period) and candidates.are_valid() { same_sweep(a, b, period, candidates) }
+}
+
 // The claims above are written in terms of these definitions.
 
 // Whether each of the settings has the score that it would get on its own, in the same order.
@@ -540,6 +575,13 @@ spec fn is_sum_of(joined: Score, a: Score, b: Score) -> Bool {
     and joined.extra_alarms == a.extra_alarms + b.extra_alarms
     and joined.observed.micros() == a.observed.micros() + b.observed.micros()
     and joined.ringing.micros() == a.ringing.micros() + b.ringing.micros()
+}
+
+// Whether each of a's samples from before the cut is in b too.
+spec fn samples_recur(a: [Sample], b: [Sample], cut: Moment) -> Bool {
+  every sample in a {
+    sample.at >= cut or any other in b { identical(other, sample) }
+  }
 }
 
 spec fn before_cut(period: Period, cuts: [Moment], i: Int) -> Period {

@@ -65,7 +65,7 @@ pub fn score_of(
   spec chosen = catchers_of(incidents, alarms, window)
   claim follows_from(result, chosen, incidents, alarms, window, period)
   claim 0s <= result.lateness <= window.max_lead - window.min_lead
-  claim rates_agree(result)
+  claim rates_agree(result) and has_usual_rounding(result)
 
   // A catch and its alarm may be in different periods, so they're counted separately.
   var catches: Size = 0, credited: Size = 0, total_warning: i128 = 0
@@ -193,6 +193,18 @@ pub spec fn rates_agree(score: Score) -> Bool {
       score.observed,
     )
     and is_share(score.ringing_share, score.ringing, score.observed)
+}
+
+// Whether those are rounded as `score_of` does it, so that the same counts give the same rates.
+pub spec fn has_usual_rounding(score: Score) -> Bool {
+  score.observed > 0s
+    and score.ringing >= 0s
+    and identical(score.false_alarms_per_day, per_day(score.false_alarms, score.observed))
+    and identical(
+      score.needless_alarms_per_day,
+      per_day(score.false_alarms + score.extra_alarms, score.observed),
+    )
+    and identical(score.ringing_share, share_of(score.ringing, score.observed))
 }
 
 // Whether the score's counts and averages are those of the period, given who caught each incident.
