@@ -367,7 +367,6 @@ pub fn Scorer.trial(
 
     before = Period { start: period.start, end: cut }
     after = Period { start: cut, end: cuts.get(i + 1) else period.end }
-    prove before == before_cut(period, cuts, i) and after == after_cut(period, cuts, i)
     round = @play_round(before, after, candidates, budget)
     proof totals_still_fit(self, rounds, round, cuts[0], after)
     rounds.push(round)

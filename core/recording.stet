@@ -135,9 +135,6 @@ pub fn Recording.observed(self) -> Duration {
 
   var total = 0s
   for i, reading in @readings {
-    invariant if i > 0 { 0s < total <= @readings[i - 1].end - @readings[0].start }
-    invariant total.micros() == observed_micros(@readings[..i], none)
-
     proof observe_one_more(@readings, i, none)
     total += reading.end - reading.start
   }

@@ -33,6 +33,7 @@ proof fn same_samples_give_same_readings(
   require invent_nothing(a, samples, gaps, stale_after), lose_nothing(b, others, gaps, stale_after)
   claim readings_recur(a, b, cut)
 
+  // Whether a sample stands at some moment depends only on the samples up to that moment.
   prove every sample in samples {
     every at: Moment {
       if at < cut and stands(sample, at, samples, gaps, stale_after) {
@@ -116,8 +117,6 @@ proof fn ring_alike_up_to(
     ring_alike_up_to(a, b, count - 1, a_readings, b_readings, setting, cut)
     next_is_no_later(a, b, count - 1, a_readings, b_readings, setting, cut)
     next_is_no_later(b, a, count - 1, b_readings, a_readings, setting, cut)
-    ends_no_later(a[count - 1], b[count - 1], b, a_readings, b_readings, setting.threshold, cut)
-    ends_no_later(b[count - 1], a[count - 1], a, b_readings, a_readings, setting.threshold, cut)
   }
 }
 
@@ -136,41 +135,12 @@ proof fn next_is_no_later(
   claim next < b.size and b[next].start <= a[next].start
 
   is_due_in_both(a[next].start, a_readings, b_readings, setting, cut)
-  prove alarms.is_ringing_or_snoozed(b, a[next].start, setting.snooze)
 }
 
 proof fn is_due_in_both(at: Moment, a: [Reading], b: [Reading], setting: Setting, cut: Moment) {
   require setting.hold >= 0s, recording.in_order(a), readings_recur(a, b, cut), at < cut
   require alarms.is_due(a, at, setting)
   claim alarms.is_due(b, at, setting)
-
-  prove every reading in a {
-    if reading.start < cut { is_observed(b, reading.start) }
-  }
-}
-
-// The low score that ends one alarm before the cut silences its twin too.
-proof fn ends_no_later(
-  alarm: Alarm,
-  twin: Alarm,
-  b: [Alarm],
-  a_readings: [Reading],
-  b_readings: [Reading],
-  threshold: F64,
-  cut: Moment,
-) {
-  require readings_recur(a_readings, b_readings, cut),
-    alarms.is_silent_when_low(b, b_readings, threshold)
-  require b.has(twin), twin.start == alarm.start
-  require if alarm.end is some(end) {
-    alarm.start < end and was_seen(a_readings, end, threshold, is_high: false)
-  }
-
-  claim min(twin.end else cut, cut) <= min(alarm.end else cut, cut)
-
-  prove if alarm.end is some(end) and end < cut {
-    was_seen(b_readings, end, threshold, is_high: false)
-  }
 }
 
 // Whether each incident took the first free alarm in its window.
@@ -214,8 +184,6 @@ proof fn same_alarms_give_same_catches(
       window,
       cut,
     )
-    prove incidents.takes_first_free(a_catchers, done - 1, listed, a, window)
-    prove incidents.takes_first_free(b_catchers, done - 1, listed, b, window)
   }
 }
 
@@ -336,10 +304,6 @@ proof fn only_early_alarms_count(
 
   prove range_list(0, rung.size) == early + range_list(count, rung.size)
   prove rung == rung[..count] + rung[count..]
-  prove range_list(count, rung.size)
-      .count(k => incidents.starts_in(k, rung, period) and incidents.is_taken(k, catchers))
-    == 0
-  prove rung[count..].count(alarm => is_in(alarm.start, period)) == 0
   prove rung[count..].count(
     alarm => is_in(alarm.start, period) and incidents.is_false(alarm, listed, window)
   ) == 0
@@ -362,10 +326,6 @@ proof fn same_ringing_time(
 ) {
   require readings_agree(a_readings, b_readings, period.end), alarms_agree(a, b, count, period.end)
   claim ringing_micros(a, a_readings, period) == ringing_micros(b, b_readings, period)
-
-  prove every at: Moment {
-    if at < period.end { any_rings(a, at) == any_rings(b, at) }
-  }
 
   count_same(
     moments_of(period),
@@ -433,9 +393,7 @@ proof fn same_sweep(a: Scorer, b: Scorer, period: Period, candidates: Candidates
   claim identical(a.sweep_in(period, candidates), b.sweep_in(period, candidates))
 
   (a_scores, b_scores) = (a.sweep_in(period, candidates), b.sweep_in(period, candidates))
-  prove a_scores.size == b_scores.size
   prove every i in 0..a_scores.size { identical(a_scores[i], b_scores[i]) } by {
-    prove identical(settings_of(a_scores)[i], settings_of(b_scores)[i])
     same_score(a, b, period, a_scores[i].setting)
   }
 }

@@ -68,7 +68,6 @@ proof fn score_fits_period(scorer: Scorer, period: Period, setting: Setting) {
   rung = alarms_under(scorer.recording, setting, period).alarms
   catchers = catchers_of(scorer.incidents, rung, scorer.window)
   prove follows_from(score, catchers, scorer.incidents, rung, scorer.window, period)
-  prove score.false_alarms + score.extra_alarms <= rung.count(alarm => is_in(alarm.start, period))
   no_more_than_micros(rung, period)
 }
 

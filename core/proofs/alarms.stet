@@ -123,7 +123,5 @@ pub proof fn no_more_than_micros(alarms: [Alarm], period: Period) {
     earlier = alarms[..alarms.size - 1]
     shorter = if is_in(last.start, period) { Period { ..period, end: last.start } } else { period }
     no_more_than_micros(earlier, shorter)
-    prove earlier.count(alarm => is_in(alarm.start, period))
-      == earlier.count(alarm => is_in(alarm.start, shorter))
   }
 }

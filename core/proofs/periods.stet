@@ -19,8 +19,6 @@ pub proof fn count_grows(
 
   bounds = period else all_time
   count_stretch(bounds.start, bounds.end, start, end)
-  prove moments_of(period).count(after)
-    == moments_of(period).count(before) + moments_of(period).count(at => start <= at < end)
 }
 
 proof fn count_stretch(from: Moment, to: Moment, start: Moment, end: Moment) {
