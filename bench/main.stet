@@ -1,6 +1,6 @@
-// Times a sweep of 1,000 settings over a year of scores, one a second.
+// Times a sweep of 1,000 settings, and then a trial of them, over a year of scores, one a second.
 
-import alarmscore { Candidates, Gap, Incident, Recording, Sample, Scorer, Window }
+import alarmscore { Budget, Candidates, Gap, Incident, Period, Recording, Sample, Scorer, Window }
 import random
 
 const seconds = 365 * 24 * 60 * 60
@@ -28,11 +28,18 @@ fn main() {
   loaded = Clock.monotonic()
   Console.print("loaded {scores.size} scores in {loaded - start}")
 
-  best = scorer.best(Candidates {
+  candidates = Candidates {
     thresholds: List.filled_by(10, n => F64(n) * 0.7),
     holds: List.filled_by(10, n => n * 5s),
     snoozes: List.filled_by(10, n => n * 5m),
-  })
+  }
 
-  Console.print("kept {best.size} of 1000 settings in {Clock.monotonic() - loaded}")
+  best = scorer.best(candidates)
+  swept = Clock.monotonic()
+  Console.print("kept {best.size} of 1000 settings in {swept - loaded}")
+
+  year = Period { start: second(0), end: second(seconds) }
+  cuts = List.filled_by(11, n => second((n + 1) * seconds / 12))
+  trial = scorer.trial(year, cuts, candidates, Budget { needless_alarms_per_day: 5.0 })
+  Console.print("played {trial.rounds.size} rounds in {Clock.monotonic() - swept}")
 }
