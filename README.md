@@ -3,8 +3,8 @@
 A detector can be right nearly every second and still be useless to the person on call. This Stet
 package replays a detector's scores under candidate thresholds, holds and snoozes, judges the alarms
 against real incidents, and returns the settings with the best tradeoffs among catches, lateness and
-false alarms per observed day. It can also choose one setting within a budget, and try that choice on
-later data.
+false alarms per observed day. It can also choose one setting within a budget, and try that choice
+on later data.
 
 ## Using it
 Add it to your program with `stet add PATH_TO_THIS_FOLDER local/alarmscore`.
@@ -101,7 +101,8 @@ fn main() {
 1.5 needless alarms a day
 ```
 The cuts have to rise strictly, and lie strictly inside the period. If a round has no observed time
-before or after its cut, or nothing fits, the trial is refused, and names the first such cut and why.
+before or after its cut, or nothing fits, the trial is refused, and names the first such cut and
+why.
 
 ### Leaving out the warm-up and the time after the end
 Nothing is ringing when a recording begins, so a score that was high all along starts a new alarm
@@ -122,8 +123,8 @@ period there. An incident whose window closes outside the period is left out too
 - **Data.** A score stands until the next sample or gap, and for `stale_after` at most. All other
   time is without data. Set `stale_after` to the longest normal wait between samples, since a
   dropout that you don't declare as a gap counts as observed for that long. So does the time after
-  the last sample, which makes false alarms look rarer. If `stale_after` is long, use a period,
-  or declare a gap from the end of your recording, as in `Gap { start: end, end: end + stale_after }`.
+  the last sample, which makes false alarms look rarer. If `stale_after` is long, use a period, or
+  declare a gap from the end of your recording, as in `Gap { start: end, end: end + stale_after }`.
 - **Alarms.** An alarm starts once the score has been at or above the `threshold` for the `hold`,
   with no break in the data, and no sooner than the `snooze` after the previous alarm started. It
   rings until a score is below the threshold. Nothing is ringing when the recording begins, so begin
@@ -137,8 +138,8 @@ period there. An incident whose window closes outside the period is left out too
   miss counted as the whole window. `warning` is how far ahead the catches came, on average.
 - **Best.** One setting beats another if it's better on catches, lateness or false alarms, and worse
   on none. Extra alarms don't count. Settings that tie are all returned.
-- **Burden.** *Needless* alarms are the false and the extra ones. *Ringing* time is the observed time
-  during which any alarm rings, credited or not. Each score gives its `observed` time,
+- **Burden.** *Needless* alarms are the false and the extra ones. *Ringing* time is the observed
+  time during which any alarm rings, credited or not. Each score gives its `observed` time,
   `needless_alarms_per_day`, `ringing` and `ringing_share`.
 - **Periods.** A period includes its start but not its end, and may reach past the recording. One
   that's empty, backward or without observed time is refused. Alarms are formed and judged over the
@@ -146,19 +147,21 @@ period there. An incident whose window closes outside the period is left out too
   in which its window closes, so a catch and its alarm may be in different periods. Observed and
   ringing time are cut to the period, and include the ringing of an alarm that started earlier.
 - **Choice.** A candidate fits a `Budget` if neither its `needless_alarms_per_day` nor its
-  `ringing_share` is above the limit. Either limit may be left out, but without the second, one alarm
-  that never stops can fit. Of all the candidates that fit, and not only the best, the choice has the
-  most catches, then the least lateness, the fewest false alarms, the fewest extra alarms and the
-  least ringing time, and then comes first in a sweep.
+  `ringing_share` is above the limit. Either limit may be left out, but without the second, one
+  alarm that never stops can fit. Of all the candidates that fit, and not only the best, the choice
+  has the most catches, then the least lateness, the fewest false alarms, the fewest extra alarms
+  and the least ringing time, and then comes first in a sweep.
 
 A year of scores, one a second, takes about 3 seconds and 1.7 GB to load and sweep with 10
 thresholds, 10 holds and 10 snoozes (bench/main.stet). Each threshold reads all the scores, so 1,000
 thresholds take about 35 seconds. A hold or snooze costs more the more often the score crosses the
-threshold: on pure noise, the 10 by 10 by 10 sweep takes about 16 seconds.
+threshold: on pure noise, the 10 by 10 by 10 sweep takes about 18 seconds. A period's sweep, a
+choice and each round of a trial take about as long as a whole sweep, so the benchmark's 11 rounds
+take about 22 seconds.
 
 ## What's proved
 These hold for every input. The claims are on `Recording.new` and `Recording.observed` in
-core/recording.stet, and on Scorer's functions in alarmscore.stet.
+core/recording.stet, and on Scorer's functions and the two public lemmas in alarmscore.stet.
 
 **Data**
 - A recording has a sample's score at exactly the moments when that sample stands: until the next
@@ -195,6 +198,26 @@ core/recording.stet, and on Scorer's functions in alarmscore.stet.
   It returns as many as there are, and there's always at least one. They're ordered by catches,
   false alarms, lateness and then extra alarms.
 
+**Burden and periods**
+- A score's `observed` counts every microsecond that had data, in its period if it has one, and no
+  other. Its `ringing` counts those of them in which one of the whole replay's alarms was ringing.
+- `needless_alarms_per_day` is the false and extra alarms over the observed days, and
+  `ringing_share` is ringing over observed time, both to about 1 part in 10^14.
+- `replay_in` lists just the alarms that start in the period and the incidents whose windows close
+  in it, each as `replay` has it. Its score counts and averages just those.
+- `score_in` gives exactly that score, and `sweep_in` and `best_in` follow from it as above.
+- For one setting, the catches, misses, false alarms, extra alarms, observed time and ringing time
+  of two adjoining periods add up to those of the two joined.
+
+**Choices and trials**
+- A choice is one of the sweep's scores, and fits its budget. It's the first, in the order given
+  above, of all that fit, and none that fits beats it. There's no choice just if nothing fits.
+- A trial has a round for each cut. Its choice is that of `choose_in` from the period's start to the
+  cut, and its later score is that of `score_in` until the next cut or the period's end.
+  `kept_budget` says whether that fits, and the trial's totals are those of the later scores.
+- Changing, adding or removing samples at or after a cut doesn't change the choice there, or its
+  score, so long as `Recording` accepts them.
+
 **Refusals**
 - `Recording` fails just if a moment outside the gaps has a NaN score or two different scores, a gap
   ends before it starts, `stale_after` isn't positive, or there's no data.
@@ -202,7 +225,11 @@ core/recording.stet, and on Scorer's functions in alarmscore.stet.
   backward or longer than a Duration can hold.
 - A setting fails just if its threshold is NaN, or its hold or snooze is negative. `sweep` and
   `best` fail just if a combination does, or there's none.
-- Each of the six calls in the table comes to an end, and none of them panics.
+- A call for a period also fails if that has no observed time, as an empty or backward one hasn't. A
+  choice also fails if a limit is negative or NaN. Nothing else makes them fail.
+- A trial fails just if its candidates or budget would, its cuts are missing, don't rise or aren't
+  strictly inside the period, or a round has no observed time on one side or nothing that fits.
+- Each of the calls in the table comes to an end, and none of them panics.
 
 ### Where the proofs stop
 - They say nothing about time or memory, and a call can still run out of memory.
@@ -213,17 +240,21 @@ core/recording.stet, and on Scorer's functions in alarmscore.stet.
   the recording began, or went high during a gap.
 - Where windows overlap, the assignment catches the most incidents, but another may be less late.
 - No score stands at the very last moment that a Moment can hold.
-- `best` compares only the candidates that you give it, and compares lateness after rounding.
+- `best` and `choose` compare only the candidates that you give them, and compare lateness after
+  rounding. A budget is compared with a score's rounded figures.
+- A choice can depend on *incidents* after its cut, since an alarm that warns of one isn't needless.
+- A trial's later score is that of a setting that was in use all along. It doesn't model the switch
+  from the previous round's setting.
 
 ## What's only tested
-- Which `Problem` a refusal gives, and its message.
+- Which `Problem` or `TuningProblem` a refusal gives, which cut it names, and its message.
 - That ties keep the order in which they were given: incidents that start together, which decides
   who gets an alarm that both could take, and best settings that tie on everything.
 - That picking the best settings stays fast when many tie, and loading does when there are many
   gaps. Other speeds are only measured by hand.
-- The demo.
+- The demo, and the advice on leaving out a warm-up.
 
 A claim could misread a rule, so the tests check the proved rules too. tests/model.tests compares
-whole reports with a step-by-step model on random histories, whose steps are as short as a
-microsecond. tests/edges.tests tries a microsecond on each side of the edges of a window, hold,
-snooze and gap, and tests/extremes.tests tries the ends of the ranges of times.
+whole reports, periods, choices and trials with a step-by-step model on random histories, whose
+steps are as short as a microsecond. tests/edges.tests tries a microsecond on each side of the edges
+of a window, hold, snooze and gap, and tests/extremes.tests tries the ends of the ranges of times.

@@ -6,25 +6,25 @@ pub module
 part proofs/hindsight, proofs/scorer
 
 import ./core/alarms {
-  alarms_of, alarms_under, no_more_than_micros, any_rings, are_alarms_of, are_apart, ringing_micros,
+  alarms_of, alarms_under, any_rings, are_alarms_of, are_apart, no_more_than_micros, ringing_micros,
   rules_fix_the_alarms, runs_of, was_seen,
 }
 import ./core/budgets { choice_among, fits, is_affordable, is_choice, is_sound }
 import ./core/incidents {
-  are_valid, catchers_of, closes_within, is_counted, ids_differ, in_order, in_time_order, is_useful,
+  are_valid, catchers_of, closes_within, ids_differ, in_order, in_time_order, is_counted, is_useful,
   none_catches_more,
 }
-import ./core/periods { is_in, is_within, moments_of, moments_join }
+import ./core/periods { is_in, is_within, moments_join, moments_of }
 import ./core/problem
 import ./core/recording { invent_nothing, is_observed, lose_nothing, observed_micros, stands }
 import ./core/reports {
   averages_agree, counts_agree, credits_agree, has_right_reason, is_false_just_if_unexplained,
-  names_first_cause, no_alarm_catches_twice, no_incident_credited_twice, passes_over_none,
-  report_of, parts_add_up, score_sums_up_part, sums_up_part,
+  names_first_cause, no_alarm_catches_twice, no_incident_credited_twice, parts_add_up,
+  passes_over_none, report_of, score_sums_up_part, sums_up_part,
 }
 import ./core/scores {
-  catch_at, counts_at, follows_from, has_usual_rounding, is_daily_rate, lateness_at, warning_at,
-  rates_agree, score_of,
+  catch_at, counts_at, follows_from, has_usual_rounding, is_daily_rate, lateness_at, rates_agree,
+  score_of, warning_at,
 }
 import ./core/tradeoffs { are_best_of, are_ranked, best_tradeoffs, unbeaten_count }
 import ./core/trials { are_valid_cuts, check_cuts, totals_agree, totals_fit, trial_of }

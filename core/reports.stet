@@ -4,9 +4,9 @@ part proofs/reports
 
 import ./alarms { Alarm, Setting, are_apart }
 import ./incidents {
-  Incident, Window, catch_count, catchers_of, causes_of, explains, credited_count, ids_differ,
-  in_order, is_counted, is_false, is_taken, starts_in, is_assignment, is_useful, lead,
-  start_in_order, takes_first_free,
+  Incident, Window, catch_count, catchers_of, causes_of, credited_count, explains, ids_differ,
+  in_order, is_assignment, is_counted, is_false, is_taken, is_useful, lead, start_in_order,
+  starts_in, takes_first_free,
 }
 import ./periods { Period, is_in }
 import ./recording { Reading, Recording }

@@ -3,7 +3,7 @@
 import ./alarms { Alarm, Setting }
 import ./incidents {
   Incident, Window, catchers_of, catches_leave_false_alarms, causes_of, closes_within,
-  credit_one_more, credited_count, is_counted, is_false, in_order, is_useful, start_in_order,
+  credit_one_more, credited_count, in_order, is_counted, is_false, is_useful, start_in_order,
 }
 import ./periods { Period, is_in, is_within }
 
