@@ -3,13 +3,13 @@
 ## Open questions
 Each says what the package does today.
 
-- **May a choice use incidents from after its cut?** Yes. No later *score* affects it, but alarms
-  are judged over the whole history. So an alarm just before a cut isn't needless if it catches an
-  incident that starts after the cut, though nobody could have known that at the cut. Leaving out
-  the later incidents would count a good warning as a false alarm.
-- **Does a trial model the switch between settings?** No. A later score is that of a setting that
-  had been in use all along. So just after a cut, it can get a catch from an alarm before the cut,
-  which the previous round's setting might not have raised.
+- **Can a reminder catch an incident?** No. The ticket judges a reminder as it does an alarm, but
+  its alarm was already ringing, so a catch would break rule 2, or rule 1 if that alarm caught
+  another incident. A reminder in the window of an incident that nothing caught is extra, and the
+  incident is still a miss. Otherwise a detector that's stuck high could catch every incident.
+- **What if a Score couldn't hold the count of reminders?** The interval is refused. A count goes up
+  to 2^56, and a wider type would break some callers. That takes an interval of 16 microseconds or
+  less, on a recording that spans over 2,000 years.
 
 ## Rules that must always hold
 1. An incident is credited at most once, however many alarms it causes, and one alarm is credited
@@ -25,6 +25,10 @@ Each says what the package does today.
    those of the two joined.
 8. A choice fits its budget, and no candidate that fits beats it.
 9. No score at or after a cut changes what's chosen at that cut.
+10. Without a reminder interval, there are no reminders, and every answer is that of the alarms
+    alone.
+11. Every reminder that comes is counted exactly once.
+12. Reminders change no alarm's start or end, and no ringing time.
 
 ## Other rules
 ### Settled by the owner
@@ -40,9 +44,27 @@ Each says what the package does today.
   then `no_data`, but one moment of data in the window is enough to rule that reason out.
 - A repeated or late alarm for a real incident is extra, and not false. Among the best settings,
   extra alarms only break ties in the order.
-- A snooze begins when an alarm starts. It holds back new alarms, and never makes one that's still
-  ringing ring again. An alarm that a hold or a snooze delays into a window is a catch.
+- A snooze begins when an alarm starts. It holds back new alarms and reminders, and its end never
+  makes an alarm that's still ringing ring again. An alarm that a hold or a snooze delays into a
+  window is a catch.
 - Losing data doesn't end an alarm, however long the loss. Only a low score does.
+- A choice may use incidents from after its cut, since alarms are judged over the whole history. An
+  alarm just before a cut isn't needless if it catches an incident that starts after the cut.
+- A trial doesn't model the switch between settings. A later score is that of a setting that had
+  been in use all along, so it can get a catch from an alarm before the cut.
+
+### Reminders
+- A history may have one reminder interval, which applies to every setting, in every score, report,
+  choice and trial. An interval of zero or less is refused.
+- A reminder falls due at each whole multiple of the interval after its alarm's start, for as long
+  as that alarm rings. None comes at the moment when the alarm ends.
+- One that falls due during the alarm's snooze, or at a moment without data, is skipped, and the
+  later ones keep their times. One comes at the moment when the snooze ends, and starts no snooze.
+- A reminder doesn't wait for the hold again after a loss of data.
+- A reminder is judged by the moment at which it comes. It's extra if an alarm that started then
+  would have to do with an incident, and is reported under the earliest. Otherwise it's false.
+- A report lists the reminders in time order, apart from the alarms, with their moments and verdicts.
+- A reminder belongs to the period in which it comes, even if its alarm started earlier.
 
 ### Burden and periods
 - Needless alarms are the false ones and the extra ones. Ringing time is the observed time during
