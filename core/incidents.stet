@@ -90,7 +90,7 @@ pub fn catchers_of(incidents: [Incident], alarms: [Alarm], window: Window) -> Li
 pub fn causes_of(incidents: [Incident], alarms: [Alarm], window: Window) -> List<Size?> {
   proved require in_order(incidents) and start_in_order(alarms)
   claim result.size == alarms.size
-  claim every a, cause in result { is_cause(cause, alarms[a], incidents, window) }
+  claim every a, cause in result { is_cause(cause, alarms[a].start, incidents, window) }
 
   var causes = List<Size?>(), next: Size = 0
   for done, alarm in alarms {
@@ -116,7 +116,7 @@ pub fn closes_within(incident: Incident, period: Period?, window: Window) -> Boo
 }
 
 // Whether the incident has ended, and its window has closed.
-fn Incident.is_over(self, at: Moment, window: Window) -> Bool {
+pub fn Incident.is_over(self, at: Moment, window: Window) -> Bool {
   at > @end and @start - at < window.min_lead
 }
 
@@ -158,23 +158,24 @@ pub spec fn is_useful(alarm: Alarm, incident: Incident, window: Window) -> Bool 
   window.min_lead <= lead(alarm, incident) <= window.max_lead
 }
 
-// Whether the alarm started in the incident's window, or after that but before the incident ended.
-pub spec fn explains(incident: Incident, alarm: Alarm, window: Window) -> Bool {
-  is_useful(alarm, incident, window)
-    or (lead(alarm, incident) <= window.max_lead and alarm.start <= incident.end)
+// Whether the moment is in the incident's window, or after that but by the incident's end.
+pub spec fn explains(incident: Incident, at: Moment, window: Window) -> Bool {
+  window.min_lead <= incident.start - at <= window.max_lead
+    or (incident.start - at <= window.max_lead and at <= incident.end)
 }
 
-pub spec fn is_false(alarm: Alarm, incidents: [Incident], window: Window) -> Bool {
-  every incident in incidents { not explains(incident, alarm, window) }
+// Whether an interruption at that moment has nothing to do with any incident.
+pub spec fn is_false(at: Moment, incidents: [Incident], window: Window) -> Bool {
+  every incident in incidents { not explains(incident, at, window) }
 }
 
-pub spec fn is_cause(cause: Size?, alarm: Alarm, incidents: [Incident], window: Window) -> Bool {
+pub spec fn is_cause(cause: Size?, at: Moment, incidents: [Incident], window: Window) -> Bool {
   if cause is some(i) {
     i < incidents.size
-      and explains(incidents[i], alarm, window)
-      and every earlier in 0..i { not explains(incidents[earlier], alarm, window) }
+      and explains(incidents[i], at, window)
+      and every earlier in 0..i { not explains(incidents[earlier], at, window) }
   } else {
-    every incident in incidents { not explains(incident, alarm, window) }
+    every incident in incidents { not explains(incident, at, window) }
   }
 }
 

@@ -222,7 +222,7 @@ pub spec fn is_false_just_if_unexplained(
   window: Window,
 ) -> Bool {
   (judged.verdict is :false_alarm)
-    == every incident in incidents { not explains(incident, judged.alarm, window) }
+    == every incident in incidents { not explains(incident, judged.alarm.start, window) }
 }
 
 pub spec fn no_incident_credited_twice(judged: [JudgedAlarm]) -> Bool {
@@ -254,7 +254,7 @@ pub spec fn credits_agree(incidents: [JudgedIncident], alarms: [JudgedAlarm]) ->
 // Whether an extra alarm is reported under the earliest incident that explains it.
 pub spec fn names_first_cause(judged: JudgedAlarm, incidents: [Incident], window: Window) -> Bool {
   if judged.verdict is :extra(id) {
-    incidents.first_where(incident => explains(incident, judged.alarm, window)) is some(first)
+    incidents.first_where(incident => explains(incident, judged.alarm.start, window)) is some(first)
       and first.id == id
   }
 }
@@ -313,7 +313,7 @@ pub spec fn is_judged_by(
     and every a, judged in report.alarms {
       judged.alarm == alarms[a]
         and (judged.verdict is :credited(_)) == is_taken(a, catchers)
-        and (judged.verdict is :false_alarm) == is_false(alarms[a], incidents, window)
+        and (judged.verdict is :false_alarm) == is_false(alarms[a].start, incidents, window)
     }
 }
 

@@ -109,9 +109,9 @@ pub fn score_of(
   needless_alarms = started.size - credited
   false_alarms = causes_of(incidents, started, window).count(cause => cause is none)
   prove false_alarms == alarms.count(
-    alarm => is_in(alarm.start, period) and is_false(alarm, incidents, window)
+    alarm => is_in(alarm.start, period) and is_false(alarm.start, incidents, window)
   ) by {
-    prove false_alarms == started.count(alarm => is_false(alarm, incidents, window))
+    prove false_alarms == started.count(alarm => is_false(alarm.start, incidents, window))
   }
 
   proof catches_leave_false_alarms(chosen, incidents, alarms, window, period)
@@ -224,8 +224,9 @@ pub spec fn follows_from(
   )
     and score.catches + score.misses
       == incidents.count(incident => is_counted(incident, period, window))
-    and score.false_alarms
-      == alarms.count(alarm => is_in(alarm.start, period) and is_false(alarm, incidents, window))
+    and score.false_alarms == alarms.count(
+      alarm => is_in(alarm.start, period) and is_false(alarm.start, incidents, window)
+    )
     and credited_count(catchers, alarms, period) + score.false_alarms + score.extra_alarms
       == alarms.count(alarm => is_in(alarm.start, period))
     and is_mean(

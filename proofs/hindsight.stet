@@ -262,8 +262,12 @@ proof fn alarms_count_alike(
   require alarms_agree(a, b, count, period.end),
     catch_alike(a_catchers, b_catchers, listed.size, count)
   claim a.count(alarm => is_in(alarm.start, period)) == b.count(alarm => is_in(alarm.start, period))
-  claim a.count(alarm => is_in(alarm.start, period) and incidents.is_false(alarm, listed, window))
-    == b.count(alarm => is_in(alarm.start, period) and incidents.is_false(alarm, listed, window))
+  claim a.count(
+    alarm => is_in(alarm.start, period) and incidents.is_false(alarm.start, listed, window)
+  )
+    == b.count(
+      alarm => is_in(alarm.start, period) and incidents.is_false(alarm.start, listed, window)
+    )
   claim incidents.credited_count(a_catchers, a, period)
     == incidents.credited_count(b_catchers, b, period)
 
@@ -274,7 +278,7 @@ proof fn alarms_count_alike(
   only_early_alarms_count(a_catchers, a, count, listed, window, period)
   only_early_alarms_count(b_catchers, b, count, listed, window, period)
   prove every k in 0..count {
-    incidents.is_false(a[k], listed, window) == incidents.is_false(b[k], listed, window)
+    incidents.is_false(a[k].start, listed, window) == incidents.is_false(b[k].start, listed, window)
   }
 }
 
@@ -292,12 +296,12 @@ proof fn only_early_alarms_count(
   claim rung.count(alarm => is_in(alarm.start, period))
     == early.count(k => incidents.starts_in(k, rung, period))
   claim rung.count(
-    alarm => is_in(alarm.start, period) and incidents.is_false(alarm, listed, window)
+    alarm => is_in(alarm.start, period) and incidents.is_false(alarm.start, listed, window)
   )
     == early.count(
       k => rung.get(k) is some(alarm)
         and is_in(alarm.start, period)
-        and incidents.is_false(alarm, listed, window)
+        and incidents.is_false(alarm.start, listed, window)
     )
   claim incidents.credited_count(catchers, rung, period)
     == early.count(k => incidents.starts_in(k, rung, period) and incidents.is_taken(k, catchers))
@@ -305,7 +309,7 @@ proof fn only_early_alarms_count(
   prove range_list(0, rung.size) == early + range_list(count, rung.size)
   prove rung == rung[..count] + rung[count..]
   prove rung[count..].count(
-    alarm => is_in(alarm.start, period) and incidents.is_false(alarm, listed, window)
+    alarm => is_in(alarm.start, period) and incidents.is_false(alarm.start, listed, window)
   ) == 0
 }
 

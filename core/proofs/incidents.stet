@@ -11,9 +11,9 @@ pub proof fn catches_leave_false_alarms(
   period: Period?,
 ) {
   require is_assignment(catchers, incidents, alarms, window)
-  claim credited_count(catchers, alarms, period)
-      + alarms.count(alarm => is_in(alarm.start, period) and is_false(alarm, incidents, window))
-    <= alarms.count(alarm => is_in(alarm.start, period))
+  claim credited_count(catchers, alarms, period) + alarms.count(
+    alarm => is_in(alarm.start, period) and is_false(alarm.start, incidents, window)
+  ) <= alarms.count(alarm => is_in(alarm.start, period))
 }
 
 // The next catch adds its alarm to the credited ones, if that started in the period.

@@ -77,8 +77,9 @@ proof fn alarms_agree(
   claim listed.size == alarms.count(alarm => is_in(alarm.start, period))
   claim listed.count(judged => judged.verdict is :credited(_))
     == credited_count(catchers, alarms, period)
-  claim listed.count(judged => judged.verdict is :false_alarm)
-    == alarms.count(alarm => is_in(alarm.start, period) and is_false(alarm, incidents, window))
+  claim listed.count(judged => judged.verdict is :false_alarm) == alarms.count(
+    alarm => is_in(alarm.start, period) and is_false(alarm.start, incidents, window)
+  )
   claim listed.size
     == listed.count(judged => judged.verdict is :credited(_))
       + listed.count(judged => judged.verdict is :false_alarm)

@@ -1,0 +1,70 @@
+// Splits the observed time by the incident that would explain an interruption. No setting changes
+// this, so it's worked out once for a history.
+
+import ./alarms { runs_of }
+import ./incidents { Incident, Window, in_order, is_cause }
+import ./recording { Reading, Recording, is_observed }
+
+// A stretch of unbroken data. It doesn't include its end. `cause` is the position of the first
+// incident that explains each of its moments, if any does.
+pub data Stretch { start: Moment, end: Moment, cause: Size? }
+
+pub fn stretches_of(recording: Recording, incidents: [Incident], window: Window) -> List<Stretch> {
+  proved require in_order(incidents)
+  claim are_stretches_of(result, recording.readings, incidents, window)
+
+  var stretches = List<Stretch>(), next: Size = 0
+
+  // Every score is high at this threshold, so only a loss of data ends a run.
+  for run in runs_of(recording, -F64.infinity()) {
+    var start = run.start
+    while start < run.end {
+      while next < incidents.size and incidents[next].is_over(start, window) { next += 1 }
+
+      var end = run.end, cause: Size? = none
+      if incidents.get(next) is some(incident) {
+        if incident.start - start > window.max_lead {
+          end = min(end, incident.start - window.max_lead)
+        } else {
+          end = min(end, max(incident.end, incident.start - window.min_lead) + 1us)
+          cause = next
+        }
+      }
+
+      stretches.push(Stretch { start, end, cause })
+      start = end
+    }
+  }
+
+  stretches
+}
+
+// The claims above are written in terms of these definitions.
+
+// Whether the stretches have each observed moment once, and no other, with its cause.
+pub spec fn are_stretches_of(
+  stretches: [Stretch],
+  readings: [Reading],
+  incidents: [Incident],
+  window: Window,
+) -> Bool {
+  follow_in_turn(stretches)
+    and (every at: Moment { is_covered(stretches, at) == is_observed(readings, at) })
+    and every stretch in stretches { has_right_cause(stretch, incidents, window) }
+}
+
+pub spec fn follow_in_turn(stretches: [Stretch]) -> Bool {
+  (every stretch in stretches { stretch.start < stretch.end }) and every j in 0..stretches.size {
+    every i in 0..j { stretches[i].end <= stretches[j].start }
+  }
+}
+
+pub spec fn is_covered(stretches: [Stretch], at: Moment) -> Bool {
+  any stretch in stretches { stretch.start <= at < stretch.end }
+}
+
+pub spec fn has_right_cause(stretch: Stretch, incidents: [Incident], window: Window) -> Bool {
+  every at: Moment {
+    if stretch.start <= at < stretch.end { is_cause(stretch.cause, at, incidents, window) }
+  }
+}
