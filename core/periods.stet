@@ -44,7 +44,7 @@ pub spec fn moments_of(period: Period?) -> [Moment] {
 }
 
 const forever = Duration.from_seconds(Int.max_value())
-const all_time = Period { start: Moment.epoch() - forever, end: Moment.epoch() + forever }
+pub const all_time = Period { start: Moment.epoch() - forever, end: Moment.epoch() + forever }
 
 spec fn moments_between(start: Moment, end: Moment) -> [Moment] {
   decreases end.micros() - start.micros()

@@ -1,0 +1,54 @@
+// Works out when the pager repeats an alarm that's still ringing.
+
+import ./alarms { Alarm, are_apart, is_ringing }
+import ./periods { Period, all_time }
+import ./stretches { Stretch, follow_in_turn }
+
+// Reminders that come at `first`, and then at each `interval` until just before `end`. They have
+// the same cause, so a sweep can count them without listing them.
+pub data Series { first: Moment, end: Moment, interval: Duration, cause: Size? }
+
+// The reminders that come in the period, in time order.
+pub fn reminders_of(
+  alarms: [Alarm],
+  snooze: Duration,
+  interval: Duration,
+  stretches: [Stretch],
+  period: Period?,
+) -> List<Series> {
+  proved require are_apart(alarms, 0s) and interval > 0s and follow_in_turn(stretches)
+
+  bounds = period else all_time
+  var reminders = List<Series>()
+  for alarm in alarms {
+    end = min(alarm.end else bounds.end, bounds.end)
+    var from = max(alarm.start + max(snooze, interval), bounds.start)
+    while from < end {
+      due = alarm.start + (from - alarm.start).round_up(interval)
+      if due >= end { break }
+
+      stretch = stretches.get(stretches.partition_point(earlier => earlier.end <= due)) else break
+      if stretch.start <= due {
+        from = min(stretch.end, end)
+        reminders.push(Series { first: due, end: from, interval, cause: stretch.cause })
+      } else {
+        // Those that fall due before the data comes back are skipped.
+        from = stretch.start
+      }
+    }
+  }
+
+  reminders
+}
+
+pub fn Series.count(self) -> Int {
+  proved require @first < @end and @interval > 0s
+
+  (@end - @first).micros().ceil_div(@interval.micros())
+}
+
+pub fn Series.times(self) -> List<Moment> {
+  proved require @first < @end and @interval > 0s
+
+  List.filled_by(@count(), n => @first + n * @interval)
+}
