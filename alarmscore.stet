@@ -6,8 +6,8 @@ pub module
 part proofs/hindsight, proofs/scorer
 
 import ./core/alarms {
-  alarms_of, alarms_under, any_rings, are_alarms_of, are_apart, no_more_than_micros, ringing_micros,
-  rules_fix_the_alarms, runs_of, was_seen,
+  Raised, alarms_of, alarms_under, any_rings, are_alarms_of, are_apart, no_more_than_micros,
+  ringing_micros, rules_fix_the_alarms, runs_of, was_seen,
 }
 import ./core/budgets { choice_among, fits, is_affordable, is_choice, is_sound }
 import ./core/incidents {
@@ -17,6 +17,7 @@ import ./core/incidents {
 import ./core/periods { is_in, is_within, moments_join, moments_of }
 import ./core/problem
 import ./core/recording { invent_nothing, is_observed, lose_nothing, observed_micros, stands }
+import ./core/reminders { Series, check_interval, reminders_of, tally_of }
 import ./core/reports {
   averages_agree, counts_agree, credits_agree, has_right_reason, is_false_just_if_unexplained,
   names_first_cause, no_alarm_catches_twice, no_incident_credited_twice, parts_add_up,
@@ -26,11 +27,13 @@ import ./core/scores {
   catch_at, counts_at, follows_from, has_usual_rounding, is_daily_rate, lateness_at, rates_agree,
   score_of, warning_at,
 }
+import ./core/stretches { Stretch, stretches_of }
 import ./core/tradeoffs { are_best_of, are_ranked, best_tradeoffs, unbeaten_count }
 import ./core/trials { are_valid_cuts, check_cuts, totals_agree, totals_fit, trial_of }
 
 pub type Problem = problem.Problem
 pub type TuningProblem = problem.TuningProblem
+pub type ReminderProblem = problem.ReminderProblem
 pub type Sample = recording.Sample
 pub type Gap = recording.Gap
 pub type Reading = recording.Reading
@@ -68,9 +71,17 @@ pub type Scorer {
 
   // The time that had data, which is what false alarms are measured against.
   pub readonly observed: Duration,
+
+  // How often the pager repeats an alarm that's still ringing, if it does.
+  pub readonly reminder_interval: Duration? = none,
+
+  // Only reminders need these, so there are none without an interval.
+  stretches: List<Stretch> = [],
 }
   claim in_order(@incidents) and ids_differ(@incidents) and @window.is_valid()
   claim @observed > 0s and @observed == @recording.observed()
+
+pub Scorer is Equal
 
 // The incidents may be in any order, and may overlap.
 pub fn Scorer.new(take recording: Recording, incidents: [Incident], window: Window) -> Scorer
@@ -87,6 +98,14 @@ pub fn Scorer.new(take recording: Recording, incidents: [Incident], window: Wind
   window.check()
   observed = recording.observed()
   Scorer { recording, incidents: in_time_order(incidents), window, observed }
+}
+
+// Returns the same history, for a pager that repeats each alarm at this interval for as long as it
+// rings. Every score, report, choice and trial then counts those reminders.
+pub fn Scorer.with_reminders(take self, interval: Duration) -> Scorer fails ReminderProblem {
+  check_interval(interval, @recording)
+  stretches = stretches_of(@recording, @incidents, @window)
+  Scorer { ..self, reminder_interval: interval, stretches }
 }
 
 // Returns the scores that no other candidate beats, by being better on one of catches, lateness and
@@ -223,7 +242,10 @@ pub fn Scorer.replay(self, setting: Setting) -> Report fails Problem {
 
   setting.check()
   raised = alarms_under(@recording, setting, none)
-  report_of(setting, raised.alarms, raised.ringing, @incidents, @window, @recording, @observed)
+  reminders = @reminders_for(raised.alarms, setting.snooze, none)
+  report_of(
+    setting, raised.alarms, raised.ringing, reminders, @incidents, @window, @recording, @observed,
+  )
 }
 
 // The next four calls are the same as those above, for one period. Alarms are still formed and
@@ -415,8 +437,27 @@ fn Scorer.score_over(self, setting: Setting, period: Period?, observed: Duration
   claim succeeds == setting.is_valid()
 
   setting.check()
-  raised = alarms_under(@recording, setting, period)
-  score_of(setting, raised.alarms, raised.ringing, @incidents, @window, period, observed)
+  @score_raised(alarms_under(@recording, setting, period), setting, period, observed)
+}
+
+fn Scorer.score_raised(
+  self,
+  raised: Raised,
+  setting: Setting,
+  period: Period?,
+  observed: Duration,
+) -> Score {
+  proved require are_apart(raised.alarms, 0s) and raised.ringing >= 0s and observed > 0s
+
+  reminded = tally_of(@reminders_for(raised.alarms, setting.snooze, period))
+  score_of(setting, raised.alarms, raised.ringing, reminded, @incidents, @window, period, observed)
+}
+
+fn Scorer.reminders_for(self, rung: [Alarm], snooze: Duration, period: Period?) -> List<Series> {
+  proved require are_apart(rung, 0s)
+
+  interval = @reminder_interval else return []
+  reminders_of(rung, snooze, interval, @stretches, period)
 }
 
 fn Scorer.sweep_over(
@@ -463,9 +504,7 @@ fn Scorer.sweep_over(
         proof is_combined(candidates, t, h, s)
         setting.check()
         raised = alarms_of(runs, hold, snooze, period)
-        scores.push(
-          score_of(setting, raised.alarms, raised.ringing, @incidents, @window, period, observed)
-        )
+        scores.push(@score_raised(raised, setting, period, observed))
       }
     }
   }

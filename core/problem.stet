@@ -67,3 +67,16 @@ pub TuningProblem is Shown {
     }
   }
 }
+
+// The ways in which a reminder interval can be refused. A caller may match every case of the types
+// above, so these have their own.
+pub type ReminderProblem = interval_not_positive(Duration) | too_many_to_count
+
+pub ReminderProblem is Shown {
+  fn text(self) -> Text {
+    match self {
+      :interval_not_positive(interval) => "the reminder interval of {interval} isn't more than 0"
+      :too_many_to_count => "the recording has room for more reminders than a score can count"
+    }
+  }
+}

@@ -59,3 +59,10 @@ test "a trial's refusal names the cut" {
 
   expect "{problem}" == message
 }
+
+test "a reminder interval's refusal says why" {
+  expect "{ReminderProblem.interval_not_positive(-2s)}"
+    == "the reminder interval of -2s isn't more than 0"
+  expect "{ReminderProblem.too_many_to_count}"
+    == "the recording has room for more reminders than a score can count"
+}

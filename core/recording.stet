@@ -157,6 +157,11 @@ pub fn Recording.observed_in(self, period: Period) -> Duration {
   total
 }
 
+// The time from the first data to the end of the last, including any without data in between.
+pub fn span_of(recording: Recording) -> Duration {
+  recording.readings[recording.readings.size - 1].end - recording.readings[0].start
+}
+
 // The claims above are written in terms of these definitions.
 
 pub spec fn in_order(readings: [Reading]) -> Bool {

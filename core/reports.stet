@@ -10,6 +10,7 @@ import ./incidents {
 }
 import ./periods { Period, is_in }
 import ./recording { Reading, Recording }
+import ./reminders { Series, tally_of }
 import ./scores {
   Score, catch_at, counts_at, follows_from, is_mean, lateness_at, score_of, warning_at,
 }
@@ -37,6 +38,7 @@ pub fn report_of(
   setting: Setting,
   alarms: [Alarm],
   ringing: Duration,
+  reminders: [Series],
   incidents: [Incident],
   window: Window,
   recording: Recording,
@@ -56,7 +58,16 @@ pub fn report_of(
 
   catchers = catchers_of(incidents, alarms, window)
   report = Report {
-    score: score_of(setting, alarms, ringing, incidents, window, none, observed),
+    score: score_of(
+      setting,
+      alarms,
+      ringing,
+      tally_of(reminders),
+      incidents,
+      window,
+      none,
+      observed,
+    ),
     incidents: judge_incidents(incidents, alarms, catchers, window, recording),
     alarms: judge_alarms(incidents, alarms, catchers, window),
   }

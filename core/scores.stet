@@ -6,6 +6,7 @@ import ./incidents {
   credit_one_more, credited_count, in_order, is_counted, is_false, is_useful, start_in_order,
 }
 import ./periods { Period, is_in, is_within }
+import ./reminders { Tally }
 
 pub data Score {
   setting: Setting,
@@ -20,11 +21,12 @@ pub data Score {
   // How long before an incident it was caught, averaged over the catches, if there were any.
   warning: Duration?,
 
-  // The alarms that had nothing to do with any incident.
+  // The alarms and reminders that had nothing to do with any incident.
   false_alarms: Size,
   false_alarms_per_day: F64,
 
-  // The alarms for a real incident that earned no catch, because they were repeats or too late.
+  // The alarms for a real incident that earned no catch, because they were repeats or too late,
+  // and the reminders for one.
   extra_alarms: Size,
 
   // The package always sets the rest. They have defaults for callers that build a Score without
@@ -42,12 +44,13 @@ pub data Score {
   ringing_share: F64 = 0.0,
 }
 
-// The alarms and the incidents are those of the whole history, and `ringing` and `observed` are the
-// period's.
+// The alarms and the incidents are those of the whole history, and `ringing`, `reminded` and
+// `observed` are the period's.
 pub fn score_of(
   setting: Setting,
   alarms: [Alarm],
   ringing: Duration,
+  reminded: Tally,
   incidents: [Incident],
   window: Window,
   period: Period?,
@@ -106,12 +109,13 @@ pub fn score_of(
     - i128(misses) * window.min_lead.micros()
 
   started = started_within(alarms, period)
-  needless_alarms = started.size - credited
-  false_alarms = causes_of(incidents, started, window).count(cause => cause is none)
-  prove false_alarms == alarms.count(
+  needless_alarms = started.size - credited + reminded.false_alarms + reminded.extra_alarms
+  false_starts = causes_of(incidents, started, window).count(cause => cause is none)
+  false_alarms = false_starts + reminded.false_alarms
+  prove false_starts == alarms.count(
     alarm => is_in(alarm.start, period) and is_false(alarm.start, incidents, window)
   ) by {
-    prove false_alarms == started.count(alarm => is_false(alarm.start, incidents, window))
+    prove false_starts == started.count(alarm => is_false(alarm.start, incidents, window))
   }
 
   proof catches_leave_false_alarms(chosen, incidents, alarms, window, period)

@@ -80,3 +80,26 @@ test "valid input of any size is scored" (
     expect round.chosen.ringing + round.later.ringing == report.score.ringing
   }
 }
+
+fn stuck_for(length: Duration) -> Scorer {
+  recording = Recording([Sample { at: first, score: 1.0 }], [], length)
+  Scorer(recording, [], Window { max_lead: 0s, min_lead: 0s })
+}
+
+test "reminders are counted exactly, however many there are" {
+  (length, interval) = each((forever, 17us), (2000 * 365 * 24h, 1us), (forever, forever))
+  score = stuck_for(length).with_reminders(interval).score(Setting { threshold: 1.0 })
+  expect score.false_alarms == length.micros().ceil_div(interval.micros())
+}
+
+test "an interval is refused if a score couldn't hold the count" {
+  expect stuck_for(forever).with_reminders(16us) fails :too_many_to_count
+}
+
+test "a reminder that would fall due after the last moment never comes" {
+  recording = Recording([Sample { at: last - 3h, score: 1.0 }], [], forever)
+  scorer = Scorer(recording, [], Window { max_lead: 0s, min_lead: 0s })
+  (interval, snooze, count) = each((2h, 0s, 2), (3h, 0s, 1), (2h, 150m, 1), (1h, forever, 1))
+  expect scorer.with_reminders(interval).score(Setting { threshold: 1.0, snooze }).false_alarms
+    == count
+}

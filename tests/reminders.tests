@@ -1,0 +1,98 @@
+// Counts and lists a pager's reminders.
+
+import alarmscore { Budget, Candidates, Gap, ReminderProblem, Setting }
+import ./hours { hour, hourly, hours, incident, scores }
+
+const plain = Setting { threshold: 1.0 }
+
+// Both hours are included.
+fn from_to(first: Int, last: Int) -> List<Int> { List.filled_by(last - first + 1, n => first + n) }
+
+test "each reminder of a false alarm is another false alarm" {
+  scorer = hourly(scores(from_to(10, 16)))
+  report = scorer.with_reminders(2h).replay(plain)
+  expect report.score.false_alarms == 4 and report.score.false_alarms_per_day == 2.0
+  expect report.score.ringing == 7h
+
+  without = scorer.replay(plain)
+  expect without.score.false_alarms == 1 and without.score.ringing == 7h
+}
+
+test "reminders stop when the alarm ends, or the data does" {
+  report = hourly(scores(from_to(10, 15) + from_to(44, 47))).with_reminders(2h).replay(plain)
+  expect report.score.false_alarms == 5
+}
+
+test "a reminder is judged by the moment at which it comes" {
+  report = hourly(scores(from_to(10, 19)), [incident(13, 16)]).with_reminders(3h).replay(plain)
+  expect report.score.catches == 1 and report.score.extra_alarms == 2
+  expect report.score.false_alarms == 1 and report.score.needless_alarms_per_day == 1.5
+}
+
+test "a reminder is skipped during the snooze, and starts none of its own" {
+  scorer = hourly(scores(from_to(10, 18) + [20])).with_reminders(2h)
+  report = scorer.replay(Setting { ..plain, snooze: 4h })
+  expect report.score.false_alarms == 5
+}
+
+test "a reminder is skipped during a gap" {
+  scorer = hourly(scores(from_to(10, 20)), gaps: [Gap { start: hour(13), end: hour(17) }])
+  report = scorer.with_reminders(2h).replay(plain)
+  expect report.score.false_alarms == 4
+  expect report.score.ringing == 7h and report.score.observed == 44h
+}
+
+test "a reminder belongs to the period in which it comes" {
+  scorer = hourly(scores(from_to(20, 27))).with_reminders(2h)
+  (first, second) = (scorer.replay_in(hours(0, 24), plain), scorer.replay_in(hours(24, 48), plain))
+  expect first.score.false_alarms == 2 and second.score.false_alarms == 2
+}
+
+test "reminders change the best setting and the choice" {
+  scorer = hourly(scores([10, 30]))
+  candidates = Candidates { thresholds: [0.0, 1.0] }
+  budget = Budget { needless_alarms_per_day: 1.0 }
+  stuck = scorer.score(Setting { threshold: 0.0 })
+  expect stuck.false_alarms == 1
+  expect scorer.best(candidates) == [stuck] and scorer.choose(candidates, budget) == stuck
+
+  paged = scorer.with_reminders(2h)
+  expect paged.sweep(candidates).map(score => score.false_alarms) == [24, 2]
+  expect paged.best(candidates) == [paged.score(plain)]
+  expect paged.choose(candidates, budget) == paged.score(plain)
+}
+
+test "an interval of zero or less is refused" {
+  interval = each(0s, -1h)
+  expect hourly(scores([])).with_reminders(interval) fails ReminderProblem.interval_not_positive(
+    interval
+  )
+}
+
+test "a reminder earns no catch, since its alarm was already ringing" {
+  report = hourly(scores(from_to(10, 20)), [incident(17, 18)]).with_reminders(2h).replay(plain)
+  expect report.incidents.map(judged => judged.outcome) == [:missed(:already_ringing)]
+  expect report.score.catches == 0 and report.score.lateness == 2h
+  expect report.score.extra_alarms == 3 and report.score.false_alarms == 3
+}
+
+test "an alarm can't catch a second incident by its reminder" {
+  scorer = hourly(scores(from_to(10, 12)), [incident(12, 12), incident(13, 13)]).with_reminders(2h)
+  report = scorer.replay(plain)
+  expect report.incidents[1].outcome == :missed(:alarm_taken)
+  expect report.score.catches == 1 and report.score.extra_alarms == 1
+}
+
+test "a trial counts reminders on both sides of a cut" {
+  scorer = hourly(scores(from_to(20, 31))).with_reminders(2h)
+  budget = Budget { needless_alarms_per_day: 2.0 }
+  trial = scorer.trial(hours(0, 48), [hour(24)], Candidates { thresholds: [1.0] }, budget)
+  expect trial.rounds[0].chosen.false_alarms == 2 and not trial.rounds[0].kept_budget
+  expect trial.needless_alarms == 4
+}
+
+test "a history has one interval, which is the last that it was given" {
+  scorer = hourly(scores(from_to(10, 16)))
+  expect scorer.with_reminders(1h).with_reminders(2h) == scorer.with_reminders(2h)
+  expect scorer.with_reminders(2h).reminder_interval == 2h and scorer.reminder_interval is none
+}
