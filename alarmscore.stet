@@ -52,6 +52,7 @@ pub type JudgedIncident = reports.JudgedIncident
 pub type Outcome = reports.Outcome
 pub type Miss = reports.Miss
 pub type JudgedAlarm = reports.JudgedAlarm
+pub type JudgedReminder = reports.JudgedReminder
 pub type Verdict = reports.Verdict
 
 // Every combination of these is tried.
@@ -141,7 +142,7 @@ pub fn Scorer.score(self, setting: Setting) -> Score fails Problem {
   @score_over(setting, none, @observed)
 }
 
-// Scores one setting, and says what became of each incident and each alarm.
+// Scores one setting, and says what became of each incident, each alarm and each reminder.
 pub fn Scorer.replay(self, setting: Setting) -> Report fails Problem {
   claim never panics
   claim terminates
@@ -240,17 +241,12 @@ pub fn Scorer.replay(self, setting: Setting) -> Report fails Problem {
 
   claim if succeeds { @has_right_burden(result.score, result, none) }
 
-  setting.check()
-  raised = alarms_under(@recording, setting, none)
-  reminders = @reminders_for(raised.alarms, setting.snooze, none)
-  report_of(
-    setting, raised.alarms, raised.ringing, reminders, @incidents, @window, @recording, @observed,
-  )
+  @report_over(setting, none)
 }
 
 // The next four calls are the same as those above, for one period. Alarms are still formed and
-// judged over the whole history. An alarm then belongs to the period in which it starts, and an
-// incident to the one in which its window closes.
+// judged over the whole history. An alarm then belongs to the period in which it starts, a
+// reminder to the one in which it comes, and an incident to the one in which its window closes.
 
 pub fn Scorer.best_in(self, period: Period, candidates: Candidates) -> List<Score>
     fails Problem | TuningProblem {
@@ -307,11 +303,12 @@ pub fn Scorer.replay_in(self, period: Period, setting: Setting) -> Report
   }
 
   score = @score_in(period, setting)
-  whole = @replay(setting)
+  whole = @report_over(setting, period)
   Report {
     score,
     incidents: whole.incidents.filter(judged => closes_within(judged.incident, period, @window)),
     alarms: whole.alarms.filter(judged => is_within(judged.alarm.start, period)),
+    reminders: whole.reminders,
   }
 }
 
@@ -427,6 +424,17 @@ fn Scorer.observed_time(self, period: Period) -> Duration fails TuningProblem {
   observed = @recording.observed_in(period)
   if observed == 0s { fail TuningProblem.unobserved_period }
   observed
+}
+
+// Judges all the incidents and alarms, but only the period's reminders, since a long history may
+// have far too many to list.
+fn Scorer.report_over(self, setting: Setting, period: Period?) -> Report fails Problem {
+  setting.check()
+  raised = alarms_under(@recording, setting, none)
+  reminders = @reminders_for(raised.alarms, setting.snooze, period)
+  report_of(
+    setting, raised.alarms, raised.ringing, reminders, @incidents, @window, @recording, @observed,
+  )
 }
 
 fn Scorer.score_over(self, setting: Setting, period: Period?, observed: Duration) -> Score

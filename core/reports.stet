@@ -1,4 +1,4 @@
-// Says what became of each incident and each alarm.
+// Says what became of each incident, each alarm and each reminder.
 
 part proofs/reports
 
@@ -15,11 +15,19 @@ import ./scores {
   Score, catch_at, counts_at, follows_from, is_mean, lateness_at, score_of, warning_at,
 }
 
-// The incidents and the alarms are in the order of their starts.
-pub data Report { score: Score, incidents: List<JudgedIncident>, alarms: List<JudgedAlarm> }
+// Each list is in time order. `reminders` has a default for callers that build a Report without it.
+pub data Report {
+  score: Score,
+  incidents: List<JudgedIncident>,
+  alarms: List<JudgedAlarm>,
+  reminders: List<JudgedReminder> = [],
+}
 
 pub data JudgedIncident { incident: Incident, outcome: Outcome }
 pub data JudgedAlarm { alarm: Alarm, verdict: Verdict }
+
+// A reminder is never credited, since its alarm was already ringing.
+pub data JudgedReminder { at: Moment, verdict: Verdict }
 
 pub type Outcome = caught(Alarm) | missed(Miss)
 
@@ -70,6 +78,7 @@ pub fn report_of(
     ),
     incidents: judge_incidents(incidents, alarms, catchers, window, recording),
     alarms: judge_alarms(incidents, alarms, catchers, window),
+    reminders: judge_reminders(reminders, incidents),
   }
 
   prove counts_agree(report) and averages_agree(report, window) by {
@@ -171,6 +180,16 @@ fn judge_alarms(
       (none, none) => :false_alarm
     },
   })
+}
+
+fn judge_reminders(reminders: [Series], incidents: [Incident]) -> List<JudgedReminder> {
+  var judged = List<JudgedReminder>()
+  for series in reminders {
+    verdict: Verdict = if series.cause is some(i) { :extra(incidents[i].id) } else { :false_alarm }
+    for at in series.times() { judged.push(JudgedReminder { at, verdict }) }
+  }
+
+  judged
 }
 
 fn why_missed(incident: Incident, alarms: [Alarm], window: Window, recording: Recording) -> Miss {

@@ -103,3 +103,10 @@ test "a reminder that would fall due after the last moment never comes" {
   expect scorer.with_reminders(interval).score(Setting { threshold: 1.0, snooze }).false_alarms
     == count
 }
+
+test "a period's report doesn't list the reminders outside it" {
+  scorer = stuck_for(forever).with_reminders(1s)
+  period = Period { start: first + 1h, end: first + 1h + 2s }
+  report = scorer.replay_in(period, Setting { threshold: 1.0 })
+  expect report.reminders.map(judged => judged.at) == [first + 1h, first + 1h + 1s]
+}

@@ -1,6 +1,8 @@
 // Counts and lists a pager's reminders.
 
-import alarmscore { Budget, Candidates, Gap, ReminderProblem, Setting }
+import alarmscore {
+  Alarm, Budget, Candidates, Gap, JudgedReminder, ReminderProblem, Report, Setting, Verdict,
+}
 import ./hours { hour, hourly, hours, incident, scores }
 
 const plain = Setting { threshold: 1.0 }
@@ -8,23 +10,39 @@ const plain = Setting { threshold: 1.0 }
 // Both hours are included.
 fn from_to(first: Int, last: Int) -> List<Int> { List.filled_by(last - first + 1, n => first + n) }
 
+fn alarm(start: Int, end: Int?) -> Alarm {
+  Alarm { start: hour(start), end: end.map(n => hour(n)) }
+}
+
+fn alarms_in(report: Report) -> List<Alarm> { report.alarms.map(judged => judged.alarm) }
+
+fn reminders_at(times: [Int], verdict: Verdict = :false_alarm) -> List<JudgedReminder> {
+  times.map(n => JudgedReminder { at: hour(n), verdict })
+}
+
 test "each reminder of a false alarm is another false alarm" {
   scorer = hourly(scores(from_to(10, 16)))
   report = scorer.with_reminders(2h).replay(plain)
+  expect alarms_in(report) == [alarm(10, 17)] and report.reminders == reminders_at([12, 14, 16])
   expect report.score.false_alarms == 4 and report.score.false_alarms_per_day == 2.0
   expect report.score.ringing == 7h
 
   without = scorer.replay(plain)
+  expect without.alarms == report.alarms and without.reminders.is_empty()
   expect without.score.false_alarms == 1 and without.score.ringing == 7h
 }
 
 test "reminders stop when the alarm ends, or the data does" {
   report = hourly(scores(from_to(10, 15) + from_to(44, 47))).with_reminders(2h).replay(plain)
+  expect alarms_in(report) == [alarm(10, 16), alarm(44, none)]
+  expect report.reminders == reminders_at([12, 14, 46])
   expect report.score.false_alarms == 5
 }
 
 test "a reminder is judged by the moment at which it comes" {
   report = hourly(scores(from_to(10, 19)), [incident(13, 16)]).with_reminders(3h).replay(plain)
+  expect report.incidents[0].outcome == :caught(alarm(10, 20))
+  expect report.reminders == reminders_at([13, 16], :extra("at 13")) + reminders_at([19])
   expect report.score.catches == 1 and report.score.extra_alarms == 2
   expect report.score.false_alarms == 1 and report.score.needless_alarms_per_day == 1.5
 }
@@ -32,12 +50,15 @@ test "a reminder is judged by the moment at which it comes" {
 test "a reminder is skipped during the snooze, and starts none of its own" {
   scorer = hourly(scores(from_to(10, 18) + [20])).with_reminders(2h)
   report = scorer.replay(Setting { ..plain, snooze: 4h })
+  expect alarms_in(report) == [alarm(10, 19), alarm(20, 21)]
+  expect report.reminders == reminders_at([14, 16, 18])
   expect report.score.false_alarms == 5
 }
 
 test "a reminder is skipped during a gap" {
   scorer = hourly(scores(from_to(10, 20)), gaps: [Gap { start: hour(13), end: hour(17) }])
   report = scorer.with_reminders(2h).replay(plain)
+  expect alarms_in(report) == [alarm(10, 21)] and report.reminders == reminders_at([12, 18, 20])
   expect report.score.false_alarms == 4
   expect report.score.ringing == 7h and report.score.observed == 44h
 }
@@ -45,6 +66,8 @@ test "a reminder is skipped during a gap" {
 test "a reminder belongs to the period in which it comes" {
   scorer = hourly(scores(from_to(20, 27))).with_reminders(2h)
   (first, second) = (scorer.replay_in(hours(0, 24), plain), scorer.replay_in(hours(24, 48), plain))
+  expect alarms_in(first) == [alarm(20, 28)] and first.reminders == reminders_at([22])
+  expect second.alarms.is_empty() and second.reminders == reminders_at([24, 26])
   expect first.score.false_alarms == 2 and second.score.false_alarms == 2
 }
 
@@ -72,6 +95,8 @@ test "an interval of zero or less is refused" {
 test "a reminder earns no catch, since its alarm was already ringing" {
   report = hourly(scores(from_to(10, 20)), [incident(17, 18)]).with_reminders(2h).replay(plain)
   expect report.incidents.map(judged => judged.outcome) == [:missed(:already_ringing)]
+  expect report.reminders
+    == reminders_at([12]) + reminders_at([14, 16, 18], :extra("at 17")) + reminders_at([20])
   expect report.score.catches == 0 and report.score.lateness == 2h
   expect report.score.extra_alarms == 3 and report.score.false_alarms == 3
 }
@@ -80,6 +105,7 @@ test "an alarm can't catch a second incident by its reminder" {
   scorer = hourly(scores(from_to(10, 12)), [incident(12, 12), incident(13, 13)]).with_reminders(2h)
   report = scorer.replay(plain)
   expect report.incidents[1].outcome == :missed(:alarm_taken)
+  expect report.reminders == reminders_at([12], :extra("at 12"))
   expect report.score.catches == 1 and report.score.extra_alarms == 1
 }
 
