@@ -52,6 +52,7 @@ test "valid input of any size is scored" (
   hold: Duration,
   snooze: Duration,
   cut: Moment,
+  interval: Duration,
 ) {
   var samples = List<Sample>()
   for at, score in Map.of_pairs(points) { samples.push(Sample { at, score: F64(score) }) }
@@ -78,6 +79,14 @@ test "valid input of any size is scored" (
     round = scorer.trial(Period { start: first, end: last }, [cut], candidates, Budget {}).rounds[0]
     expect round.chosen.observed + round.later.observed == scorer.observed
     expect round.chosen.ringing + round.later.ringing == report.score.ringing
+
+    // Any recording has room for an interval of this length.
+    paged = scorer.with_reminders(max(interval.abs(), 17us))
+    whole = paged.score(best[0].setting)
+    split = paged.trial(Period { start: first, end: last }, [cut], candidates, Budget {}).rounds[0]
+    expect whole.catches == report.score.catches and whole.ringing == report.score.ringing
+    expect split.chosen.false_alarms + split.later.false_alarms == whole.false_alarms
+    expect split.chosen.extra_alarms + split.later.extra_alarms == whole.extra_alarms
   }
 }
 

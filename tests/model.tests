@@ -2,9 +2,9 @@
 // The model is written from SPEC.md and NOTES.md, and calls nothing of the package's.
 
 import alarmscore {
-  Alarm, Budget, Candidates, Gap, Incident, JudgedAlarm, JudgedIncident, Miss, Outcome, Period,
-  Problem, Recording, Report, Round, Sample, Score, Scorer, Setting, Trial, TuningProblem, Verdict,
-  Window,
+  Alarm, Budget, Candidates, Gap, Incident, JudgedAlarm, JudgedIncident, JudgedReminder, Miss,
+  Outcome, Period, Problem, Recording, Report, Round, Sample, Score, Scorer, Setting, Trial,
+  TuningProblem, Verdict, Window,
 }
 import random
 
@@ -34,6 +34,7 @@ data History {
   stale_after: Duration,
   incidents: List<Incident>,
   window: Window,
+  reminder_interval: Duration? = none,
 }
 
 fn candidates_of(tick: Duration) -> Candidates {
@@ -71,8 +72,16 @@ fn history_of(seed: u32, scale: Scale) -> History {
   History { scale, samples, gaps, stale_after: (1 + rng.below(4)) * tick, incidents, window }
 }
 
+// Each history is tried with no interval, and with one of up to five ticks.
+fn each_history(seed: u32) -> History {
+  history = history_of(seed, each(scales))
+  interval = (1 + Int(seed % 5)) * history.scale.tick
+  History { ..history, reminder_interval: each(none, some(interval)) }
+}
+
 fn History.scorer(self) -> Scorer {
-  Scorer(Recording(@samples, @gaps, @stale_after), @incidents, @window)
+  scorer = Scorer(Recording(@samples, @gaps, @stale_after), @incidents, @window)
+  if @reminder_interval is some(interval) { scorer.with_reminders(interval) } else { scorer }
 }
 
 // The latest score, unless it's stale, or there's been a tick of gap since it was taken.
@@ -128,11 +137,27 @@ fn History.alarms(self, setting: Setting) -> List<Alarm> {
   alarms
 }
 
+// The pager's timer runs on through a snooze and a loss of data, but nobody hears it then.
+fn History.reminders(self, alarm: Alarm, snooze: Duration) -> List<Moment> {
+  interval = @reminder_interval else return []
+  var times = List<Moment>(), due = alarm.start + interval
+  while due < (alarm.end else @scale.moment(horizon)) {
+    if due >= alarm.start + snooze and @score_at(due) is not none { times.push(due) }
+    due += interval
+  }
+
+  times
+}
+
 fn History.opens(self, incident: Incident) -> Moment { incident.start - @window.max_lead }
 fn History.closes(self, incident: Incident) -> Moment { incident.start - @window.min_lead }
 
 fn History.in_window(self, at: Moment, incident: Incident) -> Bool {
   @opens(incident) <= at <= @closes(incident)
+}
+
+fn History.is_related(self, at: Moment, incident: Incident) -> Bool {
+  @opens(incident) <= at <= max(@closes(incident), incident.end)
 }
 
 fn History.why_missed(self, incident: Incident, alarms: [Alarm]) -> Miss {
@@ -160,10 +185,7 @@ fn History.report(self, setting: Setting, period: Period) -> Report {
   in_order = @incidents.sorted_by(incident => incident.start)
   var catchers = Map<Text, Alarm>(), alarms = List<JudgedAlarm>()
   for alarm in raised {
-    related = in_order.filter(incident => {
-      @opens(incident) <= alarm.start <= max(@closes(incident), incident.end)
-    })
-
+    related = in_order.filter(incident => @is_related(alarm.start, incident))
     waiting = related.filter(incident => {
       @in_window(alarm.start, incident) and not catchers.has(incident.id)
     })
@@ -178,6 +200,13 @@ fn History.report(self, setting: Setting, period: Period) -> Report {
     }
 
     if period.start <= alarm.start < period.end { alarms.push(JudgedAlarm { alarm, verdict }) }
+  }
+
+  var reminders = List<JudgedReminder>()
+  for at in raised.flat_map(alarm => @reminders(alarm, setting.snooze)) {
+    related = in_order.filter(incident => @is_related(at, incident))
+    verdict: Verdict = if related.is_empty() { :false_alarm } else { :extra(related[0].id) }
+    if period.start <= at < period.end { reminders.push(JudgedReminder { at, verdict }) }
   }
 
   var incidents = List<JudgedIncident>(), lateness = 0s, warning = 0s
@@ -195,8 +224,9 @@ fn History.report(self, setting: Setting, period: Period) -> Report {
   }
 
   catches = incidents.count(judged => judged.outcome is :caught(_))
-  false_alarms = alarms.count(judged => judged.verdict is :false_alarm)
-  extra_alarms = alarms.count(judged => judged.verdict is :extra(_))
+  verdicts = alarms.map(judged => judged.verdict) + reminders.map(judged => judged.verdict)
+  false_alarms = verdicts.count(verdict => verdict is :false_alarm)
+  extra_alarms = verdicts.count(verdict => verdict is :extra(_))
   ticks = @ticks_in(period)
   observed = ticks.size * @scale.tick
   ringing_ticks = ticks.count(at => {
@@ -219,11 +249,11 @@ fn History.report(self, setting: Setting, period: Period) -> Report {
     ringing_share: F64(ringing_ticks) / F64(ticks.size),
   }
 
-  Report { score, incidents, alarms }
+  Report { score, incidents, alarms, reminders }
 }
 
 test "replays, sweeps and the best settings agree with the model" (seed: u32) {
-  history = history_of(seed, each(scales))
+  history = each_history(seed)
   if history.observed_ticks().is_empty() {
     expect history.scorer() fails Problem.no_data
     return
@@ -268,7 +298,7 @@ fn Scale.period(self, start: Int, end: Int) -> Period {
 }
 
 test "periods agree with the model" (seed: u32, a: Tick, b: Tick) {
-  history = history_of(seed, each(scales))
+  history = each_history(seed)
   scorer = history.scorer() catch :no_data { return }
   candidates = candidates_of(history.scale.tick)
   period = history.scale.period(min(a, b), max(a, b) + 1)
@@ -289,7 +319,7 @@ test "periods agree with the model" (seed: u32, a: Tick, b: Tick) {
 }
 
 test "adjoining periods add up, wherever they meet" (seed: u32) {
-  history = history_of(seed, each(scales))
+  history = each_history(seed)
   scorer = history.scorer() catch :no_data { return }
   candidates = candidates_of(history.scale.tick)
   whole = scorer.sweep(candidates)
@@ -345,7 +375,7 @@ fn History.choice(self, period: Period, budget: Budget) -> Score? {
 }
 
 test "choices agree with the model" (seed: u32, budget_seed: u32, start: Tick) {
-  history = history_of(seed, each(scales))
+  history = each_history(seed)
   scorer = history.scorer() catch :no_data { return }
   candidates = candidates_of(history.scale.tick)
   budget = budget_of(budget_seed, history.scale.tick)
@@ -383,7 +413,7 @@ fn History.trial(self, period: Period, cuts: [Moment], budget: Budget) -> Trial
 }
 
 test "trials agree with the model" (seed: u32, plan_seed: u32) {
-  history = history_of(seed, each(scales))
+  history = each_history(seed)
   scorer = history.scorer() catch :no_data { return }
   candidates = candidates_of(history.scale.tick)
   budget = budget_of(plan_seed, history.scale.tick)
@@ -404,7 +434,7 @@ test "trials agree with the model" (seed: u32, plan_seed: u32) {
 }
 
 test "no score at or after a cut changes the choice there" (seed: u32, other_seed: u32, at: Tick) {
-  history = history_of(seed, each(scales))
+  history = each_history(seed)
   before = history.scale.period(-9, at)
   if history.ticks_in(before).is_empty() { return }
 
@@ -449,7 +479,7 @@ fn History.most_catches(self, incidents: [Incident], alarms: [Alarm]) -> Int {
 }
 
 test "no other way of assigning the alarms catches more" (seed: u32) {
-  history = history_of(seed, each(scales))
+  history = each_history(seed)
   if history.observed_ticks().is_empty() { return }
 
   setting = Setting { threshold: 2.0 }
