@@ -1,4 +1,5 @@
-// Times a sweep of 1,000 settings, and then a trial of them, over a year of scores, one a second.
+// Times a sweep of 1,000 settings, a trial of them, and the sweep again with hourly reminders, over
+// a year of scores, one a second.
 
 import alarmscore { Budget, Candidates, Gap, Incident, Period, Recording, Sample, Scorer, Window }
 import random
@@ -42,4 +43,8 @@ fn main() {
   cuts = List.filled_by(11, n => second((n + 1) * seconds / 12))
   trial = scorer.trial(year, cuts, candidates, Budget { needless_alarms_per_day: 5.0 })
   Console.print("played {trial.rounds.size} rounds in {Clock.monotonic() - swept}")
+
+  played = Clock.monotonic()
+  reminded = scorer.with_reminders(1h).best(candidates)
+  Console.print("kept {reminded.size} with hourly reminders in {Clock.monotonic() - played}")
 }

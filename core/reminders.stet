@@ -32,7 +32,7 @@ pub fn reminders_of(
   proved require are_apart(alarms, 0s) and interval > 0s and follow_in_turn(stretches)
 
   bounds = period else all_time
-  var reminders = List<Series>()
+  var reminders = List<Series>(), next: Size = 0
   for alarm in alarms {
     end = min(alarm.end else bounds.end, bounds.end)
     var from = max(alarm.start + max(snooze, interval), bounds.start)
@@ -40,7 +40,8 @@ pub fn reminders_of(
       due = alarm.start + (from - alarm.start).round_up(interval)
       if due >= end { break }
 
-      stretch = stretches.get(stretches.partition_point(earlier => earlier.end <= due)) else break
+      while next < stretches.size and stretches[next].end <= due { next += 1 }
+      stretch = stretches.get(next) else break
       if stretch.start <= due {
         from = min(stretch.end, end)
         reminders.push(Series { first: due, end: from, interval, cause: stretch.cause })
