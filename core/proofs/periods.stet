@@ -34,3 +34,23 @@ pub proof fn moments_join(first: Period, second: Period) {
   claim moments_of(Period { start: first.start, end: second.end })
     == moments_of(first) + moments_of(second)
 }
+
+// A period's moments are all there, once each and in order, but for the last that a Moment can
+// hold.
+pub proof fn moments_rise(period: Period?) {
+  spec moments = moments_of(period)
+  claim every j in 0..moments.size {
+    every i in 0..j { moments[i] < moments[j] }
+  }
+
+  claim every at: Moment {
+    if is_in(at, period) and at < all_time.end { moments.has(at) }
+  }
+
+  bounds = period else all_time
+  prove every at: Moment {
+    if is_in(at, period) and at < all_time.end { moments.has(at) }
+  } by {
+    prove moments[at.micros() - bounds.start.micros()] == at
+  }
+}
