@@ -6,8 +6,8 @@ pub module
 part proofs/hindsight, proofs/scorer
 
 import ./core/alarms {
-  Raised, alarms_of, alarms_under, any_rings, are_alarms_of, are_apart, no_more_than_micros,
-  ringing_micros, rules_fix_the_alarms, runs_of, was_seen,
+  Raised, alarms_of, alarms_under, any_rings, are_alarms_of, are_apart, ringing_micros,
+  rules_fix_the_alarms, runs_of, was_seen,
 }
 import ./core/budgets { choice_among, fits, is_affordable, is_choice, is_sound }
 import ./core/incidents {
@@ -17,17 +17,22 @@ import ./core/incidents {
 import ./core/periods { is_in, is_within, moments_join, moments_of }
 import ./core/problem
 import ./core/recording { invent_nothing, is_observed, lose_nothing, observed_micros, stands }
-import ./core/reminders { Series, check_interval, reminders_of, tally_of }
+import ./core/reminders {
+  Series, Tally, any_falls_due, are_judged, check_interval, false_counts_add_up, is_countable,
+  is_tally_of, most_reminders, no_more_than_micros, period_keeps_its_own, reminder_times,
+  reminders_of, series_are_right, tally_of, times_of,
+}
 import ./core/reports {
   averages_agree, counts_agree, credits_agree, has_right_reason, is_false_just_if_unexplained,
-  names_first_cause, no_alarm_catches_twice, no_incident_credited_twice, parts_add_up,
-  passes_over_none, report_of, score_sums_up_part, sums_up_part,
+  lists_reminders, moments_fix_the_reminders, names_first_cause, no_alarm_catches_twice,
+  no_incident_credited_twice, part_of_reminders, passes_over_none, report_of, score_sums_up_part,
+  sums_up_part,
 }
 import ./core/scores {
   catch_at, counts_at, follows_from, has_usual_rounding, is_daily_rate, lateness_at, rates_agree,
   score_of, warning_at,
 }
-import ./core/stretches { Stretch, stretches_of }
+import ./core/stretches { Stretch, are_stretches_of, stretches_of }
 import ./core/tradeoffs { are_best_of, are_ranked, best_tradeoffs, unbeaten_count }
 import ./core/trials { are_valid_cuts, check_cuts, totals_agree, totals_fit, trial_of }
 
@@ -81,6 +86,10 @@ pub type Scorer {
 }
   claim in_order(@incidents) and ids_differ(@incidents) and @window.is_valid()
   claim @observed > 0s and @observed == @recording.observed()
+  claim if @reminder_interval is some(interval) {
+    is_countable(interval, @recording)
+      and are_stretches_of(@stretches, @recording.readings, @incidents, @window)
+  }
 
 pub Scorer is Equal
 
@@ -95,6 +104,7 @@ pub fn Scorer.new(take recording: Recording, incidents: [Incident], window: Wind
   }
 
   claim if succeeds { identical(result.recording, old recording) }
+  claim if succeeds { result.reminder_interval is none }
 
   window.check()
   observed = recording.observed()
@@ -104,6 +114,13 @@ pub fn Scorer.new(take recording: Recording, incidents: [Incident], window: Wind
 // Returns the same history, for a pager that repeats each alarm at this interval for as long as it
 // rings. Every score, report, choice and trial then counts those reminders.
 pub fn Scorer.with_reminders(take self, interval: Duration) -> Scorer fails ReminderProblem {
+  claim never panics
+  claim terminates
+  claim succeeds == is_countable(interval, old @recording)
+  claim if succeeds {
+    result.reminder_interval == interval and is_same_history(result, old self)
+  }
+
   check_interval(interval, @recording)
   stretches = stretches_of(@recording, @incidents, @window)
   Scorer { ..self, reminder_interval: interval, stretches }
@@ -127,7 +144,10 @@ pub fn Scorer.sweep(self, candidates: Candidates) -> List<Score> fails Problem {
   claim never panics
   claim terminates
   claim succeeds == candidates.are_valid()
-  claim if succeeds { @are_scores_of(result, candidates.settings()) }
+  claim if succeeds { identical(settings_of(result), candidates.settings()) }
+  claim if succeeds {
+    every score in result { identical(score, @score(score.setting)) }
+  }
 
   @sweep_over(candidates, none, @observed)
 }
@@ -224,6 +244,14 @@ pub fn Scorer.replay(self, setting: Setting) -> Report fails Problem {
     every judged in result.alarms { names_first_cause(judged, @incidents, @window) }
   }
 
+  // Each reminder that comes is listed once, in time order, and is judged by its moment.
+  claim if succeeds {
+    times = @reminder_times(result.alarms.map(judged => judged.alarm), setting.snooze, none)
+    lists_reminders(result.reminders, times, @incidents, @window)
+  }
+
+  claim if succeeds and @reminder_interval is none { result.reminders.is_empty() }
+
   // The score sums up this report, and false alarms are measured against the time that had data.
   claim if succeeds { identical(result.score.setting, setting) }
   claim if succeeds { counts_agree(result) and averages_agree(result, @window) }
@@ -267,7 +295,10 @@ pub fn Scorer.sweep_in(self, period: Period, candidates: Candidates) -> List<Sco
   claim succeeds == (@has_data_in(period) and candidates.are_valid())
   claim if succeeds { identical(settings_of(result), candidates.settings()) }
   claim if succeeds {
-    every score in result { identical(score, @score_in(period, score.setting)) }
+    every score in result {
+      @score_in(period, score.setting) returns _
+        and identical(score, @score_in(period, score.setting))
+    }
   }
 
   @sweep_over(candidates, period, @observed_time(period))
@@ -302,8 +333,13 @@ pub fn Scorer.replay_in(self, period: Period, setting: Setting) -> Report
     result.alarms == @replay(setting).alarms.filter(judged => is_in(judged.alarm.start, period))
   }
 
+  claim if succeeds {
+    result.reminders == @replay(setting).reminders.filter(judged => is_in(judged.at, period))
+  }
+
   score = @score_in(period, setting)
   whole = @report_over(setting, period)
+  proof is_replay_but_for_reminders(self, setting, period)
   Report {
     score,
     incidents: whole.incidents.filter(judged => closes_within(judged.incident, period, @window)),
@@ -457,15 +493,33 @@ fn Scorer.score_raised(
 ) -> Score {
   proved require are_apart(raised.alarms, 0s) and raised.ringing >= 0s and observed > 0s
 
-  reminded = tally_of(@reminders_for(raised.alarms, setting.snooze, period))
+  reminded = @tally_for(raised.alarms, setting.snooze, period)
   score_of(setting, raised.alarms, raised.ringing, reminded, @incidents, @window, period, observed)
+}
+
+fn Scorer.tally_for(self, rung: [Alarm], snooze: Duration, period: Period?) -> Tally {
+  proved require are_apart(rung, 0s)
+  claim never panics
+  claim terminates
+  claim is_tally_of(result, @reminder_times(rung, snooze, period), @incidents, @window)
+  claim result.false_alarms + result.extra_alarms <= most_reminders
+
+  reminders = @reminders_for(rung, snooze, period)
+  proof false_counts_add_up(reminders, @incidents, @window)
+  tally_of(reminders)
 }
 
 fn Scorer.reminders_for(self, rung: [Alarm], snooze: Duration, period: Period?) -> List<Series> {
   proved require are_apart(rung, 0s)
+  claim times_of(result) == @reminder_times(rung, snooze, period)
+  claim are_judged(result, @incidents, @window)
 
   interval = @reminder_interval else return []
-  reminders_of(rung, snooze, interval, @stretches, period)
+  reminders = reminders_of(rung, snooze, interval, @stretches, period)
+  proof series_are_right(
+    reminders, rung, snooze, interval, @stretches, period, @recording, @incidents, @window,
+  )
+  reminders
 }
 
 fn Scorer.sweep_over(
@@ -533,16 +587,20 @@ pub proof fn periods_add_up(scorer: Scorer, setting: Setting, first: Period, sec
     scorer.score_in(second, setting),
   )
 
-  whole = scorer.replay(setting)
-  times_add_up(whole.alarms.map(judged => judged.alarm), scorer.recording.readings, first, second)
-  parts_add_up(
+  rung = scorer.alarms_for(setting)
+  times_add_up(rung, scorer.recording.readings, first, second)
+  follows_from_alarms(scorer, setting, joined)
+  follows_from_alarms(scorer, setting, first)
+  follows_from_alarms(scorer, setting, second)
+  counts_add_up(
+    scorer,
+    rung,
+    setting.snooze,
     scorer.score_in(joined, setting),
     scorer.score_in(first, setting),
     scorer.score_in(second, setting),
-    whole,
     first,
     second,
-    scorer.window,
   )
 }
 
@@ -562,7 +620,9 @@ pub proof fn later_scores_change_no_choice(
   require samples_recur(samples, others, period.end), samples_recur(others, samples, period.end)
   require Recording(samples, gaps, stale_after) returns loaded and identical(a.recording, loaded)
   require Recording(others, gaps, stale_after) returns loaded and identical(b.recording, loaded)
-  require a.incidents == b.incidents, a.window == b.window
+  require a.incidents == b.incidents,
+    a.window == b.window,
+    a.reminder_interval == b.reminder_interval
   claim if a.choose_in(period, candidates, budget) returns choice {
     identical(b.choose_in(period, candidates, budget), choice)
   }
@@ -581,12 +641,6 @@ pub proof fn later_scores_change_no_choice(
 // The claims above are written in terms of these definitions.
 
 // Whether each of the settings has the score that it would get on its own, in the same order.
-spec fn Scorer.are_scores_of(self, scores: [Score], settings: [Setting]) -> Bool {
-  identical(settings_of(scores), settings) and every score in scores {
-    score.setting.is_valid() and identical(score, @score(score.setting))
-  }
-}
-
 spec fn Scorer.are_scores_over(
   self,
   scores: [Score],
@@ -595,8 +649,24 @@ spec fn Scorer.are_scores_over(
   observed: Duration,
 ) -> Bool {
   observed > 0s and identical(settings_of(scores), settings) and every score in scores {
-    score.setting.is_valid() and identical(score, @score_over(score.setting, period, observed))
+    score.setting.is_valid()
+      and @score_over(score.setting, period, observed) returns _
+      and identical(score, @score_over(score.setting, period, observed))
   }
+}
+
+// Whether the two differ in nothing but their reminder interval.
+spec fn is_same_history(a: Scorer, b: Scorer) -> Bool {
+  identical(a.recording, b.recording) and a.incidents == b.incidents and a.window == b.window
+}
+
+// The alarms that `replay` lists.
+spec fn Scorer.alarms_for(self, setting: Setting) -> [Alarm] {
+  if setting.is_valid() { alarms_under(@recording, setting, none).alarms } else { [] }
+}
+
+spec fn Scorer.reminder_times(self, rung: [Alarm], snooze: Duration, period: Period?) -> [Moment] {
+  reminder_times(@recording.readings, rung, snooze, @reminder_interval, period)
 }
 
 // An empty or backward period has no moments, and so no data.

@@ -2,7 +2,7 @@
 
 part proofs/reminders
 
-import ./alarms { Alarm, are_apart, is_ringing }
+import ./alarms { Alarm, any_starts, are_apart, is_ringing, starts_are_moments }
 import ./incidents { Incident, Window, is_cause, is_false }
 import ./periods { Period, all_time, is_in, moments_join, moments_of, moments_rise }
 import ./problem { ReminderProblem }

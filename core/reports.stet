@@ -10,7 +10,9 @@ import ./incidents {
 }
 import ./periods { Period, is_in }
 import ./recording { Reading, Recording }
-import ./reminders { Series, tally_of }
+import ./reminders {
+  Series, Tally, are_judged, false_counts_add_up, is_tally_of, tally_of, times_of,
+}
 import ./scores {
   Score, catch_at, counts_at, follows_from, is_mean, lateness_at, score_of, warning_at,
 }
@@ -54,6 +56,8 @@ pub fn report_of(
 ) -> Report {
   proved require in_order(incidents) and ids_differ(incidents) and are_apart(alarms, 0s)
   proved require window.is_valid() and observed > 0s and ringing >= 0s
+  proved require are_judged(reminders, incidents, window)
+  claim lists_reminders(result.reminders, times_of(reminders), incidents, window)
   claim credits_agree(result.incidents, result.alarms)
   claim no_incident_credited_twice(result.alarms)
   claim passes_over_none(result, window)
@@ -78,13 +82,22 @@ pub fn report_of(
     ),
     incidents: judge_incidents(incidents, alarms, catchers, window, recording),
     alarms: judge_alarms(incidents, alarms, catchers, window),
-    reminders: judge_reminders(reminders, incidents),
+    reminders: judge_reminders(reminders, incidents, proof_only(window)),
   }
 
   prove counts_agree(report) and averages_agree(report, window) by {
     prove is_judged_by(report, catchers, incidents, alarms, window)
     prove catch_count(catchers) == report.alarms.count(judged => judged.verdict is :credited(_))
-    score_sums_up_whole(report, catchers, incidents, alarms, window)
+    false_counts_add_up(reminders, incidents, window)
+    score_sums_up_whole(
+      report,
+      catchers,
+      incidents,
+      alarms,
+      tally_of(reminders),
+      times_of(reminders),
+      window,
+    )
   }
 
   report
@@ -182,11 +195,20 @@ fn judge_alarms(
   })
 }
 
-fn judge_reminders(reminders: [Series], incidents: [Incident]) -> List<JudgedReminder> {
+fn judge_reminders(
+  reminders: [Series],
+  incidents: [Incident],
+  window: ProofOnly<Window>,
+) -> List<JudgedReminder> {
+  proved require are_judged(reminders, incidents, window)
+  claim lists_reminders(result, times_of(reminders), incidents, window)
+
   var judged = List<JudgedReminder>()
-  for series in reminders {
+  for done, series in reminders {
+    invariant lists_reminders(judged, times_of(reminders[..done]), incidents, window)
+
     verdict: Verdict = if series.cause is some(i) { :extra(incidents[i].id) } else { :false_alarm }
-    for at in series.times() { judged.push(JudgedReminder { at, verdict }) }
+    judged.append(series.times().map(at => JudgedReminder { at, verdict }))
   }
 
   judged
@@ -289,13 +311,42 @@ pub spec fn names_first_cause(judged: JudgedAlarm, incidents: [Incident], window
   }
 }
 
+// Whether a reminder is extra for the earliest incident that explains its moment, or false if none
+// does.
+pub spec fn has_right_verdict(
+  judged: JudgedReminder,
+  incidents: [Incident],
+  window: Window,
+) -> Bool {
+  if incidents.first_where(incident => explains(incident, judged.at, window)) is some(first) {
+    judged.verdict is :extra(id) and id == first.id
+  } else {
+    judged.verdict is :false_alarm
+  }
+}
+
+// Whether there's one reminder for each of the moments, in the same order, with the right verdict.
+pub spec fn lists_reminders(
+  listed: [JudgedReminder],
+  times: [Moment],
+  incidents: [Incident],
+  window: Window,
+) -> Bool {
+  listed.map(judged => judged.at) == times
+    and every judged in listed { has_right_verdict(judged, incidents, window) }
+}
+
 // Whether the score's counts are those of the report's own outcomes and verdicts.
 pub spec fn counts_agree(report: Report) -> Bool {
   report.score.catches == report.incidents.count(judged => judged.outcome is :caught(_))
     and report.score.misses == report.incidents.count(judged => judged.outcome is :missed(_))
     and report.score.catches == report.alarms.count(judged => judged.verdict is :credited(_))
-    and report.score.extra_alarms == report.alarms.count(judged => judged.verdict is :extra(_))
-    and report.score.false_alarms == report.alarms.count(judged => judged.verdict is :false_alarm)
+    and report.score.extra_alarms
+      == report.alarms.count(judged => judged.verdict is :extra(_))
+        + report.reminders.count(judged => judged.verdict is :extra(_))
+    and report.score.false_alarms
+      == report.alarms.count(judged => judged.verdict is :false_alarm)
+        + report.reminders.count(judged => judged.verdict is :false_alarm)
 }
 
 // Whether lateness is averaged over all of the report's incidents, and warning over its catches.
@@ -310,10 +361,15 @@ pub spec fn averages_agree(report: Report, window: Window) -> Bool {
 pub spec fn sums_up_part(score: Score, whole: Report, period: Period?, window: Window) -> Bool {
   incidents = whole.incidents.filter(judged => is_counted(judged.incident, period, window))
   alarms = whole.alarms.filter(judged => is_in(judged.alarm.start, period))
+  reminders = whole.reminders.filter(judged => is_in(judged.at, period))
   score.catches == incidents.count(judged => judged.outcome is :caught(_))
     and score.misses == incidents.count(judged => judged.outcome is :missed(_))
-    and score.extra_alarms == alarms.count(judged => judged.verdict is :extra(_))
-    and score.false_alarms == alarms.count(judged => judged.verdict is :false_alarm)
+    and score.extra_alarms
+      == alarms.count(judged => judged.verdict is :extra(_))
+        + reminders.count(judged => judged.verdict is :extra(_))
+    and score.false_alarms
+      == alarms.count(judged => judged.verdict is :false_alarm)
+        + reminders.count(judged => judged.verdict is :false_alarm)
     and is_mean(
       score.lateness,
       incidents.sum(judged => lateness_of(judged, window)),

@@ -6,7 +6,7 @@ import ./incidents {
   credit_one_more, credited_count, in_order, is_counted, is_false, is_useful, start_in_order,
 }
 import ./periods { Period, is_in, is_within }
-import ./reminders { Tally }
+import ./reminders { Tally, most_reminders }
 
 pub data Score {
   setting: Setting,
@@ -58,6 +58,7 @@ pub fn score_of(
 ) -> Score {
   proved require in_order(incidents) and start_in_order(alarms)
   proved require window.is_valid() and observed > 0s and ringing >= 0s
+  proved require reminded.false_alarms + reminded.extra_alarms <= most_reminders
   claim identical(result.setting, setting)
   claim result.observed == observed and result.ringing == ringing
   claim result.catches <= incidents.count(incident => {
@@ -66,7 +67,7 @@ pub fn score_of(
 
   // reports.stet restates this in terms of a report's outcomes and verdicts.
   spec chosen = catchers_of(incidents, alarms, window)
-  claim follows_from(result, chosen, incidents, alarms, window, period)
+  claim follows_from(result, chosen, incidents, alarms, reminded, window, period)
   claim 0s <= result.lateness <= window.max_lead - window.min_lead
   claim rates_agree(result) and has_usual_rounding(result)
 
@@ -217,6 +218,7 @@ pub spec fn follows_from(
   catchers: [Size?],
   incidents: [Incident],
   alarms: [Alarm],
+  reminded: Tally,
   window: Window,
   period: Period?,
 ) -> Bool {
@@ -228,11 +230,14 @@ pub spec fn follows_from(
   )
     and score.catches + score.misses
       == incidents.count(incident => is_counted(incident, period, window))
-    and score.false_alarms == alarms.count(
-      alarm => is_in(alarm.start, period) and is_false(alarm.start, incidents, window)
-    )
+    and score.false_alarms
+      == reminded.false_alarms + alarms.count(
+        alarm => is_in(alarm.start, period) and is_false(alarm.start, incidents, window)
+      )
     and credited_count(catchers, alarms, period) + score.false_alarms + score.extra_alarms
       == alarms.count(alarm => is_in(alarm.start, period))
+        + reminded.false_alarms
+        + reminded.extra_alarms
     and is_mean(
       score.warning,
       positions.sum(i => warning_at(i, catchers, incidents, alarms, window, period)),

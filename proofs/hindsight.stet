@@ -196,14 +196,15 @@ proof fn same_catches_give_same_counts(
   b: [Alarm],
   count: Int,
   listed: [Incident],
+  reminded: Tally,
   window: Window,
   period: Period,
 ) {
   require are_catchers(a_catchers, listed, a, window), are_catchers(b_catchers, listed, b, window)
   require alarms_agree(a, b, count, period.end),
     catch_alike(a_catchers, b_catchers, listed.size, count)
-  require follows_from(a_score, a_catchers, listed, a, window, period)
-  require follows_from(b_score, b_catchers, listed, b, window, period)
+  require follows_from(a_score, a_catchers, listed, a, reminded, window, period)
+  require follows_from(b_score, b_catchers, listed, b, reminded, window, period)
   claim a_score.catches == b_score.catches and a_score.misses == b_score.misses
   claim a_score.lateness == b_score.lateness and a_score.warning == b_score.warning
   claim a_score.false_alarms == b_score.false_alarms
@@ -338,6 +339,29 @@ proof fn same_ringing_time(
   )
 }
 
+proof fn same_reminders(
+  a: [Alarm],
+  b: [Alarm],
+  count: Int,
+  a_readings: [Reading],
+  b_readings: [Reading],
+  snooze: Duration,
+  interval: Duration?,
+  period: Period,
+) {
+  require readings_agree(a_readings, b_readings, period.end), alarms_agree(a, b, count, period.end)
+  claim reminder_times(a_readings, a, snooze, interval, period)
+    == reminder_times(b_readings, b, snooze, interval, period)
+
+  if interval is some(step) {
+    filter_same(
+      moments_of(period),
+      at => is_observed(a_readings, at) and any_falls_due(a, at, snooze, step),
+      at => is_observed(b_readings, at) and any_falls_due(b, at, snooze, step),
+    )
+  }
+}
+
 proof fn same_rates(a: Score, b: Score) {
   require has_usual_rounding(a), has_usual_rounding(b)
   require a.false_alarms == b.false_alarms, a.extra_alarms == b.extra_alarms
@@ -350,6 +374,7 @@ proof fn same_rates(a: Score, b: Score) {
 spec fn scorers_agree(a: Scorer, b: Scorer, cut: Moment) -> Bool {
   a.incidents == b.incidents
     and a.window == b.window
+    and a.reminder_interval == b.reminder_interval
     and readings_agree(a.recording.readings, b.recording.readings, cut)
 }
 
@@ -372,6 +397,11 @@ proof fn same_score(a: Scorer, b: Scorer, period: Period, setting: Setting) {
     a_catchers, b_catchers, a.incidents.size, a_alarms, b_alarms, count, a.incidents, a.window,
     period.end,
   )
+  same_reminders(
+    a_alarms, b_alarms, count, a_readings, b_readings, setting.snooze, a.reminder_interval, period,
+  )
+  reminded = a.tally_for(a_alarms, setting.snooze, period)
+  prove reminded == b.tally_for(b_alarms, setting.snooze, period)
   same_catches_give_same_counts(
     a.score_in(period, setting),
     b.score_in(period, setting),
@@ -381,6 +411,7 @@ proof fn same_score(a: Scorer, b: Scorer, period: Period, setting: Setting) {
     b_alarms,
     count,
     a.incidents,
+    reminded,
     a.window,
     period,
   )

@@ -21,7 +21,49 @@ proof fn is_part_of_replay(scorer: Scorer, setting: Setting, period: Period, obs
   )
   prove whole.alarms.map(judged => judged.alarm) == rung
   catchers = catchers_of(scorer.incidents, rung, scorer.window)
-  score_sums_up_part(score, whole, catchers, scorer.incidents, rung, scorer.window, period)
+  period_keeps_its_own(
+    scorer.recording.readings, rung, setting.snooze, scorer.reminder_interval, period,
+  )
+  score_sums_up_part(
+    score,
+    whole,
+    catchers,
+    scorer.incidents,
+    rung,
+    scorer.tally_for(rung, setting.snooze, period),
+    scorer.reminder_times(rung, setting.snooze, none),
+    scorer.window,
+    period,
+  )
+}
+
+proof fn is_replay_but_for_reminders(scorer: Scorer, setting: Setting, period: Period) {
+  require setting.is_valid()
+
+  spec report = scorer.report_over(setting, period)
+  spec whole = scorer.replay(setting)
+  claim report.incidents == whole.incidents and report.alarms == whole.alarms
+  claim report.reminders == whole.reminders.filter(judged => is_in(judged.at, period))
+
+  rung = alarms_under(scorer.recording, setting, none).alarms
+  prove whole.alarms.map(judged => judged.alarm) == rung
+  period_keeps_its_own(
+    scorer.recording.readings, rung, setting.snooze, scorer.reminder_interval, period,
+  )
+  part_of_reminders(
+    whole.reminders,
+    scorer.reminder_times(rung, setting.snooze, none),
+    scorer.incidents,
+    scorer.window,
+    period,
+  )
+  moments_fix_the_reminders(
+    report.reminders,
+    whole.reminders.filter(judged => is_in(judged.at, period)),
+    scorer.reminder_times(rung, setting.snooze, period),
+    scorer.incidents,
+    scorer.window,
+  )
 }
 
 // The rounds so far have no more than the time that they cover has room for, so no total overflows.
@@ -67,8 +109,11 @@ proof fn score_fits_period(scorer: Scorer, period: Period, setting: Setting) {
 
   rung = alarms_under(scorer.recording, setting, period).alarms
   catchers = catchers_of(scorer.incidents, rung, scorer.window)
-  prove follows_from(score, catchers, scorer.incidents, rung, scorer.window, period)
-  no_more_than_micros(rung, period)
+  reminded = scorer.tally_for(rung, setting.snooze, period)
+  prove follows_from(score, catchers, scorer.incidents, rung, reminded, scorer.window, period)
+  no_more_than_micros(
+    scorer.recording.readings, rung, setting.snooze, scorer.reminder_interval, period,
+  )
 }
 
 proof fn times_add_up(rung: [Alarm], readings: [Reading], first: Period, second: Period) {
@@ -81,4 +126,128 @@ proof fn times_add_up(rung: [Alarm], readings: [Reading], first: Period, second:
     == ringing_micros(rung, readings, first) + ringing_micros(rung, readings, second)
 
   moments_join(first, second)
+}
+
+// A period's score follows from the whole history's alarms. This doesn't go through a report, which
+// may have too many reminders to list.
+proof fn follows_from_alarms(scorer: Scorer, setting: Setting, period: Period) {
+  require setting.is_valid(), scorer.has_data_in(period)
+
+  spec score = scorer.score_in(period, setting)
+  spec rung = scorer.alarms_for(setting)
+  claim scorer.has_counts_of(score, rung, setting.snooze, period)
+  claim score.observed.micros() == observed_micros(scorer.recording.readings, period)
+  claim score.ringing.micros() == ringing_micros(rung, scorer.recording.readings, period)
+
+  rules_fix_the_alarms(
+    rung,
+    alarms_under(scorer.recording, setting, period).alarms,
+    scorer.recording.readings,
+    setting,
+  )
+}
+
+spec fn Scorer.has_counts_of(
+  self,
+  score: Score,
+  rung: [Alarm],
+  snooze: Duration,
+  period: Period?,
+) -> Bool {
+  are_apart(rung, 0s) and any reminded: Tally {
+    is_tally_of(reminded, @reminder_times(rung, snooze, period), @incidents, @window)
+      and follows_from(
+        score,
+        catchers_of(@incidents, rung, @window),
+        @incidents,
+        rung,
+        reminded,
+        @window,
+        period,
+      )
+  }
+}
+
+proof fn reminders_add_up(
+  scorer: Scorer,
+  rung: [Alarm],
+  snooze: Duration,
+  first: Period,
+  second: Period,
+) {
+  require first.start <= first.end, first.end == second.start, second.start <= second.end
+  claim scorer.reminder_times(rung, snooze, Period { start: first.start, end: second.end })
+    == scorer.reminder_times(rung, snooze, first) + scorer.reminder_times(rung, snooze, second)
+
+  moments_join(first, second)
+}
+
+// Each incident, alarm and reminder of the joined period is in just one of the two.
+proof fn counts_add_up(
+  scorer: Scorer,
+  rung: [Alarm],
+  snooze: Duration,
+  joined: Score,
+  a: Score,
+  b: Score,
+  first: Period,
+  second: Period,
+) {
+  require first.start <= first.end, first.end == second.start, second.start <= second.end
+  require scorer.has_counts_of(a, rung, snooze, first),
+    scorer.has_counts_of(b, rung, snooze, second)
+  require scorer.has_counts_of(joined, rung, snooze, Period { start: first.start, end: second.end })
+  claim joined.catches == a.catches + b.catches
+  claim joined.misses == a.misses + b.misses
+  claim joined.false_alarms == a.false_alarms + b.false_alarms
+  claim joined.extra_alarms == a.extra_alarms + b.extra_alarms
+
+  reminders_add_up(scorer, rung, snooze, first, second)
+  incidents_add_up(scorer.incidents, scorer.window, first, second)
+  alarms_add_up(
+    catchers_of(scorer.incidents, rung, scorer.window),
+    scorer.incidents,
+    rung,
+    scorer.window,
+    first,
+    second,
+  )
+}
+
+proof fn alarms_add_up(
+  catchers: [Size?],
+  listed: [Incident],
+  rung: [Alarm],
+  window: Window,
+  first: Period,
+  second: Period,
+) {
+  require first.start <= first.end, first.end == second.start, second.start <= second.end
+
+  spec joined = Period { start: first.start, end: second.end }
+  spec positions = range_list(0, listed.size)
+  claim positions.count(
+    i => counts_at(i, listed, joined, window) and catch_at(i, catchers, rung) is not none
+  )
+    == positions.count(
+      i => counts_at(i, listed, first, window) and catch_at(i, catchers, rung) is not none
+    )
+      + positions.count(
+        i => counts_at(i, listed, second, window) and catch_at(i, catchers, rung) is not none
+      )
+  claim rung.count(alarm => is_in(alarm.start, joined))
+    == rung.count(alarm => is_in(alarm.start, first))
+      + rung.count(alarm => is_in(alarm.start, second))
+  claim rung.count(
+    alarm => is_in(alarm.start, joined) and incidents.is_false(alarm.start, listed, window)
+  )
+    == rung.count(
+      alarm => is_in(alarm.start, first) and incidents.is_false(alarm.start, listed, window)
+    )
+      + rung.count(
+        alarm => is_in(alarm.start, second) and incidents.is_false(alarm.start, listed, window)
+      )
+  claim incidents.credited_count(catchers, rung, joined)
+    == incidents.credited_count(catchers, rung, first)
+      + incidents.credited_count(catchers, rung, second)
 }

@@ -113,15 +113,30 @@ proof fn rung_when_observed(
   )
 }
 
+pub spec fn any_starts(alarms: [Alarm], at: Moment) -> Bool {
+  any alarm in alarms { alarm.start == at }
+}
+
 // No two alarms start in the same microsecond.
-pub proof fn no_more_than_micros(alarms: [Alarm], period: Period) {
-  require are_apart(alarms, 0s), period.start <= period.end
+pub proof fn starts_are_moments(alarms: [Alarm], period: Period) {
+  require are_apart(alarms, 0s)
   decreases alarms.size
-  claim alarms.count(alarm => is_in(alarm.start, period)) <= (period.end - period.start).micros()
+  claim alarms.count(alarm => is_in(alarm.start, period))
+    == moments_of(period).count(at => any_starts(alarms, at))
 
   if alarms.last() is some(last) {
     earlier = alarms[..alarms.size - 1]
-    shorter = if is_in(last.start, period) { Period { ..period, end: last.start } } else { period }
-    no_more_than_micros(earlier, shorter)
+    starts_are_moments(earlier, period)
+    if is_in(last.start, period) {
+      count_grows(
+        period,
+        last.start,
+        last.start + 1us,
+        at => any_starts(earlier, at),
+        at => any_starts(alarms, at),
+      )
+    } else {
+      count_same(moments_of(period), at => any_starts(earlier, at), at => any_starts(alarms, at))
+    }
   }
 }

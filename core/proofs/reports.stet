@@ -8,15 +8,67 @@ pub proof fn score_sums_up_part(
   catchers: [Size?],
   incidents: [Incident],
   alarms: [Alarm],
+  reminded: Tally,
+  times: [Moment],
   window: Window,
   period: Period?,
 ) {
-  require follows_from(score, catchers, incidents, alarms, window, period)
+  require follows_from(score, catchers, incidents, alarms, reminded, window, period)
+  require lists_reminders(whole.reminders, times, incidents, window)
+  require is_tally_of(reminded, times.filter(at => is_in(at, period)), incidents, window)
   require is_judged_by(whole, catchers, incidents, alarms, window)
   claim sums_up_part(score, whole, period, window)
 
   incidents_agree(whole, catchers, incidents, alarms, window, period)
   alarms_agree(whole, catchers, incidents, alarms, window, period)
+  part_of_reminders(whole.reminders, times, incidents, window, period)
+  reminders_agree(
+    whole.reminders.filter(judged => is_in(judged.at, period)),
+    times.filter(at => is_in(at, period)),
+    reminded,
+    incidents,
+    window,
+  )
+}
+
+pub proof fn part_of_reminders(
+  listed: [JudgedReminder],
+  times: [Moment],
+  incidents: [Incident],
+  window: Window,
+  period: Period?,
+) {
+  require lists_reminders(listed, times, incidents, window)
+  claim lists_reminders(
+    listed.filter(judged => is_in(judged.at, period)),
+    times.filter(at => is_in(at, period)),
+    incidents,
+    window,
+  )
+}
+
+pub proof fn moments_fix_the_reminders(
+  a: [JudgedReminder],
+  b: [JudgedReminder],
+  times: [Moment],
+  incidents: [Incident],
+  window: Window,
+) {
+  require lists_reminders(a, times, incidents, window), lists_reminders(b, times, incidents, window)
+  claim a == b
+}
+
+proof fn reminders_agree(
+  listed: [JudgedReminder],
+  times: [Moment],
+  reminded: Tally,
+  incidents: [Incident],
+  window: Window,
+) {
+  require lists_reminders(listed, times, incidents, window),
+    is_tally_of(reminded, times, incidents, window)
+  claim listed.count(judged => judged.verdict is :false_alarm) == reminded.false_alarms
+  claim listed.count(judged => judged.verdict is :extra(_)) == reminded.extra_alarms
 }
 
 proof fn score_sums_up_whole(
@@ -24,15 +76,23 @@ proof fn score_sums_up_whole(
   catchers: [Size?],
   incidents: [Incident],
   alarms: [Alarm],
+  reminded: Tally,
+  times: [Moment],
   window: Window,
 ) {
-  require follows_from(report.score, catchers, incidents, alarms, window, none)
+  require follows_from(report.score, catchers, incidents, alarms, reminded, window, none)
+  require lists_reminders(report.reminders, times, incidents, window)
+  require is_tally_of(reminded, times, incidents, window)
   require is_judged_by(report, catchers, incidents, alarms, window)
   require is_assignment(catchers, incidents, alarms, window)
   require catch_count(catchers) == report.alarms.count(judged => judged.verdict is :credited(_))
   claim counts_agree(report) and averages_agree(report, window)
 
-  score_sums_up_part(report.score, report, catchers, incidents, alarms, window, none)
+  filter_all(times, at => is_in(at, none))
+  score_sums_up_part(
+    report.score, report, catchers, incidents, alarms, reminded, times, window, none,
+  )
+  filter_all(report.reminders, judged => is_in(judged.at, none))
   filter_all(report.incidents, judged => is_counted(judged.incident, none, window))
   filter_all(report.alarms, judged => is_in(judged.alarm.start, none))
   prove report.score.catches == catch_count(catchers)
@@ -84,57 +144,4 @@ proof fn alarms_agree(
     == listed.count(judged => judged.verdict is :credited(_))
       + listed.count(judged => judged.verdict is :false_alarm)
       + listed.count(judged => judged.verdict is :extra(_))
-}
-
-// Each incident and each alarm of the joined period is in just one of the two.
-pub proof fn parts_add_up(
-  joined: Score,
-  a: Score,
-  b: Score,
-  whole: Report,
-  first: Period,
-  second: Period,
-  window: Window,
-) {
-  require first.start <= first.end, first.end == second.start, second.start <= second.end
-  require sums_up_part(a, whole, first, window), sums_up_part(b, whole, second, window)
-  require sums_up_part(joined, whole, Period { start: first.start, end: second.end }, window)
-  claim joined.catches == a.catches + b.catches
-  claim joined.misses == a.misses + b.misses
-  claim joined.false_alarms == a.false_alarms + b.false_alarms
-  claim joined.extra_alarms == a.extra_alarms + b.extra_alarms
-
-  incidents_split(whole.incidents, first, second, window, judged => judged.outcome is :caught(_))
-  incidents_split(whole.incidents, first, second, window, judged => judged.outcome is :missed(_))
-  alarms_split(whole.alarms, first, second, judged => judged.verdict is :false_alarm)
-  alarms_split(whole.alarms, first, second, judged => judged.verdict is :extra(_))
-}
-
-proof fn incidents_split(
-  listed: [JudgedIncident],
-  first: Period,
-  second: Period,
-  window: Window,
-  holds: fn(JudgedIncident) -> Bool,
-) {
-  require first.start <= first.end, first.end == second.start, second.start <= second.end
-
-  spec joined = Period { start: first.start, end: second.end }
-  claim listed.filter(judged => is_counted(judged.incident, joined, window)).count(holds)
-    == listed.filter(judged => is_counted(judged.incident, first, window)).count(holds)
-      + listed.filter(judged => is_counted(judged.incident, second, window)).count(holds)
-}
-
-proof fn alarms_split(
-  listed: [JudgedAlarm],
-  first: Period,
-  second: Period,
-  holds: fn(JudgedAlarm) -> Bool,
-) {
-  require first.start <= first.end, first.end == second.start, second.start <= second.end
-
-  spec joined = Period { start: first.start, end: second.end }
-  claim listed.filter(judged => is_in(judged.alarm.start, joined)).count(holds)
-    == listed.filter(judged => is_in(judged.alarm.start, first)).count(holds)
-      + listed.filter(judged => is_in(judged.alarm.start, second)).count(holds)
 }
