@@ -250,6 +250,16 @@ pub fn Scorer.replay(self, setting: Setting) -> Report fails Problem {
     lists_reminders(result.reminders, times, @incidents, @window)
   }
 
+  // Nobody is reminded unless there's data with a high score, nor during any alarm's snooze.
+  claim if succeeds {
+    every reminder in result.reminders {
+      was_seen(@recording.readings, reminder.at, setting.threshold, is_high: true)
+        and every judged in result.alarms {
+          not (0s <= reminder.at - judged.alarm.start < setting.snooze)
+        }
+    }
+  }
+
   claim if succeeds and @reminder_interval is none { result.reminders.is_empty() }
 
   // The score sums up this report, and false alarms are measured against the time that had data.
@@ -269,7 +279,9 @@ pub fn Scorer.replay(self, setting: Setting) -> Report fails Problem {
 
   claim if succeeds { @has_right_burden(result.score, result, none) }
 
-  @report_over(setting, none)
+  report = @report_over(setting, none)
+  proof reminders_come_when_allowed(self, report, setting)
+  report
 }
 
 // The next four calls are the same as those above, for one period. Alarms are still formed and
@@ -604,6 +616,27 @@ pub proof fn periods_add_up(scorer: Scorer, setting: Setting, first: Period, sec
   )
 }
 
+// An interval changes no alarm, verdict or outcome. In a score, it only adds each reminder once.
+pub proof fn reminders_only_add(plain: Scorer, paged: Scorer, setting: Setting, period: Period) {
+  require is_same_history(plain, paged), plain.reminder_interval is none, setting.is_valid()
+  claim paged.replay(setting).alarms == plain.replay(setting).alarms
+  claim paged.replay(setting).incidents == plain.replay(setting).incidents
+  claim paged.adds_reminders(paged.score(setting), plain.score(setting), setting, none)
+  claim if plain.has_data_in(period) {
+    paged.adds_reminders(
+      paged.score_in(period, setting),
+      plain.score_in(period, setting),
+      setting,
+      period,
+    )
+  }
+
+  same_but_for_reminders(plain, paged, setting, none, plain.observed)
+  if plain.has_data_in(period) {
+    same_but_for_reminders(plain, paged, setting, period, plain.observed_time(period))
+  }
+}
+
 // No sample at or after a period's end changes what's chosen on that period. A trial's choice at a
 // cut is the choice on a period that ends there.
 pub proof fn later_scores_change_no_choice(
@@ -681,6 +714,25 @@ spec fn Scorer.has_right_burden(self, score: Score, whole: Report, period: Perio
   score.observed.micros() == observed_micros(@recording.readings, period)
     and score.ringing.micros() == ringing_micros(alarms_rung, @recording.readings, period)
     and 0s <= score.ringing <= score.observed
+    and rates_agree(score)
+}
+
+// Whether the score is the plain one, with one more needless alarm for each of the period's
+// reminders.
+spec fn Scorer.adds_reminders(
+  self,
+  score: Score,
+  plain: Score,
+  setting: Setting,
+  period: Period?,
+) -> Bool {
+  times = @reminder_times(@alarms_for(setting), setting.snooze, period)
+  false_reminders = times.count(at => incidents.is_false(at, @incidents, @window))
+  score.false_alarms == plain.false_alarms + false_reminders
+    and score.extra_alarms == plain.extra_alarms + times.size - false_reminders
+    and (score.catches, score.misses) == (plain.catches, plain.misses)
+    and (score.lateness, score.warning) == (plain.lateness, plain.warning)
+    and (score.observed, score.ringing) == (plain.observed, plain.ringing)
     and rates_agree(score)
 }
 

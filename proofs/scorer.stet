@@ -251,3 +251,43 @@ proof fn alarms_add_up(
     == incidents.credited_count(catchers, rung, first)
       + incidents.credited_count(catchers, rung, second)
 }
+
+proof fn same_but_for_reminders(
+  plain: Scorer,
+  paged: Scorer,
+  setting: Setting,
+  period: Period?,
+  observed: Duration,
+) {
+  require is_same_history(plain, paged), plain.reminder_interval is none
+  require setting.is_valid(), observed > 0s
+  claim paged.adds_reminders(
+    paged.score_over(setting, period, observed),
+    plain.score_over(setting, period, observed),
+    setting,
+    period,
+  )
+
+  rules_fix_the_alarms(
+    paged.alarms_for(setting),
+    alarms_under(paged.recording, setting, period).alarms,
+    paged.recording.readings,
+    setting,
+  )
+}
+
+// A ringing alarm has no low score, and the alarms before it have had their snoozes.
+proof fn reminders_come_when_allowed(scorer: Scorer, report: Report, setting: Setting) {
+  spec rung = report.alarms.map(judged => judged.alarm)
+
+  require are_alarms_of(rung, scorer.recording.readings, setting)
+  require report.reminders.map(judged => judged.at)
+    == scorer.reminder_times(rung, setting.snooze, none)
+
+  claim every reminder in report.reminders {
+    was_seen(scorer.recording.readings, reminder.at, setting.threshold, is_high: true)
+      and every judged in report.alarms {
+        not (0s <= reminder.at - judged.alarm.start < setting.snooze)
+      }
+  }
+}
