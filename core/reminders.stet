@@ -48,6 +48,7 @@ pub fn reminders_of(
       done == alarms.size or stretches[i].end <= alarms[done].start
     }
 
+    // The list has just the reminders of the alarms that are done.
     invariant every at: Moment {
       is_listed(reminders, at)
         == (is_in(at, period)
@@ -58,11 +59,8 @@ pub fn reminders_of(
     spec before = reminders
     end = min(alarm.end else bounds.end, bounds.end)
     var from = max(alarm.start + max(snooze, interval), bounds.start)
-    proof none_too_soon(alarm, snooze, interval)
     while from < end {
       invariant from >= max(alarm.start + max(snooze, interval), bounds.start)
-      invariant are_in_turn(reminders)
-      invariant every series in reminders { lies_in(series, stretches) }
       invariant every series in reminders { series.end <= min(from, max(end, alarm.start)) }
       invariant next <= stretches.size
         and every i in 0..next { stretches[i].end <= min(from, max(end, alarm.start)) }
@@ -84,7 +82,6 @@ pub fn reminders_of(
       while next < stretches.size and stretches[next].end <= due { next += 1 }
       stretch = stretches.get(next) else break
       if stretch.start <= due {
-        proof steps_carry_on(alarm.start, due, interval)
         from = min(stretch.end, end)
         reminders.push(Series { first: due, end: from, interval, cause: stretch.cause })
       } else {

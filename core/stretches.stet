@@ -19,27 +19,14 @@ pub fn stretches_of(recording: Recording, incidents: [Incident], window: Window)
   runs = runs_of(recording, -F64.infinity())
   for done, run in runs {
     invariant follow_in_turn(stretches)
-    invariant every stretch in stretches { done > 0 and stretch.end <= runs[done - 1].end }
-    invariant every stretch in stretches { has_right_cause(stretch, incidents, window) }
-    invariant every i in 0..next {
-      done > 0 and incidents[i].is_over(runs[done - 1].end, window)
-    }
-
     invariant every at: Moment {
       is_covered(stretches, at)
         == (done > 0 and at < runs[done - 1].end and is_observed(recording.readings, at))
     }
 
-    prove every at: Moment {
-      if at < run.start and is_observed(recording.readings, at) {
-        done > 0 and at < runs[done - 1].end
-      }
-    }
-
     var start = run.start
     while start < run.end {
       invariant run.start <= start <= run.end and follow_in_turn(stretches)
-      invariant every stretch in stretches { stretch.end <= start }
       invariant every stretch in stretches { has_right_cause(stretch, incidents, window) }
       invariant every i in 0..next { incidents[i].is_over(start, window) }
       invariant every at: Moment {

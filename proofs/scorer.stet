@@ -20,6 +20,9 @@ proof fn is_part_of_replay(scorer: Scorer, setting: Setting, period: Period, obs
     setting,
   )
   prove whole.alarms.map(judged => judged.alarm) == rung
+
+  // Saying this here saves a long search.
+  prove score.ringing.micros() == ringing_micros(rung, scorer.recording.readings, period)
   catchers = catchers_of(scorer.incidents, rung, scorer.window)
   period_keeps_its_own(
     scorer.recording.readings, rung, setting.snooze, scorer.reminder_interval, period,

@@ -135,8 +135,6 @@ pub proof fn starts_are_moments(alarms: [Alarm], period: Period) {
         at => any_starts(earlier, at),
         at => any_starts(alarms, at),
       )
-    } else {
-      count_same(moments_of(period), at => any_starts(earlier, at), at => any_starts(alarms, at))
     }
   }
 }

@@ -37,8 +37,6 @@ spec fn rise(times: [Moment]) -> Bool {
 proof fn same_times(a: [Moment], b: [Moment]) {
   require rise(a), rise(b), every at in a { b.has(at) }, every at in b { a.has(at) }
   claim a == b
-
-  same_members_sorted(a, b, (x, y) => x < y)
 }
 
 proof fn times_rise(reminders: [Series]) {
@@ -56,22 +54,6 @@ proof fn times_rise(reminders: [Series]) {
   }
 }
 
-proof fn none_too_soon(alarm: Alarm, snooze: Duration, interval: Duration) {
-  claim every at: Moment {
-    if falls_due(alarm, at, snooze, interval) { at >= alarm.start + max(snooze, interval) }
-  }
-}
-
-// Counting from a moment that's in step gives the same moments.
-proof fn steps_carry_on(start: Moment, due: Moment, interval: Duration) {
-  require is_in_step(due, start, interval), start <= due
-  claim every at: Moment {
-    if due <= at {
-      is_in_step(at, start, interval) == is_in_step(at, due, interval)
-    }
-  }
-}
-
 proof fn moments_are_steps(series: Series) {
   require series.is_valid()
   decreases series.end.micros() - series.first.micros()
@@ -82,7 +64,6 @@ proof fn moments_are_steps(series: Series) {
   }
 
   last = series.end - 1us
-  moments_join(Period { start: series.first, end: last }, Period { start: last, end: series.end })
   if series.first < last { moments_are_steps(Series { ..series, end: last }) }
 }
 
@@ -131,10 +112,6 @@ proof fn keep_apart(alarms: [Alarm], a: Moment, b: Moment, snooze: Duration, int
   require are_apart(alarms, 0s), a < b
   require any_falls_due(alarms, a, snooze, interval), any_falls_due(alarms, b, snooze, interval)
   claim b - a >= interval
-
-  if alarms.first_where(alarm => falls_due(alarm, a, snooze, interval)) is some(alarm) {
-    steps_carry_on(alarm.start, a, interval)
-  }
 }
 
 proof fn few_enough(
@@ -155,10 +132,7 @@ proof fn few_enough(
     keep_apart(alarms, times[i - 1], times[i], snooze, interval)
   }
 
-  if times.size > 0 {
-    spread_out(times, times.size - 1, interval)
-    prove times[times.size - 1] - times[0] <= span_of(recording)
-  }
+  if times.size > 0 { spread_out(times, times.size - 1, interval) }
 }
 
 proof fn spread_out(times: [Moment], n: Int, interval: Duration) {
@@ -182,7 +156,6 @@ pub proof fn false_counts_add_up(reminders: [Series], incidents: [Incident], win
   if reminders.last() is some(last) {
     earlier = reminders[..reminders.size - 1]
     false_counts_add_up(earlier, incidents, window)
-    prove times_of(reminders) == times_of(earlier) + last.moments()
     prove last.false_count() == last.moments().count(at => is_false(at, incidents, window))
   }
 }
