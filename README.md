@@ -3,8 +3,8 @@
 A detector can be right nearly every second and still be useless to the person on call. This Stet
 package replays a detector's scores under candidate thresholds, holds and snoozes, judges the alarms
 against real incidents, and returns the settings with the best tradeoffs among catches, lateness and
-false alarms per observed day. It can also choose one setting within a budget, and try that choice
-on later data.
+false alarms per observed day. It can also count a pager's reminders, choose one setting within a
+budget, and try that choice on later data.
 
 ## Using it
 Add it to your program with `stet add PATH_TO_THIS_FOLDER local/alarmscore`.
@@ -45,17 +45,66 @@ demo/main.stet is a fuller program to start from, which tunes an alarm on a mont
 |-|-|
 | `Recording(samples, gaps, stale_after)` | Works out when there was data. |
 | `Scorer(recording, incidents, window)` | Holds a history to replay. |
+| `scorer.with_reminders(interval)` | Returns the same history, for a pager that repeats a ringing alarm. |
 | `scorer.best(candidates)` | Returns the scores that no other candidate beats, with the most catches first. |
 | `scorer.sweep(candidates)` | Returns the score of every combination of threshold, hold and snooze. |
 | `scorer.score(setting)` | Returns the score of one setting. |
-| `scorer.replay(setting)` | Adds a verdict on each alarm, and each incident's catch or the reason for its miss. |
+| `scorer.replay(setting)` | Adds a verdict on each alarm and reminder, and each incident's catch or the reason for its miss. |
 | `scorer.choose(candidates, budget)` | Returns one score that fits the budget, or none if no candidate does. |
 | `scorer.best_in(period, …)`, `sweep_in`, `score_in`, `replay_in`, `choose_in` | Do the same for one period. |
 | `scorer.trial(period, cuts, candidates, budget)` | Chooses at each cut, and scores the choice on the time after it. |
 
 Samples, gaps and incidents may be in any order. Input with no clear meaning, such as a NaN score
 outside the gaps or an incident id that's listed twice, fails with a `Problem`. So does a recording
-with no data. A bad period, budget or trial fails with a `TuningProblem`.
+with no data. A bad period, budget or trial fails with a `TuningProblem`, and a bad reminder interval
+with a `ReminderProblem`.
+
+## Counting reminders
+If your pager repeats itself while an alarm rings, a detector that sticks high costs far more than
+one alarm. Give the history that interval, and every score, report, choice and trial counts the
+reminders among its false and extra alarms.
+
+```stet
+import local/alarmscore { Incident, Recording, Sample, Scorer, Setting, Window }
+
+fn hour(n: Int) -> Moment { Moment.epoch() + n * 1h }
+
+fn score_at(n: Int) -> F64 { if 10 <= n < 20 { 1.0 } else { 0.0 } }
+
+fn main() {
+  samples = List.filled_by(48, n => Sample { at: hour(n), score: score_at(n) })
+  incidents = [Incident { id: "disk full", start: hour(13), end: hour(16) }]
+  scorer = Scorer(Recording(samples, [], 1h), incidents, Window { max_lead: 3h, min_lead: 1h })
+
+  report = scorer.with_reminders(3h).replay(Setting { threshold: 1.0 })
+  for judged in report.alarms { Console.print("{judged.alarm.start}: alarm") }
+  for reminder in report.reminders {
+    verdict = if reminder.verdict is :extra(id) { "extra, for {id}" } else { "false" }
+    Console.print("{reminder.at}: reminder, {verdict}")
+  }
+
+  Console.print("{report.score.needless_alarms_per_day} needless alarms a day")
+}
+```
+```text
+1970-01-01T10:00:00.000Z: alarm
+1970-01-01T13:00:00.000Z: reminder, extra, for disk full
+1970-01-01T16:00:00.000Z: reminder, extra, for disk full
+1970-01-01T19:00:00.000Z: reminder, false
+1.5 needless alarms a day
+```
+- A reminder falls due at each whole multiple of the interval after its alarm's start, for as long
+  as that alarm rings. None comes at the moment when the alarm ends.
+- One that falls due during the alarm's snooze, or at a moment without data, is skipped, and the
+  later ones keep their times. A reminder starts no snooze.
+- It's judged by the moment at which it comes, and belongs to the period in which it comes. It's
+  extra from a window's opening to the end of both that window and its incident, and otherwise false.
+- **A reminder never earns a catch,** since its alarm was already ringing. If nothing else caught
+  the incident, the reminder is extra and the incident is still a miss.
+- `report.reminders` lists them in time order, and `report.alarms` has just the alarms. A score only
+  counts them, but a report holds each one, so use `replay_in` if there are very many.
+- An interval of zero or less is refused. So is one that leaves room for more reminders than a score
+  can count, which takes 16 microseconds or less on a recording that spans over 2,000 years.
 
 ## Trying a choice on later data
 A setting looks better on the data that chose it than it will in use. A trial shows by how much. For
@@ -157,11 +206,13 @@ thresholds, 10 holds and 10 snoozes (bench/main.stet). Each threshold reads all 
 thresholds take about 35 seconds. A hold or snooze costs more the more often the score crosses the
 threshold: on pure noise, the 10 by 10 by 10 sweep takes about 18 seconds. A period's sweep, a
 choice and each round of a trial take about as long as a whole sweep, so the benchmark's 11 rounds
-take about 22 seconds.
+take about 22 seconds. Hourly reminders add about a tenth to the benchmark's sweep. They can double
+the time if every sample goes stale before the next, and add about 0.1 seconds to 1,000 settings on
+a year of hourly samples.
 
 ## What's proved
 These hold for every input. The claims are on `Recording.new` and `Recording.observed` in
-core/recording.stet, and on Scorer's functions and the two public lemmas in alarmscore.stet.
+core/recording.stet, and on Scorer's functions and the three public lemmas in alarmscore.stet.
 
 **Data**
 - A recording has a sample's score at exactly the moments when that sample stands: until the next
@@ -186,9 +237,18 @@ core/recording.stet, and on Scorer's functions and the two public lemmas in alar
 - An alarm that isn't credited is extra if it started in an incident's window, or after that but by
   the incident's end, and it names the earliest such incident. Every other alarm is false.
 
+**Reminders**
+- A report lists a reminder at exactly the moments given above, once each and in time order. Each is
+  extra for the earliest incident that explains its moment, or false if none does.
+- A reminder only comes when there's data with a high score, and never during any alarm's snooze.
+- An interval adds one false or extra alarm to a score for each reminder, in its period if it has
+  one. It changes no alarm, verdict or outcome, and no catches, misses, lateness, warning, observed
+  time or ringing time.
+- A new Scorer has no interval, and without one there are no reminders.
+
 **Scores**
 - A report's catches, misses, false alarms and extra alarms are the counts of its own outcomes and
-  verdicts.
+  verdicts, including those of its reminders.
 - Its `lateness` and `warning` are the averages given above, rounded toward 0 to a microsecond.
   Lateness is never negative, or longer than the window.
 - `false_alarms_per_day` is the false alarms over the observed days, to about 1 part in 10^14.
@@ -203,8 +263,9 @@ core/recording.stet, and on Scorer's functions and the two public lemmas in alar
   other. Its `ringing` counts those of them in which one of the whole replay's alarms was ringing.
 - `needless_alarms_per_day` is the false and extra alarms over the observed days, and
   `ringing_share` is ringing over observed time, both to about 1 part in 10^14.
-- `replay_in` lists just the alarms that start in the period and the incidents whose windows close
-  in it, each as `replay` has it. Its score counts and averages just those.
+- `replay_in` lists just the alarms that start in the period, the reminders that come in it and the
+  incidents whose windows close in it, each as `replay` has it. Its score counts and averages
+  just those.
 - `score_in` gives exactly that score, and `sweep_in` and `best_in` follow from it as above.
 - For one setting, the catches, misses, false alarms, extra alarms, observed time and ringing time
   of two adjoining periods add up to those of the two joined.
@@ -223,6 +284,8 @@ core/recording.stet, and on Scorer's functions and the two public lemmas in alar
   ends before it starts, `stale_after` isn't positive, or there's no data.
 - `Scorer` fails just if an id is repeated, an incident ends before it starts, or the window is
   backward or longer than a Duration can hold.
+- `with_reminders` fails just if the interval isn't positive, or fits 2^56 - 2^48 times or more
+  between the recording's first data and the end of its last.
 - A setting fails just if its threshold is NaN, or its hold or snooze is negative. `sweep` and
   `best` fail just if a combination does, or there's none.
 - A call for a period also fails if that has no observed time, as an empty or backward one hasn't. A
@@ -232,7 +295,8 @@ core/recording.stet, and on Scorer's functions and the two public lemmas in alar
 - Each of the calls in the table comes to an end, and none of them panics.
 
 ### Where the proofs stop
-- They say nothing about time or memory, and a call can still run out of memory.
+- They say nothing about time or memory, and a call can still run out of memory. What's said of a
+  report, or compared with one, only covers those with at most 2^48 reminders.
 - They take your input as true. A dropout that you don't declare counts as observed for
   `stale_after`, as does the time after the last sample. An alarm for an incident that you don't
   list may count as false.
@@ -247,7 +311,8 @@ core/recording.stet, and on Scorer's functions and the two public lemmas in alar
   from the previous round's setting.
 
 ## What's only tested
-- Which `Problem` or `TuningProblem` a refusal gives, which cut it names, and its message.
+- Which `Problem`, `TuningProblem` or `ReminderProblem` a refusal gives, which cut it names, and its
+  message.
 - That ties keep the order in which they were given: incidents that start together, which decides
   who gets an alarm that both could take, and best settings that tie on everything.
 - That picking the best settings stays fast when many tie, and loading does when there are many
@@ -255,6 +320,7 @@ core/recording.stet, and on Scorer's functions and the two public lemmas in alar
 - The demo, and the advice on leaving out a warm-up.
 
 A claim could misread a rule, so the tests check the proved rules too. tests/model.tests compares
-whole reports, periods, choices and trials with a step-by-step model on random histories, whose
-steps are as short as a microsecond. tests/edges.tests tries a microsecond on each side of the edges
-of a window, hold, snooze and gap, and tests/extremes.tests tries the ends of the ranges of times.
+whole reports, periods, choices and trials with a step-by-step model on random histories, with and
+without reminders, whose steps are as short as a microsecond. tests/edges.tests tries a microsecond
+on each side of the edges of a window, hold, snooze and gap, and tests/extremes.tests tries the ends
+of the ranges of times.
