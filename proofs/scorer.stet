@@ -21,8 +21,12 @@ proof fn is_part_of_replay(scorer: Scorer, setting: Setting, period: Period, obs
   )
   prove whole.alarms.map(judged => judged.alarm) == rung
 
-  // Saying this here saves a long search.
+  // These steps save a long search.
   prove score.ringing.micros() == ringing_micros(rung, scorer.recording.readings, period)
+  prove score.observed == observed and rates_agree(score)
+  prove 0s <= score.ringing <= score.observed
+  prove scorer.has_right_burden(score, whole, period)
+
   catchers = catchers_of(scorer.incidents, rung, scorer.window)
   period_keeps_its_own(
     scorer.recording.readings, rung, setting.snooze, scorer.reminder_interval, period,
