@@ -63,7 +63,7 @@ Each says what the package does today.
 - A reminder doesn't wait for the hold again after a loss of data.
 - A reminder is judged by the moment at which it comes. It's extra if an alarm that started then
   would have to do with an incident, and is reported under the earliest. Otherwise it's false.
-- A report lists the reminders in time order, apart from the alarms, with their moments and verdicts.
+- A report lists the reminders apart from the alarms, in time order, with a moment and a verdict.
 - A reminder belongs to the period in which it comes, even if its alarm started earlier.
 
 ### Burden and periods

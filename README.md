@@ -56,8 +56,8 @@ demo/main.stet is a fuller program to start from, which tunes an alarm on a mont
 
 Samples, gaps and incidents may be in any order. Input with no clear meaning, such as a NaN score
 outside the gaps or an incident id that's listed twice, fails with a `Problem`. So does a recording
-with no data. A bad period, budget or trial fails with a `TuningProblem`, and a bad reminder interval
-with a `ReminderProblem`.
+with no data. A bad period, budget or trial fails with a `TuningProblem`, and a bad reminder
+interval with a `ReminderProblem`.
 
 ## Counting reminders
 If your pager repeats itself while an alarm rings, a detector that sticks high costs far more than
@@ -98,7 +98,8 @@ fn main() {
 - One that falls due during the alarm's snooze, or at a moment without data, is skipped, and the
   later ones keep their times. A reminder starts no snooze.
 - It's judged by the moment at which it comes, and belongs to the period in which it comes. It's
-  extra from a window's opening to the end of both that window and its incident, and otherwise false.
+  extra from a window's opening to the end of both that window and its incident, and otherwise
+  false.
 - **A reminder never earns a catch,** since its alarm was already ringing. If nothing else caught
   the incident, the reminder is extra and the incident is still a miss.
 - `report.reminders` lists them in time order, and `report.alarms` has just the alarms. A score only
