@@ -156,8 +156,8 @@ why.
 
 ### Leaving out the warm-up and the time after the end
 Nothing is ringing when a recording begins, so a score that was high all along starts a new alarm
-there, which can earn a catch. And the last sample counts as observed for `stale_after`, which makes
-needless alarms look rarer. A period leaves out both:
+there, which can earn a catch. And the last sample counts as observed for `stale_after`, which skews
+the rate of needless alarms. A period leaves out both:
 
 ```stet
 warm_up = longest_hold + (window.max_lead - window.min_lead) + 1s
@@ -173,8 +173,9 @@ period there. An incident whose window closes outside the period is left out too
 - **Data.** A score stands until the next sample or gap, and for `stale_after` at most. All other
   time is without data. Set `stale_after` to the longest normal wait between samples, since a
   dropout that you don't declare as a gap counts as observed for that long. So does the time after
-  the last sample, which makes false alarms look rarer. If `stale_after` is long, use a period, or
-  declare a gap from the end of your recording, as in `Gap { start: end, end: end + stale_after }`.
+  the last sample. That makes false alarms look rarer, or if an alarm is still ringing, adds
+  reminders from after the recording stopped. If `stale_after` is long, use a period, or declare a
+  gap from the end of your recording, as in `Gap { start: end, end: end + stale_after }`.
 - **Alarms.** An alarm starts once the score has been at or above the `threshold` for the `hold`,
   with no break in the data, and no sooner than the `snooze` after the previous alarm started. It
   rings until a score is below the threshold. Nothing is ringing when the recording begins, so begin
@@ -212,8 +213,8 @@ the time if every sample goes stale before the next, and add about 0.1 seconds t
 a year of hourly samples.
 
 ## What's proved
-These hold for every input. The claims are on `Recording.new` and `Recording.observed` in
-core/recording.stet, and on Scorer's functions and the three public lemmas in alarmscore.stet.
+These hold for every input, within the limits under "Where the proofs stop". Most of the claims are
+in alarmscore.stet, and those on data are in core/recording.stet.
 
 **Data**
 - A recording has a sample's score at exactly the moments when that sample stands: until the next
@@ -222,85 +223,92 @@ core/recording.stet, and on Scorer's functions and the three public lemmas in al
 
 **Alarms**
 - An alarm starts only after high scores for the whole hold, with no moment of data missing.
-- Whenever the hold has been met, an alarm is ringing, unless one's snooze is still running.
+- Whenever the score has been high for the whole hold, an alarm is ringing or a snooze is running.
 - An alarm ends at the first low score, and at nothing else. The next one starts after that, and
-  after the snooze.
+  not before the snooze has ended.
 - Only one list of alarms meets those three rules, and it's the one that `replay` gives.
 
 **Catches**
-- Each incident has exactly one outcome, and no alarm catches two incidents.
-- An alarm is marked as credited with an incident's id just if it's that incident's catch, and no
-  two alarms are credited with one id.
+- Each incident is either caught once or missed, and no alarm catches two incidents.
+- A report marks each catch as credited, with its incident's id, and marks no other alarm that way.
 - A catch started inside its window, so it wasn't already ringing. It's the first alarm there that
   no earlier incident took, and an incident is missed only if there's none.
 - No other way of assigning the alarms would catch more incidents.
-- A miss is given the first reason that applies.
+- A miss is given the first of these reasons that applies: its window had no data, earlier incidents
+  took the alarms there, an alarm was already ringing when it opened, an alarm came after it closed
+  but by the incident's end, or there was no alarm.
 - An alarm that isn't credited is extra if it started in an incident's window, or after that but by
   the incident's end, and it names the earliest such incident. Every other alarm is false.
 
 **Reminders**
-- A report lists a reminder at exactly the moments given above, once each and in time order. Each is
-  extra for the earliest incident that explains its moment, or false if none does.
+- A report lists exactly the reminders that "Counting reminders" describes, once each and in time
+  order. Each is extra or false by the same rule as an alarm that isn't credited.
 - A reminder only comes when there's data with a high score, and never during any alarm's snooze.
-- An interval adds one false or extra alarm to a score for each reminder, in its period if it has
-  one. It changes no alarm, verdict or outcome, and no catches, misses, lateness, warning, observed
+- Each reminder adds one false or extra alarm to the score, and to that of a period in which it
+  comes.
+- Reminders change no alarm or its verdict, no catch or miss, and no lateness, warning, observed
   time or ringing time.
 - A new Scorer has no interval, and without one there are no reminders.
 
 **Scores**
 - A report's catches, misses, false alarms and extra alarms are the counts of its own outcomes and
   verdicts, including those of its reminders.
-- Its `lateness` and `warning` are the averages given above, rounded toward 0 to a microsecond.
-  Lateness is never negative, or longer than the window.
+- Its `lateness` and `warning` are the averages under "How it judges", rounded toward 0 to a
+  microsecond. Lateness is never negative, or longer than the window.
 - `false_alarms_per_day` is the false alarms over the observed days, to about 1 part in 10^14.
 - `score` gives exactly the score of `replay`. `sweep` gives that score for every combination, in
   order.
-- Of the scores that `sweep` gives, `best` returns those that no other beats, and only those.
-  It returns as many as there are, and there's always at least one. They're ordered by catches,
-  false alarms, lateness and then extra alarms.
+- Of the scores that `sweep` gives, `best` returns all those that no other beats, and only those.
+  There's always at least one. They're ordered by catches, false alarms, lateness and then extra
+  alarms.
 
 **Burden and periods**
-- A score's `observed` counts every microsecond that had data, in its period if it has one, and no
-  other. Its `ringing` counts those of them in which one of the whole replay's alarms was ringing.
+- A score's `observed` is exactly the time that had data, within its period if it has one. Its
+  `ringing` is the part of that time in which an alarm rang, even one from before the period.
 - `needless_alarms_per_day` is the false and extra alarms over the observed days, and
   `ringing_share` is ringing over observed time, both to about 1 part in 10^14.
 - `replay_in` lists just the alarms that start in the period, the reminders that come in it and the
   incidents whose windows close in it, each as `replay` has it. Its score counts and averages
   just those.
-- `score_in` gives exactly that score, and `sweep_in` and `best_in` follow from it as above.
+- `score_in` gives exactly that score. `sweep_in` and `best_in` use it as `sweep` and `best` use
+  `score`.
 - For one setting, the catches, misses, false alarms, extra alarms, observed time and ringing time
   of two adjoining periods add up to those of the two joined.
 
 **Choices and trials**
-- A choice is one of the sweep's scores, and fits its budget. It's the first, in the order given
-  above, of all that fit, and none that fits beats it. There's no choice just if nothing fits.
+- A choice is one of the sweep's scores, and fits its budget. Of all that fit, it's the first in the
+  order under "How it judges", and none of them beats it. If anything fits, there's a choice.
 - A trial has a round for each cut. Its choice is that of `choose_in` from the period's start to the
   cut, and its later score is that of `score_in` until the next cut or the period's end.
   `kept_budget` says whether that fits, and the trial's totals are those of the later scores.
 - Changing, adding or removing samples at or after a cut doesn't change the choice there, or its
-  score, so long as `Recording` accepts them.
+  score, so long as `Recording` accepts them and the gaps and incidents stay the same.
 
-**Refusals**
-- `Recording` fails just if a moment outside the gaps has a NaN score or two different scores, a gap
-  ends before it starts, `stale_after` isn't positive, or there's no data.
-- `Scorer` fails just if an id is repeated, an incident ends before it starts, or the window is
+**Refusals.** Each call fails in these cases, and in no others.
+- `Recording` fails if a moment outside the gaps has a NaN score or two different scores, a gap ends
+  before it starts, `stale_after` isn't positive, or there's no data.
+- `Scorer` fails if an id is repeated, an incident ends before it starts, or the window is
   backward or longer than a Duration can hold.
-- `with_reminders` fails just if the interval isn't positive, or fits 2^56 - 2^48 times or more
-  between the recording's first data and the end of its last.
-- A setting fails just if its threshold is NaN, or its hold or snooze is negative. `sweep` and
-  `best` fail just if a combination does, or there's none.
-- A call for a period also fails if that has no observed time, as an empty or backward one hasn't. A
-  choice also fails if a limit is negative or NaN. Nothing else makes them fail.
-- A trial fails just if its candidates or budget would, its cuts are missing, don't rise or aren't
-  strictly inside the period, or a round has no observed time on one side or nothing that fits.
-- Each of the calls in the table comes to an end, and none of them panics.
+- `with_reminders` fails if the interval isn't positive, or is too short for a score to count the
+  reminders. Where that limit lies is only tested.
+- `score` and `replay` fail if the threshold is NaN, or the hold or snooze is negative. `sweep`,
+  `best` and `choose` fail if any candidate is like that, or there are no candidates.
+- A choice also fails if a limit is negative or NaN.
+- A call for a period also fails if the period is empty, backward or without observed time.
+- A trial fails if its candidates or budget are bad in those ways, or if its cuts are missing, don't
+  rise or aren't strictly inside the period. It also fails if a round has no observed time on one
+  side of its cut, or nothing that fits.
+
+**Every call** in the table under "Using it" comes to an end, and none of them panics.
 
 ### Where the proofs stop
-- They say nothing about time or memory, and a call can still run out of memory. What's said of a
-  report, or compared with one, only covers those with at most 2^48 reminders.
+- They say nothing about time or memory, and a call can still run out of memory. A rule that
+  involves a report assumes that it has at most 2^48 reminders.
 - They take your input as true. A dropout that you don't declare counts as observed for
-  `stale_after`, as does the time after the last sample. An alarm for an incident that you don't
-  list may count as false.
+  `stale_after`, as does the time after the last sample, and reminders can come in both. An alarm
+  for an incident that you don't list may count as false.
+- Any wait longer than `stale_after` is a loss of data, even by a millisecond. It restarts a hold,
+  and skips a reminder that falls due in it, so allow for your samples' jitter.
 - "Already ringing" means in the replay. They can't tell whether the score was already high before
   the recording began, or went high during a gap.
 - Where windows overlap, the assignment catches the most incidents, but another may be less late.
@@ -314,6 +322,7 @@ core/recording.stet, and on Scorer's functions and the three public lemmas in al
 ## What's only tested
 - Which `Problem`, `TuningProblem` or `ReminderProblem` a refusal gives, which cut it names, and its
   message.
+- That no interval is refused as too short unless it's as extreme as "Counting reminders" says.
 - That ties keep the order in which they were given: incidents that start together, which decides
   who gets an alarm that both could take, and best settings that tie on everything.
 - That picking the best settings stays fast when many tie, and loading does when there are many
