@@ -55,3 +55,53 @@ and a window from 3 to 1 hours ahead, unless they say otherwise.
 Gaps that the owner has already settled also behave as written: a score that was high all along
 earns a catch, an incident outside the recording is a miss, an incident after a cut can change the
 choice there, and a trial's later score can get a catch from before its cut.
+
+## 2027-01-09, at 35feb6b
+A second review, of what the first didn't try. No new bug was found. The code hasn't changed, so the
+slow trial above is still open.
+
+### What was tried
+- The package as a dependency, by `stet add`: a caller's build, its tests on a month of samples a
+  second and on generated input, and 40 tasks sharing one Scorer. `stet prove deps` passes there,
+  and so does `stet release` in a clone of the package.
+- 2,000 random histories of 2,000 samples, each with 30 settings, for the whole history and a
+  period. The counts and times stayed the same when a history was moved across 1970, stretched over
+  27,000 years, or shrunk to microseconds with infinite, tiny and -0 scores. They also did with its
+  gaps split in two, its samples given twice and its incidents reversed.
+- 1,121 budgets that a setting meets exactly, which all fit. The limit on a short reminder interval
+  lies where README says. Odd ids and refusals at extreme times caused no panic.
+- Reports of 4 million reminders took 0.3 s at most. `best` of 200,000 candidates, with 2,645
+  winners, took about as long as their sweep. With each of 129,600 scores as a threshold,
+  it took 17 s.
+
+### For the owner to decide
+Times are in hours, with hourly samples that go stale after an hour and a window from 3 to 1 hours
+ahead, unless they say otherwise. The numbers go on from the list above.
+
+7. **README's warm-up can leave a stuck detector as the only best setting.** The score is 1 from 0
+   to 47, an incident is at 8, the thresholds are 1 and 9, the hold is 2, and the period is the one
+   that README's formula gives. With every sample, nothing is caught, as README promises. Without
+   the sample at 2, threshold 1 has a catch, no lateness and no false alarm, and `best_in` returns
+   it alone. So it does with every sample, no hold and a gap from 0 to 5. The catch follows a
+   settled rule, but the advice only works if the data is unbroken through the first hold.
+8. **With no incident to learn from, a choice prefers silence, and doesn't say so.** The score is 1
+   at 5 and 34, an incident is at 37, the thresholds are 1 and 9, and the budget is 5 needless
+   alarms a day. A trial from 0 to 48 with a cut at 24 chooses 9, which never rings, and misses the
+   incident with `kept_budget` true. Threshold 1 fits too, and would catch it. Where incidents are
+   rare, a trial's early rounds add such misses to its totals.
+9. **One outage between two cuts loses the whole trial.** Ten days with daily cuts and a gap from
+   192 to 216 are refused, and none of the other rounds is returned. That's the written rule, but
+   the caller has to drop such cuts, and only hears of one after all the earlier rounds are played.
+10. **A one-second gap can erase hours from a sensor that only reports changes.** The samples are 0
+    at 0, 1 at 10, 0 at 20 and 0 at 48, `stale_after` is 30 days, and an incident is at 13. The
+    period 0 to 48 has a catch. With a gap of one second at 10, it has a miss and 38 observed hours.
+    A gap of one second at 1 loses 9 hours. NOTES.md has both rules, but README doesn't say that a
+    sample inside a gap is dropped.
+11. **Hourly reminders can make a sweep 4.6 times as slow.** The ticket asks for about as long, and
+    README says that they can double it. On a year of samples that are all high and go stale after
+    59 minutes, 100,000 settings took 1.7 s without reminders and 7.7 s with them, in each of three
+    runs. Samples up to a second late, with `stale_after` of an hour, gave much the same ratio.
+12. **Asking for one day costs as much as the whole history, outside a trial too.** On
+    bench/main.stet's year, with threshold 2.8, a hold of 5 s and a snooze of 5 minutes, `replay`
+    took 0.04 s. Its 365 days took 29 s by `score_in`, and 40 s by `replay_in`, which listed the
+    same alarms. A cure for the slow trial alone would leave this.
