@@ -1,15 +1,7 @@
 # Notes
 
 ## Open questions
-Each says what the package does today.
-
-- **Can a reminder catch an incident?** No. The ticket judges a reminder as it does an alarm, but
-  its alarm was already ringing, so a catch would break rule 2, or rule 1 if that alarm caught
-  another incident. A reminder in the window of an incident that nothing caught is extra, and the
-  incident is still a miss. Otherwise a detector that's stuck high could catch every incident.
-- **What if a Score couldn't hold the count of reminders?** The interval is refused. A count goes up
-  to 2^56, and a wider type would break some callers. That takes an interval of 16 microseconds or
-  less, on a recording that spans over 2,000 years.
+There are none.
 
 ## Rules that must always hold
 1. An incident is credited at most once, however many alarms it causes, and one alarm is credited
@@ -52,6 +44,10 @@ Each says what the package does today.
   alarm just before a cut isn't needless if it catches an incident that starts after the cut.
 - A trial doesn't model the switch between settings. A later score is that of a setting that had
   been in use all along, so it can get a catch from an alarm before the cut.
+- A reminder never earns a catch, since its alarm was already ringing. One in the window of an
+  incident that nothing caught is extra, and the incident is still a miss.
+- An interval is refused if a Score couldn't hold the count of its reminders, which goes up to 2^56.
+  That takes an interval of 16 microseconds or less, on a recording that spans over 2,000 years.
 
 ### Reminders
 - A history may have one reminder interval, which applies to every setting, in every score, report,
