@@ -1,7 +1,8 @@
 // Checks the speeds that the README promises, on histories of their real size. Each limit compares
 // two jobs, so that it holds on any machine.
 
-import alarmscore { Candidates, Recording, Sample, Scorer, Window }
+import alarmscore { Candidates, Incident, Recording, Sample, Scorer, Window }
+import random
 
 type TooSlow { job: Text }
 
@@ -25,21 +26,60 @@ fn expect_at_most<E>(name: Str, times: F64, usual: fn() fails E, job: fn() fails
   fail TooSlow { job: name }
 }
 
-fn reminders_on_stale_samples() {
-  samples = List.filled_by(365 * 24, n => Sample { at: Moment.epoch() + n * 1h, score: 1.0 })
-  plain = Scorer(Recording(samples, [], 59m), [], Window { max_lead: 3h, min_lead: 1h })
+const window = Window { max_lead: 3h, min_lead: 1h }
+
+fn hour(n: Int) -> Moment { Moment.epoch() + n * 1h }
+
+fn expect_reminders_at_most_double(
+  name: Str,
+  plain: Scorer,
+  interval: Duration,
+  thresholds: [F64],
+) {
   candidates = Candidates {
-    thresholds: List.filled_by(10, n => F64(n) / 10.0),
+    thresholds,
     holds: List.filled_by(100, n => n * 5s),
     snoozes: List.filled_by(100, n => n * 5m),
   }
 
   expect_at_most(
-    "hourly reminders on stale samples",
+    name,
     2.0,
     () => { _ = plain.sweep(candidates) },
-    () => { _ = plain.with_reminders(1h).sweep(candidates) },
+    () => { _ = plain.with_reminders(interval).sweep(candidates) },
   )
 }
 
-fn main() { reminders_on_stale_samples() }
+fn reminders_on_stale_samples() {
+  samples = List.filled_by(365 * 24, n => Sample { at: hour(n), score: 1.0 })
+  plain = Scorer(Recording(samples, [], 59m), [], window)
+  thresholds = List.filled_by(10, n => F64(n) / 10.0)
+  expect_reminders_at_most_double("hourly reminders on stale samples", plain, 1h, thresholds)
+}
+
+// The data breaks after every sample, some or none, alarms last from an hour to the whole year, and
+// a sample has from a dozen reminders to hardly any.
+fn reminders_on_drawn_history(seed: u32) {
+  var rng = random.new(seed)
+  most_late = [0s, 1s, 30m][rng.below(3)]
+  stale_after = [30m, 59m, 1h][rng.below(3)]
+  low_one_in = [4, 50, 100_000][rng.below(3)]
+  interval = [5m, 37m, 1h, 3h, 8h, 24h][rng.below(6)]
+  samples = List.filled_by(365 * 24, n => Sample {
+    at: hour(n) + most_late * rng.below(1000) / 1000,
+    score: F64(min(rng.below(low_one_in), 1)),
+  })
+
+  incidents = List.filled_by(rng.below(100), n => {
+    start = hour(rng.below(365 * 24))
+    Incident { id: "{n}", start, end: start + 2h }
+  })
+
+  plain = Scorer(Recording(samples, [], stale_after), incidents, window)
+  expect_reminders_at_most_double("reminders on history {seed}", plain, interval, [1.0])
+}
+
+fn main() {
+  for seed in 0..16 { reminders_on_drawn_history(u32(seed)) }
+  reminders_on_stale_samples()
+}
