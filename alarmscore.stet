@@ -16,7 +16,9 @@ import ./core/incidents {
 }
 import ./core/periods { is_in, is_within, moments_join, moments_of }
 import ./core/problem
-import ./core/recording { invent_nothing, is_observed, lose_nothing, observed_micros, stands }
+import ./core/recording {
+  invent_nothing, is_observed, lose_nothing, observed_micros, span_of, stands,
+}
 import ./core/reminders {
   Series, Tally, any_falls_due, are_judged, check_interval, false_counts_add_up, is_countable,
   is_tally_of, most_reminders, no_more_than_micros, period_keeps_its_own, reminder_times,
@@ -33,6 +35,7 @@ import ./core/scores {
   score_of, warning_at,
 }
 import ./core/stretches { Stretch, are_stretches_of, stretches_of }
+import ./core/tallies { Placing, placings_of, tally_in }
 import ./core/tradeoffs { are_best_of, are_ranked, best_tradeoffs, unbeaten_count }
 import ./core/trials { are_valid_cuts, check_cuts, totals_agree, totals_fit, trial_of }
 
@@ -83,6 +86,7 @@ pub type Scorer {
 
   // Only reminders need these, so there are none without an interval.
   stretches: List<Stretch> = [],
+  placings: List<Placing>? = none,
 }
   claim in_order(@incidents) and ids_differ(@incidents) and @window.is_valid()
   claim @observed > 0s and @observed == @recording.observed()
@@ -123,7 +127,8 @@ pub fn Scorer.with_reminders(take self, interval: Duration) -> Scorer fails Remi
 
   check_interval(interval, @recording)
   stretches = stretches_of(@recording, @incidents, @window)
-  Scorer { ..self, reminder_interval: interval, stretches }
+  placings = placings_of(stretches, interval, span_of(@recording))
+  Scorer { ..self, reminder_interval: interval, stretches, placings }
 }
 
 // Returns the scores that no other candidate beats, by being better on one of catches, lateness and
@@ -515,6 +520,10 @@ fn Scorer.tally_for(self, rung: [Alarm], snooze: Duration, period: Period?) -> T
   claim terminates
   claim is_tally_of(result, @reminder_times(rung, snooze, period), @incidents, @window)
   claim result.false_alarms + result.extra_alarms <= most_reminders
+
+  if @reminder_interval is some(interval) and @placings is some(placings) {
+    return tally_in(rung, snooze, interval, @stretches, placings, period)
+  }
 
   reminders = @reminders_for(rung, snooze, period)
   proof false_counts_add_up(reminders, @incidents, @window)

@@ -140,6 +140,12 @@ pub fn alarms_under(recording: Recording, setting: Setting, period: Period?) -> 
   raised
 }
 
+// The alarms that ring at some time in the period.
+pub fn ringing_within(alarms: [Alarm], period: Period) -> [Alarm] {
+  begun = alarms[..alarms.partition_point(alarm => alarm.start < period.end)]
+  begun[begun.partition_point(alarm => alarm.end is some(end) and end <= period.start)..]
+}
+
 // The claims above are written in terms of these definitions.
 
 pub spec fn Setting.is_valid(self) -> Bool {

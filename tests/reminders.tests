@@ -1,7 +1,8 @@
 // Counts and lists a pager's reminders.
 
 import alarmscore {
-  Alarm, Budget, Candidates, Gap, JudgedReminder, ReminderProblem, Report, Setting, Verdict,
+  Alarm, Budget, Candidates, Gap, JudgedReminder, Recording, ReminderProblem, Report, Sample,
+  Scorer, Setting, Verdict, Window,
 }
 import ./hours { hour, hourly, hours, incident, scores }
 
@@ -121,4 +122,24 @@ test "a history has one interval, which is the last that it was given" {
   scorer = hourly(scores(from_to(10, 16)))
   expect scorer.with_reminders(1h).with_reminders(2h) == scorer.with_reminders(2h)
   expect scorer.with_reminders(2h).reminder_interval == 2h and scorer.reminder_interval is none
+}
+
+test "a year of samples that each go stale before the next has a reminder in each" {
+  samples = List.filled_by(365 * 24, n => Sample { at: hour(n), score: 1.0 })
+  scorer = Scorer(Recording(samples, [], 59m), [], Window { max_lead: 3h, min_lead: 1h })
+  candidates = Candidates { thresholds: [0.9], snoozes: [0s, 5h] }
+  expect scorer.with_reminders(1h).sweep(candidates).map(score => score.false_alarms)
+    == [8760, 8756]
+}
+
+// A score counts reminders in one of two ways, by how many breaks in the data an interval has.
+test "a score counts the reminders that a report lists, however often the data breaks" {
+  samples = List.filled_by(200, n => Sample { at: hour(n - 100), score: F64(min(n % 70, 1)) })
+  window = Window { max_lead: 9h, min_lead: 1h }
+  scorer = Scorer(Recording(samples, [], 40m), [incident(-50, -20), incident(30, 31)], window)
+    .with_reminders(each(7m, 1h, 100m, 8h, 9h + 10m, 24h))
+
+  setting = Setting { ..plain, hold: each(0s, 25m), snooze: each(0s, 10h) }
+  report = scorer.replay(setting)
+  expect not report.reminders.is_empty() and scorer.score(setting) == report.score
 }
