@@ -1,10 +1,12 @@
 // Checks the speeds that the README promises, on histories of their real size. Each limit compares
 // two jobs, so that it holds on any machine.
 
-import alarmscore { Candidates, Incident, Recording, Sample, Scorer, Window }
+import alarmscore { Candidates, Incident, Recording, Sample, Scorer, Setting, Window }
 import random
+import /bench/year
 
 data TooSlow { job: Text }
+data WrongFigures { job: Text }
 
 fn time_of<E>(job: fn() fails E) -> Duration fails E {
   start = Clock.monotonic()
@@ -21,6 +23,7 @@ fn expect_at_most<E>(name: Str, times: F64, usual: fn() fails E, job: fn() fails
     ratio = job_time.float_seconds() / usual_time.float_seconds()
     Console.print("{name}: {job_time} against {usual_time}, or {ratio.to_fixed(1)} times")
     if ratio <= times { return }
+    if ratio > 5.0 * times { break }
   }
 
   fail TooSlow { job: name }
@@ -77,7 +80,25 @@ fn reminders_on_drawn_history(seed: u32) {
   expect_quick_reminders("reminders on history {seed}", plain, interval, [1.0])
 }
 
+// The year's report takes about 0.04 seconds, so the limit is about one.
+fn day_by_day(scorer: Scorer) {
+  setting = Setting { threshold: 2.8, hold: 5s, snooze: 5m }
+  expect_at_most(
+    "each day's score and report",
+    25.0,
+    () => { _ = scorer.replay(setting) },
+    () => {
+      catches = year.days().sum(day => scorer.score_in(day, setting).catches)
+      alarms = year.days().sum(day => scorer.replay_in(day, setting).alarms.size)
+      if (catches, alarms) != (883, 35_442) { fail WrongFigures { job: "day by day" } }
+    },
+  )
+}
+
 fn main() {
+  scorer = year.scorer(year.samples())
+  day_by_day(scorer)
+
   for seed in 0..16 { reminders_on_drawn_history(u32(seed)) }
   reminders_on_stale_samples()
 }
