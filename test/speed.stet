@@ -1,7 +1,7 @@
 // Checks the speeds that the README promises, on histories of their real size. Each limit compares
 // two jobs, so that it holds on any machine.
 
-import alarmscore { Candidates, Incident, Recording, Sample, Scorer, Setting, Window }
+import alarmscore { Candidates, Incident, Period, Recording, Sample, Scorer, Setting, Window }
 import random
 import /bench/year
 
@@ -95,8 +95,33 @@ fn day_by_day(scorer: Scorer) {
   )
 }
 
+// The periods come in any order and overlap, and the more of them there are, the shorter they are.
+fn drawn_periods(plain: Scorer, seed: u32) {
+  var rng = random.new(seed)
+  scorer = if seed % 2 == 0 { plain } else { plain.with_reminders([10s, 1m, 1h][rng.below(3)]) }
+  setting = Setting { threshold: F64(rng.below(4)), hold: 5s, snooze: rng.below(3) * 5m }
+  count = [200, 2000, 20_000][seed % 3]
+  periods = List.filled_by(count, _ => {
+    start = hour(rng.below(364 * 24))
+    Period { start, end: start + 11m + rng.below(4 * 365 * 24 * 60 / count) * 1m }
+  })
+
+  expect_at_most(
+    "periods of draw {seed}",
+    25.0,
+    () => { _ = scorer.replay(setting) },
+    () => {
+      for period in periods {
+        score = scorer.score_in(period, setting)
+        if scorer.replay_in(period, setting).score != score { fail WrongFigures { job: "periods" } }
+      }
+    },
+  )
+}
+
 fn main() {
   scorer = year.scorer(year.samples())
+  for seed in 0..6 { drawn_periods(scorer, u32(seed)) }
   day_by_day(scorer)
 
   for seed in 0..16 { reminders_on_drawn_history(u32(seed)) }
