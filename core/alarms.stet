@@ -140,6 +140,13 @@ pub fn alarms_under(recording: Recording, setting: Setting, period: Period?) -> 
   raised
 }
 
+// The alarms that start in the period are those from the first position until just before the
+// second.
+pub fn starting_within(alarms: [Alarm], period: Period) -> (Size, Size) {
+  end = alarms.partition_point(alarm => alarm.start < period.end)
+  (alarms[..end].partition_point(alarm => alarm.start < period.start), end)
+}
+
 // The alarms that ring at some time in the period.
 pub fn ringing_within(alarms: [Alarm], period: Period) -> [Alarm] {
   begun = alarms[..alarms.partition_point(alarm => alarm.start < period.end)]

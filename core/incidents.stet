@@ -115,6 +115,15 @@ pub fn closes_within(incident: Incident, period: Period?, window: Window) -> Boo
   incident.start - bounds.end < window.min_lead <= incident.start - bounds.start
 }
 
+// The incidents that belong to the period are those from the first position until just before the
+// second.
+pub fn closing_within(incidents: [Incident], period: Period, window: Window) -> (Size, Size) {
+  end = incidents.partition_point(incident => incident.start - period.end < window.min_lead)
+  first =
+    incidents[..end].partition_point(incident => incident.start - period.start < window.min_lead)
+  (first, end)
+}
+
 // Whether the incident has ended, and its window has closed.
 pub fn Incident.is_over(self, at: Moment, window: Window) -> Bool {
   at > @end and @start - at < window.min_lead

@@ -1,6 +1,6 @@
 // Sums up how one setting did.
 
-import ./alarms { Alarm, Setting }
+import ./alarms { Alarm, Setting, starting_within }
 import ./incidents {
   Incident, Window, catchers_of, catches_leave_false_alarms, causes_of, closes_within,
   credit_one_more, credited_count, in_order, is_counted, is_false, is_useful, start_in_order,
@@ -42,6 +42,19 @@ pub data Score {
   // time.
   ringing: Duration = 0s,
   ringing_share: F64 = 0.0,
+}
+
+// The figures that a score is worked out from. Those of adjoining periods add up.
+pub data Totals {
+  incidents: Size,
+  catches: Size,
+
+  // The microseconds from each catch to its incident.
+  warning: i128,
+  false_alarms: Size,
+  extra_alarms: Size,
+  observed: Duration,
+  ringing: Duration,
 }
 
 // The alarms and the incidents are those of the whole history, and `ringing`, `reminded` and
@@ -103,12 +116,6 @@ pub fn score_of(
     }
   }
 
-  incident_count = incidents.count(incident => closes_within(incident, period, window))
-  misses = incident_count - catches
-  total_lateness = i128(incident_count) * window.max_lead.micros()
-    - total_warning
-    - i128(misses) * window.min_lead.micros()
-
   started = started_within(alarms, period)
   needless_alarms = started.size - credited + reminded.false_alarms + reminded.extra_alarms
   false_starts = causes_of(incidents, started, window).count(cause => cause is none)
@@ -120,19 +127,37 @@ pub fn score_of(
   }
 
   proof catches_leave_false_alarms(chosen, incidents, alarms, window, period)
-  Score {
-    setting,
+  totals = Totals {
+    incidents: incidents.count(incident => closes_within(incident, period, window)),
     catches,
-    misses,
-    lateness: mean(total_lateness, incident_count) else 0s,
-    warning: mean(total_warning, catches),
+    warning: total_warning,
     false_alarms,
-    false_alarms_per_day: per_day(false_alarms, observed),
     extra_alarms: needless_alarms - false_alarms,
     observed,
-    needless_alarms_per_day: per_day(needless_alarms, observed),
     ringing,
-    ringing_share: share_of(ringing, observed),
+  }
+
+  totals.score(setting, window)
+}
+
+pub fn Totals.score(self, setting: Setting, window: Window) -> Score {
+  misses = @incidents - @catches
+  total_lateness =
+    i128(@incidents) * window.max_lead.micros() - @warning - i128(misses) * window.min_lead.micros()
+
+  Score {
+    setting,
+    catches: @catches,
+    misses,
+    lateness: mean(total_lateness, @incidents) else 0s,
+    warning: mean(@warning, @catches),
+    false_alarms: @false_alarms,
+    false_alarms_per_day: per_day(@false_alarms, @observed),
+    extra_alarms: @extra_alarms,
+    observed: @observed,
+    needless_alarms_per_day: per_day(@false_alarms + @extra_alarms, @observed),
+    ringing: @ringing,
+    ringing_share: share_of(@ringing, @observed),
   }
 }
 
@@ -142,8 +167,8 @@ fn started_within(alarms: [Alarm], period: Period?) -> [Alarm] {
   claim result == alarms.filter(alarm => is_in(alarm.start, period))
 
   bounds = period else return alarms
-  before_end = alarms[..alarms.partition_point(alarm => alarm.start < bounds.end)]
-  before_end[before_end.partition_point(alarm => alarm.start < bounds.start)..]
+  (first, end) = starting_within(alarms, bounds)
+  alarms[first..end]
 }
 
 pub fn per_day(count: Int, observed: Duration) -> F64 {

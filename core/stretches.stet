@@ -3,6 +3,7 @@
 
 import ./alarms { runs_of }
 import ./incidents { Incident, Window, in_order, is_cause }
+import ./periods { Period, time_within }
 import ./recording { Reading, Recording, is_observed }
 
 // A stretch of unbroken data. It doesn't include its end. `cause` is the position of the first
@@ -53,6 +54,22 @@ pub fn stretches_of(recording: Recording, incidents: [Incident], window: Window)
   }
 
   stretches
+}
+
+// The position of the first stretch that goes on past that moment.
+pub fn first_past(stretches: [Stretch], at: Moment) -> Size {
+  stretches.partition_point(stretch => stretch.end <= at)
+}
+
+// The time in the period that had data.
+pub fn observed_within(stretches: [Stretch], period: Period) -> Duration {
+  var total = 0s, next = first_past(stretches, period.start)
+  while next < stretches.size and stretches[next].start < period.end {
+    total += time_within(stretches[next].start, stretches[next].end, period)
+    next += 1
+  }
+
+  total
 }
 
 // The claims above are written in terms of these definitions.

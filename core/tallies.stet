@@ -5,7 +5,7 @@
 import ./alarms { Alarm, are_apart, ringing_within }
 import ./periods { Period, all_time }
 import ./reminders { Tally }
-import ./stretches { Stretch }
+import ./stretches { Stretch, first_past }
 
 // Where a stretch lies on a grid that has a line at each multiple of the reminder interval. It
 // crosses `lines` of them, and its start and end are this many microseconds past the latest one.
@@ -57,7 +57,7 @@ pub fn tally_in(
   bounds = period else all_time
   wait = max(snooze, interval).round_up(interval)
   var total = 0, false_alarms = 0
-  var next = stretches.partition_point(stretch => stretch.end <= bounds.start)
+  var next = first_past(stretches, bounds.start)
   for alarm in ringing_within(alarms, bounds) {
     first = alarm.start + wait
     from = max(first, bounds.start)
