@@ -3,17 +3,18 @@
 
 pub module
 
-part proofs/hindsight, proofs/scorer
+part timeline, proofs/hindsight, proofs/scorer
 
 import ./core/alarms {
   Raised, alarms_of, alarms_under, any_rings, are_alarms_of, are_apart, ringing_micros,
-  rules_fix_the_alarms, runs_of, was_seen,
+  rules_fix_the_alarms, runs_of, starting_within, was_seen,
 }
 import ./core/budgets { choice_among, fits, is_affordable, is_choice, is_sound }
 import ./core/incidents {
-  are_valid, catchers_of, closes_within, ids_differ, in_order, in_time_order, is_counted, is_useful,
-  none_catches_more,
+  are_valid, catchers_of, closes_within, closing_within, ids_differ, in_order, in_time_order,
+  is_counted, is_useful, none_catches_more,
 }
+import ./core/ledgers { Ledger, ledger_of }
 import ./core/periods { is_in, is_within, moments_join, moments_of }
 import ./core/problem
 import ./core/recording {
@@ -26,15 +27,15 @@ import ./core/reminders {
 }
 import ./core/reports {
   averages_agree, counts_agree, credits_agree, has_right_reason, is_false_just_if_unexplained,
-  lists_reminders, moments_fix_the_reminders, names_first_cause, no_alarm_catches_twice,
-  no_incident_credited_twice, part_of_reminders, passes_over_none, report_of, score_sums_up_part,
-  sums_up_part,
+  judge_reminders, lists_reminders, moments_fix_the_reminders, names_first_cause,
+  no_alarm_catches_twice, no_incident_credited_twice, part_of_reminders, passes_over_none,
+  report_of, score_sums_up_part, sums_up_part,
 }
 import ./core/scores {
-  catch_at, counts_at, follows_from, has_usual_rounding, is_daily_rate, lateness_at, rates_agree,
-  score_of, warning_at,
+  Totals, catch_at, counts_at, follows_from, has_usual_rounding, is_daily_rate, lateness_at,
+  rates_agree, score_of, warning_at,
 }
-import ./core/stretches { Stretch, are_stretches_of, stretches_of }
+import ./core/stretches { Stretch, are_stretches_of, observed_within, stretches_of }
 import ./core/tallies { Placing, placings_of, tally_in }
 import ./core/tradeoffs { are_best_of, are_ranked, best_tradeoffs, unbeaten_count }
 import ./core/trials { are_valid_cuts, check_cuts, totals_agree, totals_fit, trial_of }

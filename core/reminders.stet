@@ -2,12 +2,12 @@
 
 part proofs/reminders
 
-import ./alarms { Alarm, any_starts, are_apart, is_ringing, starts_are_moments }
+import ./alarms { Alarm, any_starts, are_apart, is_ringing, ringing_within, starts_are_moments }
 import ./incidents { Incident, Window, is_cause, is_false }
 import ./periods { Period, all_time, is_in, moments_join, moments_of, moments_rise }
 import ./problem { ReminderProblem }
 import ./recording { Reading, Recording, is_observed, span_of }
-import ./stretches { Stretch, are_stretches_of, follow_in_turn, is_covered }
+import ./stretches { Stretch, are_stretches_of, first_past, follow_in_turn, is_covered }
 
 // Reminders that come at `first`, and then at each `interval` until just before `end`. They have
 // the same cause, so a sweep can count them without listing them.
@@ -39,13 +39,17 @@ pub fn reminders_of(
   claim every series in result { series.is_valid() and lies_in(series, stretches) }
 
   bounds = period else all_time
-  var reminders = List<Series>(), next: Size = 0
-  for done, alarm in alarms {
+  ringing = ringing_within(alarms, bounds)
+  var reminders = List<Series>(), next = first_past(stretches, bounds.start)
+  for done, alarm in ringing {
     invariant are_in_turn(reminders)
     invariant every series in reminders { lies_in(series, stretches) }
-    invariant every series in reminders { done == alarms.size or series.end <= alarms[done].start }
+    invariant every series in reminders {
+      done == ringing.size or series.end <= ringing[done].start
+    }
+
     invariant next <= stretches.size and every i in 0..next {
-      done == alarms.size or stretches[i].end <= alarms[done].start
+      done == ringing.size or stretches[i].end <= max(ringing[done].start, bounds.start)
     }
 
     // The list has just the reminders of the alarms that are done.
@@ -53,7 +57,7 @@ pub fn reminders_of(
       is_listed(reminders, at)
         == (is_in(at, period)
           and is_covered(stretches, at)
-          and any_falls_due(alarms[..done], at, snooze, interval))
+          and any_falls_due(ringing[..done], at, snooze, interval))
     }
 
     spec before = reminders

@@ -195,7 +195,7 @@ fn judge_alarms(
   })
 }
 
-fn judge_reminders(
+pub fn judge_reminders(
   reminders: [Series],
   incidents: [Incident],
   window: ProofOnly<Window>,

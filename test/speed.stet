@@ -88,8 +88,9 @@ fn day_by_day(scorer: Scorer) {
     25.0,
     () => { _ = scorer.replay(setting) },
     () => {
-      catches = year.days().sum(day => scorer.score_in(day, setting).catches)
-      alarms = year.days().sum(day => scorer.replay_in(day, setting).alarms.size)
+      timeline = scorer.timeline(setting)
+      catches = year.days().sum(day => timeline.score_in(day).catches)
+      alarms = year.days().sum(day => timeline.replay_in(day).alarms.size)
       if (catches, alarms) != (883, 35_442) { fail WrongFigures { job: "day by day" } }
     },
   )
@@ -111,9 +112,10 @@ fn drawn_periods(plain: Scorer, seed: u32) {
     25.0,
     () => { _ = scorer.replay(setting) },
     () => {
+      timeline = scorer.timeline(setting)
       for period in periods {
-        score = scorer.score_in(period, setting)
-        if scorer.replay_in(period, setting).score != score { fail WrongFigures { job: "periods" } }
+        score = timeline.score_in(period)
+        if timeline.replay_in(period).score != score { fail WrongFigures { job: "periods" } }
       }
     },
   )

@@ -87,6 +87,11 @@ test "valid input of any size is scored" (
     expect whole.catches == report.score.catches and whole.ringing == report.score.ringing
     expect split.chosen.false_alarms + split.later.false_alarms == whole.false_alarms
     expect split.chosen.extra_alarms + split.later.extra_alarms == whole.extra_alarms
+
+    period = Period { start: cut, end: last }
+    setting = whole.setting
+    expect scorer.timeline(setting).replay_in(period) == scorer.replay_in(period, setting)
+    expect paged.timeline(setting).score_in(period) == paged.score_in(period, setting)
   }
 }
 

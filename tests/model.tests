@@ -318,6 +318,27 @@ test "periods agree with the model" (seed: u32, a: Tick, b: Tick) {
   expect_best_of(scores, scorer.best_in(period, candidates))
 }
 
+// The periods overlap, come in any order, and may be refused.
+test "a timeline's periods agree with the model" (seed: u32, plan_seed: u32) {
+  history = each_history(seed)
+  scorer = history.scorer() catch :no_data { return }
+  var rng = random.new(plan_seed)
+  for setting in settings_of(candidates_of(history.scale.tick)) {
+    timeline = scorer.timeline(setting)
+    for _ in 0..3 {
+      start = rng.below(horizon + 6) - 6
+      period = history.scale.period(start, start + 1 + rng.below(horizon))
+      if history.ticks_in(period).is_empty() {
+        expect timeline.replay_in(period) fails TuningProblem.unobserved_period
+        continue
+      }
+
+      report = history.report(setting, period)
+      expect timeline.replay_in(period) == report and timeline.score_in(period) == report.score
+    }
+  }
+}
+
 test "adjoining periods add up, wherever they meet" (seed: u32) {
   history = each_history(seed)
   scorer = history.scorer() catch :no_data { return }

@@ -56,7 +56,7 @@ test "only observed time counts, in a period that reaches past the recording" {
   expect score.ringing == 6h and score.ringing_share == 0.25
 }
 
-type Call = score | replay | sweep | best
+type Call = score | replay | sweep | best | timeline_score | timeline_replay
 
 fn ask(scorer: Scorer, call: Call, period: Period) {
   match call {
@@ -64,6 +64,8 @@ fn ask(scorer: Scorer, call: Call, period: Period) {
     :replay => _ = scorer.replay_in(period, plain)
     :sweep => _ = scorer.sweep_in(period, Candidates { thresholds: [1.0] })
     :best => _ = scorer.best_in(period, Candidates { thresholds: [1.0] })
+    :timeline_score => _ = scorer.timeline(plain).score_in(period)
+    :timeline_replay => _ = scorer.timeline(plain).replay_in(period)
   }
 }
 
@@ -83,6 +85,22 @@ test "bad settings are refused in a period too" {
     -1s
   )
   expect scorer.best_in(hours(0, 9), Candidates { thresholds: [] }) fails Problem.no_candidates
+  expect scorer.timeline(Setting { ..plain, snooze: -1s }) fails Problem.negative_snooze(-1s)
+}
+
+test "a timeline gives each day what it gets when it's asked for alone" {
+  levels = scores(List.filled_by(28, n => 22 + n), twos: [70], length: 96)
+  scorer = hourly(levels, [incident(25, 26), incident(73, 74)]).with_reminders(12h)
+  days = List.filled_by(4, n => hours(24 * n, 24 * n + 24))
+  timeline = scorer.timeline(plain)
+  expect days.map(day => timeline.score_in(day)).map(s => (s.catches, s.false_alarms, s.ringing))
+    == [(0, 0, 2h), (1, 2, 24h), (0, 0, 3h), (1, 0, 0h)]
+
+  reports = days.map(day => timeline.replay_in(day))
+  expect reports.map(report => report.alarms.map(judged => judged.alarm.start))
+    == [[hour(22)], [], [hour(70)], []]
+  expect reports[1].reminders.map(reminder => reminder.at) == [hour(34), hour(46)]
+  expect reports == days.map(day => scorer.replay_in(day, plain))
 }
 
 test "a period leaves out a recording's warm-up and the time after its end, as the README says" {
