@@ -121,8 +121,23 @@ fn drawn_periods(plain: Scorer, seed: u32) {
   )
 }
 
+fn expect_quick_trial(name: Str, scorer: Scorer, cuts: [Moment], totals: (Int, Int, Int)) {
+  expect_at_most(
+    name,
+    5.0,
+    () => { _ = scorer.sweep(year.candidates) },
+    () => {
+      trial = scorer.trial(year.whole, cuts, year.candidates, year.budget)
+      if (trial.catches, trial.misses, trial.needless_alarms) != totals {
+        fail WrongFigures { job: name }
+      }
+    },
+  )
+}
+
 fn main() {
   scorer = year.scorer(year.samples())
+  expect_quick_trial("a weekly trial", scorer, year.cuts(51, 7 * 24h), (76, 903, 1704))
   for seed in 0..6 { drawn_periods(scorer, u32(seed)) }
   day_by_day(scorer)
 
