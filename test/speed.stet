@@ -1,7 +1,9 @@
 // Checks the speeds that the README promises, on histories of their real size. Each limit compares
 // two jobs, so that it holds on any machine.
 
-import alarmscore { Candidates, Incident, Period, Recording, Sample, Scorer, Setting, Window }
+import alarmscore {
+  Budget, Candidates, Incident, Period, Recording, Sample, Scorer, Setting, Window,
+}
 import random
 import /bench/year
 
@@ -135,8 +137,24 @@ fn expect_quick_trial(name: Str, scorer: Scorer, cuts: [Moment], totals: (Int, I
   )
 }
 
+// However many cuts a trial has, it takes five sweeps at most, and with one cut it takes under two.
+fn drawn_trial(plain: Scorer, seed: u32) {
+  var rng = random.new(seed)
+  scorer = if seed % 2 == 0 { plain } else { plain.with_reminders([10s, 1m, 1h][rng.below(3)]) }
+  count = [1, 30, 364][seed % 3]
+  cuts = List.filled_by(count, n => hour((n + 1) * 365 * 24 / (count + 1) + rng.below(12)))
+  candidates = Candidates { ..year.candidates, thresholds: [F64(rng.below(3)), 6.0] }
+  expect_at_most(
+    "the trial of draw {seed}",
+    if count == 1 { 2.0 } else { 5.0 },
+    () => { _ = scorer.sweep(candidates) },
+    () => { _ = scorer.trial(year.whole, cuts, candidates, Budget {}) },
+  )
+}
+
 fn main() {
   scorer = year.scorer(year.samples())
+  for seed in 0..6 { drawn_trial(scorer, u32(seed)) }
   expect_quick_trial("a weekly trial", scorer, year.cuts(51, 7 * 24h), (76, 903, 1704))
   for seed in 0..6 { drawn_periods(scorer, u32(seed)) }
   day_by_day(scorer)
