@@ -3,13 +3,13 @@
 
 pub module
 
-part timeline, proofs/hindsight, proofs/scorer
+part rounds, timeline, proofs/hindsight, proofs/scorer
 
 import ./core/alarms {
   Raised, alarms_of, alarms_under, any_rings, are_alarms_of, are_apart, ringing_micros,
   rules_fix_the_alarms, runs_of, starting_within, was_seen,
 }
-import ./core/budgets { choice_among, fits, is_affordable, is_choice, is_sound }
+import ./core/budgets { choice_among, fits, is_affordable, is_choice, is_sound, takes_lead }
 import ./core/incidents {
   are_valid, catchers_of, closes_within, closing_within, ids_differ, in_order, in_time_order,
   is_counted, is_useful, none_catches_more,
@@ -38,7 +38,9 @@ import ./core/scores {
 import ./core/stretches { Stretch, are_stretches_of, observed_within, stretches_of }
 import ./core/tallies { Placing, placings_of, tally_in }
 import ./core/tradeoffs { are_best_of, are_ranked, best_tradeoffs, unbeaten_count }
-import ./core/trials { are_valid_cuts, check_cuts, totals_agree, totals_fit, trial_of }
+import ./core/trials {
+  Part, are_valid_cuts, check_cuts, parts_of, round_of, totals_agree, totals_fit, trial_of,
+}
 
 pub type Problem = problem.Problem
 pub type TuningProblem = problem.TuningProblem
@@ -424,6 +426,14 @@ pub fn Scorer.trial(
   check_cuts(cuts, period)
   budget.check()
 
+  parts = parts_of(period, cuts, @recording)
+  if parts[0].observed == 0s { fail TuningProblem.unobserved_before(cuts[0]) }
+
+  // The rounds before a part without data are still played, since one of them may be refused first.
+  playable = parts[1..].find_where(part => part.observed == 0s) else cuts.size
+  if playable == 0 { fail TuningProblem.unobserved_after(cuts[0]) }
+  leaders = @play_rounds(parts[..playable + 1], candidates, budget)
+
   var rounds = List<Round>()
   for i, cut in cuts {
     invariant rounds.size == i and every done, round in rounds {
@@ -438,33 +448,13 @@ pub fn Scorer.trial(
 
     invariant @totals_fit_in(rounds, Period { start: cuts[0], end: cuts.get(i) else period.end })
 
-    before = Period { start: period.start, end: cut }
-    after = Period { start: cut, end: cuts.get(i + 1) else period.end }
-    round = @play_round(before, after, candidates, budget)
-    proof totals_still_fit(self, rounds, round, cuts[0], after)
+    if i == playable { fail TuningProblem.unobserved_after(cut) }
+    round = leaders[i] else fail TuningProblem.nothing_fits(cut)
+    proof totals_still_fit(self, rounds, round, cuts[0], after_cut(period, cuts, i))
     rounds.push(round)
   }
 
   trial_of(rounds)
-}
-
-fn Scorer.play_round(
-  self,
-  before: Period,
-  after: Period,
-  candidates: Candidates,
-  budget: Budget,
-) -> Round fails Problem | TuningProblem {
-  claim succeeds == @can_play(before, after, candidates, budget)
-  claim if succeeds { @is_round(result, before, after, candidates, budget) }
-
-  cut = after.start
-  if @recording.observed_in(before) == 0s { fail TuningProblem.unobserved_before(cut) }
-  if @recording.observed_in(after) == 0s { fail TuningProblem.unobserved_after(cut) }
-
-  chosen = @choose_in(before, candidates, budget) else fail TuningProblem.nothing_fits(cut)
-  later = @score_in(after, chosen.setting)
-  Round { cut, chosen, later, kept_budget: fits(later, budget) }
 }
 
 // Refuses a period that has no observed time to measure against.

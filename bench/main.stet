@@ -1,23 +1,31 @@
-// Times a sweep of 1,000 settings, a trial of them, and the sweep again with hourly reminders, over
-// a year of scores, one a second.
+// Times the calls that the README gives figures for, over a year of scores, one a second.
 
+import alarmscore { Setting }
 import ./year
+
+fn timed<E>(job: fn() -> Text fails E) fails E {
+  start = Clock.monotonic()
+  outcome = job()
+  Console.print("{outcome} in {Clock.monotonic() - start}")
+}
 
 fn main() {
   scores = year.samples()
   start = Clock.monotonic()
   scorer = year.scorer(scores)
-  loaded = Clock.monotonic()
-  Console.print("loaded {scores.size} scores in {loaded - start}")
+  Console.print("loaded {scores.size} scores in {Clock.monotonic() - start}")
 
-  best = scorer.best(year.candidates)
-  swept = Clock.monotonic()
-  Console.print("kept {best.size} of 1000 settings in {swept - loaded}")
+  timed(() => "kept {scorer.best(year.candidates).size} of 1000 settings")
+  timed(() => "kept {scorer.with_reminders(1h).best(year.candidates).size} with hourly reminders")
+  for cuts in [year.cuts(51, 7 * 24h), year.cuts(364, 24h)] {
+    timed(() => {
+      trial = scorer.trial(year.whole, cuts, year.candidates, year.budget)
+      "played {trial.rounds.size} rounds, with {trial.catches} catches,"
+    })
+  }
 
-  trial = scorer.trial(year.whole, year.cuts(11, 730h), year.candidates, year.budget)
-  Console.print("played {trial.rounds.size} rounds in {Clock.monotonic() - swept}")
-
-  played = Clock.monotonic()
-  reminded = scorer.with_reminders(1h).best(year.candidates)
-  Console.print("kept {reminded.size} with hourly reminders in {Clock.monotonic() - played}")
+  timed(() => {
+    timeline = scorer.timeline(Setting { threshold: 2.8, hold: 5s, snooze: 5m })
+    "listed {year.days().sum(day => timeline.replay_in(day).alarms.size)} alarms, day by day,"
+  })
 }

@@ -30,9 +30,17 @@ pub fn choice_among(scores: [Score], budget: Budget) -> Score? {
   claim is_choice(result, scores, budget)
   claim is_sound(result, scores, budget)
 
-  scores.filter(score => fits(score, budget)).min_by(score => {
-    (-score.catches, score.lateness, score.false_alarms, score.extra_alarms, score.ringing)
-  })
+  scores.filter(score => fits(score, budget)).min_by(score => preference(score))
+}
+
+// Whether the score becomes the choice, if it follows those that `leader` was chosen from.
+pub fn takes_lead(score: Score, leader: Score?, budget: Budget) -> Bool {
+  fits(score, budget) and not (leader is some(other) and preference(other) <= preference(score))
+}
+
+// The least of these is the one that's chosen.
+fn preference(score: Score) -> (Int, Duration, Size, Size, Duration) {
+  (-score.catches, score.lateness, score.false_alarms, score.extra_alarms, score.ringing)
 }
 
 // The claims above are written in terms of these definitions.

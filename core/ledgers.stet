@@ -55,9 +55,10 @@ pub fn Ledger.totals_in(
   }
 }
 
-// The period's ringing time, and how many false alarms start in it.
+// The period's ringing time, and how many false alarms start in it. The time is added up as an Int,
+// since clamping each sum to a Duration would slow down a trial.
 fn burden_within(alarms: [Alarm], stretches: [Stretch], period: Period) -> (Duration, Size) {
-  var ringing = 0s, false_starts: Size = 0, next = first_past(stretches, period.start)
+  var micros = 0, false_starts: Size = 0, next = first_past(stretches, period.start)
   for alarm in ringing_within(alarms, period) {
     start = max(alarm.start, period.start)
     end = min(alarm.end else period.end, period.end)
@@ -67,7 +68,7 @@ fn burden_within(alarms: [Alarm], stretches: [Stretch], period: Period) -> (Dura
     if alarm.start >= period.start and stretches[next].cause is none { false_starts += 1 }
 
     while next < stretches.size and stretches[next].start < end {
-      ringing += min(end, stretches[next].end) - max(start, stretches[next].start)
+      micros += min(end, stretches[next].end).micros() - max(start, stretches[next].start).micros()
 
       // The next alarm may ring in this stretch too.
       if stretches[next].end > end { break }
@@ -75,5 +76,5 @@ fn burden_within(alarms: [Alarm], stretches: [Stretch], period: Period) -> (Dura
     }
   }
 
-  (ringing, false_starts)
+  (micros * 1us, false_starts)
 }

@@ -146,11 +146,13 @@ pub fn Recording.observed(self) -> Duration {
 pub fn Recording.observed_in(self, period: Period) -> Duration {
   claim result.micros() == observed_micros(@readings, period)
 
+  begun = @readings[..@readings.partition_point(reading => reading.start < period.end)]
+  inside = begun[begun.partition_point(reading => reading.end <= period.start)..]
   var total = 0s
-  for i, reading in @readings {
-    invariant total.micros() == observed_micros(@readings[..i], period)
+  for i, reading in inside {
+    invariant total.micros() == observed_micros(inside[..i], period)
 
-    proof observe_one_more(@readings, i, period)
+    proof observe_one_more(inside, i, period)
     total += time_within(reading.start, reading.end, period)
   }
 

@@ -140,6 +140,18 @@ pub fn score_of(
   totals.score(setting, window)
 }
 
+pub fn Totals.plus(self, next: Totals) -> Totals {
+  Totals {
+    incidents: @incidents + next.incidents,
+    catches: @catches + next.catches,
+    warning: @warning + next.warning,
+    false_alarms: @false_alarms + next.false_alarms,
+    extra_alarms: @extra_alarms + next.extra_alarms,
+    observed: @observed + next.observed,
+    ringing: @ringing + next.ringing,
+  }
+}
+
 pub fn Totals.score(self, setting: Setting, window: Window) -> Score {
   misses = @incidents - @catches
   total_lateness =

@@ -1,7 +1,9 @@
-// Checks a trial's cuts, and adds up its rounds.
+// Checks a trial's cuts, splits its period at them, and adds up its rounds.
 
+import ./budgets { Budget, fits }
 import ./periods { Period }
 import ./problem { TuningProblem }
+import ./recording { Recording }
 import ./scores { Score, is_daily_rate, per_day }
 
 pub data Round {
@@ -25,6 +27,9 @@ pub data Trial {
   needless_alarms_per_day: F64,
 }
 
+// The time before the first cut, between two cuts or after the last, and how much of it had data.
+pub data Part { period: Period, observed: Duration }
+
 pub fn check_cuts(cuts: [Moment], period: Period) fails TuningProblem {
   claim succeeds == are_valid_cuts(cuts, period)
 
@@ -33,6 +38,17 @@ pub fn check_cuts(cuts: [Moment], period: Period) fails TuningProblem {
     if not (period.start < cut < period.end) { fail TuningProblem.cut_outside_period(cut) }
     if i > 0 and cut <= cuts[i - 1] { fail TuningProblem.cut_out_of_order(cut) }
   }
+}
+
+pub fn parts_of(whole: Period, cuts: [Moment], recording: Recording) -> List<Part> {
+  List.filled_by(cuts.size + 1, i => {
+    period = Period { start: cuts.get(i - 1) else whole.start, end: cuts.get(i) else whole.end }
+    Part { period, observed: recording.observed_in(period) }
+  })
+}
+
+pub fn round_of(cut: Moment, chosen: Score, later: Score, budget: Budget) -> Round {
+  Round { cut, chosen, later, kept_budget: fits(later, budget) }
 }
 
 pub fn trial_of(take rounds: List<Round>) -> Trial {

@@ -441,7 +441,13 @@ test "trials agree with the model" (seed: u32, plan_seed: u32) {
 
   var rng = random.new(plan_seed ^ 1)
   period = history.scale.period(rng.below(9) - 4, 35 + rng.below(20))
-  cuts = List.filled_by(1 + rng.below(3), n => history.scale.moment(5 + 10 * n + rng.below(10)))
+
+  // The cuts are either a few or many.
+  step = each(10, 3)
+  cuts = List.filled_by(1 + rng.below(30 / step), n => {
+    history.scale.moment(5 + step * n + rng.below(step))
+  })
+
   expected = history.trial(period, cuts, budget) catch problem {
     _ = scorer.trial(period, cuts, candidates, budget) catch TuningProblem(given) {
       expect given == problem

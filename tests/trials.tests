@@ -85,3 +85,31 @@ test "a trial with a bad period, budget or list of candidates is refused" {
   ) fails TuningProblem.bad_ringing_limit
   expect trial(scorer, [24], Candidates { thresholds: [] }) fails Problem.no_candidates
 }
+
+test "a daily trial's rounds have the figures of their periods asked for alone" {
+  levels = scores(List.filled_by(28, n => 22 + n), twos: [70], length: 96)
+  scorer = hourly(levels, [incident(25, 26), incident(73, 74)]).with_reminders(12h)
+  played = scorer.trial(hours(0, 96), [hour(24), hour(48), hour(72)], both, Budget {})
+  expect played.rounds.map(round => round.chosen.setting.threshold) == [2.0, 1.0, 1.0]
+  expect (played.catches, played.misses, played.needless_alarms, played.observed) == (1, 1, 0, 72h)
+  for n, round in played.rounds {
+    cut = 24 * (n + 1)
+    expect round.chosen == scorer.score_in(hours(0, cut), round.chosen.setting)
+    expect round.later == scorer.score_in(hours(cut, cut + 24), round.chosen.setting)
+  }
+}
+
+test "a day without data refuses a daily trial" {
+  scorer = hourly(scores([], length: 240), gaps: [Gap { start: hour(192), end: hour(216) }])
+  cuts = List.filled_by(9, n => hour(24 * (n + 1)))
+  expect scorer.trial(hours(0, 240), cuts, both, Budget {}) fails TuningProblem.unobserved_after(
+    hour(192)
+  )
+}
+
+test "bad candidates are refused after a first cut without data, and before a later one" {
+  scorer = three_days(gaps: [Gap { start: hour(48), end: hour(55) }])
+  bad = Candidates { thresholds: [1.0], holds: [0s, -1s] }
+  expect trial(scorer, [48, 55], bad) fails TuningProblem.unobserved_after(hour(48))
+  expect trial(scorer, [24, 48, 55], bad) fails Problem.negative_hold(-1s)
+}
