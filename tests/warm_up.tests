@@ -1,6 +1,7 @@
 // Follows the README's advice on leaving out a warm-up.
 
 import alarmscore { Candidates, Gap, Period, Recording, Sample, Scorer, Setting, Window }
+import random
 import ./hours { hour, hours, incident }
 
 const usual = Window { max_lead: 3h, min_lead: 1h }
@@ -10,6 +11,15 @@ fn advised_period(scorer: Scorer, samples: [Sample], longest_hold: Duration) -> 
   warm_up = longest_hold + (window.max_lead - window.min_lead) + 1s
   period = Period { start: first_sample.at + warm_up, end: last_sample.at }
   period
+}
+
+const readme: [u8] = embed "../README.md"
+const this_file: [u8] = embed "warm_up.tests"
+
+test "the advice that's tested here is the README's, as it's written" {
+  section = try readme.cut_bytes("### Leaving out the warm-up").1
+  advice = (try section.cut_bytes("```stet\n").1).cut_bytes("\n```").0
+  for line in advice.split('\n') { expect this_file.contains(concat(["\n  ", line, "\n"])) }
 }
 
 fn stuck_samples() -> List<Sample> { List.filled_by(48, n => Sample { at: hour(n), score: 1.0 }) }
@@ -30,6 +40,32 @@ test "the warm-up leaves out a stuck score's catch if a sample is missing in the
 
 test "the warm-up leaves out a stuck score's catch if the recording begins in a gap" {
   expect_stuck_gains_nothing(stuck_samples(), [Gap { start: hour(0), end: hour(5) }], 0s)
+}
+
+// Samples go missing, gaps fall anywhere, and there's an incident every hour.
+test "a score that was high all along has no catch in the advised period" (seed: u32) {
+  var rng = random.new(seed), samples = List<Sample>()
+  missing_one_in = 2 + rng.below(9)
+  for sample in stuck_samples() {
+    if rng.below(missing_one_in) > 0 { samples.push(sample) }
+  }
+
+  gaps = List.filled_by(rng.below(3), _ => {
+    start = hour(rng.below(12) - 3)
+    Gap { start, end: start + rng.below(16) * 30m }
+  })
+
+  min_lead = (rng.below(5) - 2) * 1h
+  window = Window { max_lead: min_lead + rng.below(4) * 1h, min_lead }
+  incidents = List.filled_by(48, n => incident(n, n))
+  scorer = Scorer(Recording(samples, gaps, 1h), incidents, window)
+  holds = List.filled_by(1 + rng.below(3), _ => rng.below(12) * 30m)
+  period = advised_period(scorer, samples, try holds.max())
+
+  // The warm-up may take all of the recording.
+  if scorer.recording.observed_in(period) == 0s { return }
+  candidates = Candidates { thresholds: [1.0], holds, snoozes: [0s, 5h] }
+  expect scorer.sweep_in(period, candidates).all(score => score.catches == 0)
 }
 
 test "no warm-up hides where a recording begins, since one snooze can set the time of the next" {
