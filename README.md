@@ -52,6 +52,7 @@ demo/main.stet is a fuller program to start from, which tunes an alarm on a mont
 | `scorer.replay(setting)` | Adds a verdict on each alarm and reminder, and each incident's catch or the reason for its miss. |
 | `scorer.choose(candidates, budget)` | Returns one score that fits the budget, or none if no candidate does. |
 | `scorer.best_in(period, …)`, `sweep_in`, `score_in`, `replay_in`, `choose_in` | Do the same for one period. |
+| `scorer.warm_up_end(holds)` | Returns where to start a period, so that a score that was high all along has no catch. |
 | `scorer.trial(period, cuts, candidates, budget)` | Chooses at each cut, and scores the choice on the time after it. |
 
 Samples, gaps and incidents may be in any order. Input with no clear meaning, such as a NaN score
@@ -160,14 +161,21 @@ there, which can earn a catch. And the last sample counts as observed for `stale
 the rate of needless alarms. A period leaves out both:
 
 ```stet
-warm_up = longest_hold + (window.max_lead - window.min_lead) + 1s
-period = Period { start: first_sample.at + warm_up, end: last_sample.at }
+period = Period { start: scorer.warm_up_end(candidates.holds), end: last_sample.at }
 ```
+A hold only runs on unbroken data, so the warm-up lasts until the data has first been unbroken for
+the longest hold. It then goes on for just over a window's length, because an incident counts where
+its window closes, even if its catch came before the period. A hold that the data is never unbroken
+for can't ring, and is ignored. If the warm-up takes all of the recording, the period is refused.
+
 The scores before the period still run the holds and snoozes, and start the alarms that ring into
-it. The warm-up is longer than the hold and the window together, because an incident counts where
-its window closes, even if its catch came before the period. Add the longest snooze as well, to
-leave out the snooze that such a first alarm starts. If you know when the recording stopped, end the
-period there. An incident whose window closes outside the period is left out too.
+it. If you know when the recording stopped, end the period there. An incident whose window closes
+outside the period is left out too.
+
+**No warm-up removes every effect of where a recording begins,** however long it is, since one
+snooze can set the time of the next. Say that the score is high at each even hour, and the snooze is
+4 hours. The alarms come at 0, 4, 8 and so on if the recording begins at 0, but at 2, 6, 10 and so
+on if it begins at 2. An incident days later can be a catch in one, and a miss in the other.
 
 ## How it judges
 - **Data.** A score stands until the next sample or gap, and for `stale_after` at most. All other

@@ -368,6 +368,25 @@ pub fn Scorer.replay_in(self, period: Period, setting: Setting) -> Report
   }
 }
 
+// Returns the moment from which a period has no catch for a score that was high all along, under
+// any of these holds. Such a score rings once the data has been unbroken for the hold, and the last
+// window that it could catch closes a window's length later.
+pub fn Scorer.warm_up_end(self, holds: [Duration]) -> Moment {
+  claim never panics
+  claim terminates
+
+  // Every score is high at this threshold, so only a loss of data ends a run.
+  runs = runs_of(@recording, -F64.infinity())
+  var latest = @recording.readings[0].start
+  for hold in holds {
+    if runs.first_where(run => run.end - run.start > hold) is some(run) {
+      latest = max(latest, run.start + hold)
+    }
+  }
+
+  latest + (@window.max_lead - @window.min_lead) + 1us
+}
+
 // Of all the candidates that fit the budget, returns the score with the most catches, and then the
 // least lateness, false alarms, extra alarms and ringing time. A tie goes to the first in a sweep.
 // Returns none if no candidate fits.

@@ -115,8 +115,8 @@ fn main() {
     print_incidents(scorer.replay(choice.setting))
   }
 
-  // The period leaves out two hours of warm-up, and the time after the last sample.
-  period = Period { start: month_start + 2h, end: month_start + 30 * day - 1m }
+  // The period leaves out the warm-up, and the time after the last sample.
+  period = Period { start: scorer.warm_up_end(candidates.holds), end: month_start + 30 * day - 1m }
   cuts = [7, 14, 21].map(days => month_start + days * day)
   budget = Budget { needless_alarms_per_day: 0.5, ringing_share: 0.05 }
   Console.print("\nChoosing each week, with at most one needless alarm in two days:")

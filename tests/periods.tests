@@ -116,8 +116,8 @@ test "a period leaves out a recording's warm-up and the time after its end, as t
   whole = scorer.score(setting)
   expect whole.catches == 1 and whole.misses == 2 and whole.observed == 123h
 
-  warm_up = setting.hold + (window.max_lead - window.min_lead) + 1s
-  score = scorer.score_in(Period { start: samples[0].at + warm_up, end: samples[23].at }, setting)
+  period = Period { start: scorer.warm_up_end([setting.hold]), end: samples[23].at }
+  score = scorer.score_in(period, setting)
   expect score.catches == 0 and score.misses == 1
-  expect score.observed == 20h - 1s and score.ringing_share == 1.0
+  expect score.observed == 20h - 1us and score.ringing_share == 1.0
 }

@@ -6,10 +6,9 @@ import ./hours { hour, hours, incident }
 
 const usual = Window { max_lead: 3h, min_lead: 1h }
 
-fn advised_period(scorer: Scorer, samples: [Sample], longest_hold: Duration) -> Period {
-  (window, first_sample, last_sample) = (scorer.window, samples[0], samples[samples.size - 1])
-  warm_up = longest_hold + (window.max_lead - window.min_lead) + 1s
-  period = Period { start: first_sample.at + warm_up, end: last_sample.at }
+fn advised_period(scorer: Scorer, samples: [Sample], candidates: Candidates) -> Period {
+  last_sample = samples[samples.size - 1]
+  period = Period { start: scorer.warm_up_end(candidates.holds), end: last_sample.at }
   period
 }
 
@@ -30,7 +29,7 @@ fn expect_stuck_gains_nothing(samples: [Sample], gaps: [Gap], hold: Duration) {
   candidates = Candidates { thresholds: [1.0, 9.0], holds: [hold] }
   expect scorer.best(candidates).map(score => score.catches) == [1]
 
-  best = scorer.best_in(advised_period(scorer, samples, hold), candidates)
+  best = scorer.best_in(advised_period(scorer, samples, candidates), candidates)
   expect best.map(score => (score.setting.threshold, score.catches)) == [(1.0, 0), (9.0, 0)]
 }
 
@@ -40,6 +39,15 @@ test "the warm-up leaves out a stuck score's catch if a sample is missing in the
 
 test "the warm-up leaves out a stuck score's catch if the recording begins in a gap" {
   expect_stuck_gains_nothing(stuck_samples(), [Gap { start: hour(0), end: hour(5) }], 0s)
+}
+
+test "the warm-up is no longer than it has to be, and ignores a hold that never passes" {
+  samples = stuck_samples().filter(sample => sample.at != hour(2))
+  scorer = Scorer(Recording(samples, [], 1h), [incident(8, 8)], usual)
+  expect scorer.warm_up_end([0s, 2h - 1us]) == hour(4)
+  expect scorer.warm_up_end([2h, 45h, 0s]) == hour(7) + 1us
+  expect scorer.score_in(hours(7, 47), Setting { threshold: 1.0, hold: 2h }).catches == 1
+  expect scorer.warm_up_end([45h]) == hour(2) + 1us
 }
 
 // Samples go missing, gaps fall anywhere, and there's an incident every hour.
@@ -60,11 +68,11 @@ test "a score that was high all along has no catch in the advised period" (seed:
   incidents = List.filled_by(48, n => incident(n, n))
   scorer = Scorer(Recording(samples, gaps, 1h), incidents, window)
   holds = List.filled_by(1 + rng.below(3), _ => rng.below(12) * 30m)
-  period = advised_period(scorer, samples, try holds.max())
+  candidates = Candidates { thresholds: [1.0], holds, snoozes: [0s, 5h] }
+  period = advised_period(scorer, samples, candidates)
 
   // The warm-up may take all of the recording.
   if scorer.recording.observed_in(period) == 0s { return }
-  candidates = Candidates { thresholds: [1.0], holds, snoozes: [0s, 5h] }
   expect scorer.sweep_in(period, candidates).all(score => score.catches == 0)
 }
 
