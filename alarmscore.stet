@@ -3,13 +3,21 @@
 
 pub module
 
-part rounds, timeline, proofs/hindsight, proofs/scorer
+part rounds
+part timeline
+part proofs/hindsight
+part proofs/rounds
+part proofs/scorer
+part proofs/timeline
+part proofs/warm_up
 
 import ./core/alarms {
   Raised, alarms_of, alarms_under, any_rings, are_alarms_of, are_apart, ringing_micros,
   rules_fix_the_alarms, runs_of, starting_within, was_seen,
 }
-import ./core/budgets { choice_among, fits, is_affordable, is_choice, is_sound, takes_lead }
+import ./core/budgets {
+  choice_among, choice_goes_on, choice_is_unique, is_affordable, is_choice, is_sound, takes_lead,
+}
 import ./core/incidents {
   are_valid, catchers_of, closes_within, closing_within, ids_differ, in_order, in_time_order,
   is_counted, is_useful, none_catches_more,
@@ -23,7 +31,7 @@ import ./core/recording {
 import ./core/reminders {
   Series, Tally, any_falls_due, are_judged, check_interval, false_counts_add_up, is_countable,
   is_tally_of, most_reminders, no_more_than_micros, period_keeps_its_own, reminder_times,
-  reminders_of, series_are_right, tally_of, times_of,
+  reminders_of, series_are_right, stretches_judge_alike, tally_of, times_of,
 }
 import ./core/reports {
   averages_agree, counts_agree, credits_agree, has_right_reason, is_false_just_if_unexplained,
@@ -32,11 +40,13 @@ import ./core/reports {
   report_of, score_sums_up_part, sums_up_part,
 }
 import ./core/scores {
-  Totals, catch_at, counts_at, follows_from, has_usual_rounding, is_daily_rate, lateness_at,
-  rates_agree, score_of, warning_at,
+  Totals, are_totals_of, totals_make_a_score, catch_at, counts_at, follows_from, has_usual_rounding,
+  is_daily_rate, lateness_at, rates_agree, score_of, warning_at,
 }
-import ./core/stretches { Stretch, are_stretches_of, observed_within, stretches_of }
-import ./core/tallies { Placing, placings_of, tally_in }
+import ./core/stretches {
+  Stretch, are_stretches_of, covered_is_observed, first_past, micros_within, stretches_of,
+}
+import ./core/tallies { Placing, are_placings_of, placings_of, tally_in }
 import ./core/tradeoffs { are_best_of, are_ranked, best_tradeoffs, unbeaten_count }
 import ./core/trials {
   Part, are_valid_cuts, check_cuts, parts_of, round_of, totals_agree, totals_fit, trial_of,
@@ -96,6 +106,7 @@ pub type Scorer {
   claim if @reminder_interval is some(interval) {
     is_countable(interval, @recording)
       and are_stretches_of(@stretches, @recording.readings, @incidents, @window)
+      and if @placings is some(placings) { are_placings_of(placings, @stretches, interval) }
   }
 
 pub Scorer is Equal
@@ -167,6 +178,7 @@ pub fn Scorer.score(self, setting: Setting) -> Score fails Problem {
   claim succeeds == setting.is_valid()
   claim if succeeds { identical(result, @replay(setting).score) }
 
+  proof tally_is_of_series(self, setting)
   @score_over(setting, none, @observed)
 }
 
@@ -374,11 +386,20 @@ pub fn Scorer.replay_in(self, period: Period, setting: Setting) -> Report
 pub fn Scorer.warm_up_end(self, holds: [Duration]) -> Moment {
   claim never panics
   claim terminates
+  claim every hold in holds { @has_warmed_up(result, hold) }
 
   // Every score is high at this threshold, so only a loss of data ends a run.
   runs = runs_of(@recording, -F64.infinity())
   var latest = @recording.readings[0].start
-  for hold in holds {
+  for done, hold in holds {
+    invariant every earlier in holds[..done] {
+      if any run in runs { run.end - run.start > earlier } {
+        any run in runs {
+          run.end - run.start > earlier and run.start + earlier <= latest
+        }
+      }
+    }
+
     if runs.first_where(run => run.end - run.start > hold) is some(run) {
       latest = max(latest, run.start + hold)
     }
@@ -426,13 +447,14 @@ pub fn Scorer.trial(
 ) -> Trial fails Problem | TuningProblem {
   claim never panics
   claim terminates
-  claim succeeds
-    == (are_valid_cuts(cuts, period)
-      and candidates.are_valid()
-      and budget.is_valid()
-      and every i in 0..cuts.size {
-        @can_play(before_cut(period, cuts, i), after_cut(period, cuts, i), candidates, budget)
-      })
+
+  spec is_valid = are_valid_cuts(cuts, period) and candidates.are_valid() and budget.is_valid()
+  claim if succeeds { is_valid }
+  claim if is_valid and every i in 0..cuts.size {
+    @can_play(before_cut(period, cuts, i), after_cut(period, cuts, i), candidates, budget)
+  } {
+    succeeds
+  }
 
   claim if succeeds { result.rounds.size == cuts.size and totals_agree(result) }
   claim if succeeds {
@@ -451,11 +473,16 @@ pub fn Scorer.trial(
   // The rounds before a part without data are still played, since one of them may be refused first.
   playable = parts[1..].find_where(part => part.observed == 0s) else cuts.size
   if playable == 0 { fail TuningProblem.unobserved_after(cuts[0]) }
+  prove every i in 0..playable {
+    joined_up_to(parts[..playable + 1], i) == before_cut(period, cuts, i)
+      and parts[..playable + 1][i + 1].period == after_cut(period, cuts, i)
+  }
+
   leaders = @play_rounds(parts[..playable + 1], candidates, budget)
 
   var rounds = List<Round>()
   for i, cut in cuts {
-    invariant rounds.size == i and every done, round in rounds {
+    invariant i <= playable and rounds.size == i and every done, round in rounds {
       @is_round(
         round,
         before_cut(period, cuts, done),
@@ -532,6 +559,9 @@ fn Scorer.tally_for(self, rung: [Alarm], snooze: Duration, period: Period?) -> T
   claim result.false_alarms + result.extra_alarms <= most_reminders
 
   if @reminder_interval is some(interval) and @placings is some(placings) {
+    proof stretches_judge_alike(
+      rung, snooze, interval, @stretches, period, @recording, @incidents, @window,
+    )
     return tally_in(rung, snooze, interval, @stretches, placings, period)
   }
 
@@ -690,7 +720,43 @@ pub proof fn later_scores_change_no_choice(
   if a.has_data_in(period) and candidates.are_valid() { same_sweep(a, b, period, candidates) }
 }
 
+// A score that was high all along has no catch in a period that starts once the warm-up is over.
+pub proof fn warm_up_leaves_out_a_stuck_score(
+  scorer: Scorer,
+  holds: [Duration],
+  setting: Setting,
+  period: Period,
+) {
+  require every reading in scorer.recording.readings { reading.score >= setting.threshold }
+  require setting.is_valid(), holds.has(setting.hold)
+  require scorer.has_data_in(period), period.start >= scorer.warm_up_end(holds)
+  claim scorer.score_in(period, setting).catches == 0
+
+  stuck_alarm_is_early(scorer, setting, scorer.warm_up_end(holds))
+  follows_from_alarms(scorer, setting, period)
+  early_alarms_catch_nothing(
+    scorer,
+    scorer.score_in(period, setting),
+    scorer.alarms_for(setting),
+    setting.snooze,
+    period,
+  )
+}
+
 // The claims above are written in terms of these definitions.
+
+// If the data is ever unbroken for the hold, whether it was so more than a window's length before
+// that moment, or that moment is the last of all.
+spec fn Scorer.has_warmed_up(self, at: Moment, hold: Duration) -> Bool {
+  runs = runs_of(@recording, -F64.infinity())
+  if hold >= 0s
+      and not recording.is_end_of_time(at)
+      and any run in runs { run.end - run.start > hold } {
+    any run in runs {
+      run.end - run.start > hold and at - (run.start + hold) > @window.max_lead - @window.min_lead
+    }
+  }
+}
 
 // Whether each of the settings has the score that it would get on its own, in the same order.
 spec fn Scorer.are_scores_over(
@@ -790,9 +856,12 @@ spec fn Scorer.can_play(
     and @has_data_in(after)
     and candidates.are_valid()
     and budget.is_valid()
+    and @choose_in(before, candidates, budget) returns _
     and @choose_in(before, candidates, budget) returns some(_)
 }
 
+// A trial doesn't make the calls that this compares it with, and they could run out of memory where
+// it doesn't.
 spec fn Scorer.is_round(
   self,
   round: Round,
@@ -801,15 +870,28 @@ spec fn Scorer.is_round(
   candidates: Candidates,
   budget: Budget,
 ) -> Bool {
-  @can_play(before, after, candidates, budget)
+  @has_data_in(before)
+    and candidates.are_valid()
+    and budget.is_valid()
     and round.cut == after.start
-    and @choose_in(before, candidates, budget) returns some(chosen)
-    and identical(round.chosen, chosen)
-    and round.chosen.setting.is_valid()
-    and @score_in(after, round.chosen.setting) returns later
-    and identical(round.later, later)
-    and round.later.observed > 0s
+    and (if @choose_in(before, candidates, budget) returns choice {
+      identical(choice, some(round.chosen))
+    })
+    and @is_score_in(round.later, round.chosen.setting, after)
+    and (if @score_in(after, round.chosen.setting) returns later { identical(round.later, later) })
     and round.kept_budget == is_affordable(round.later, budget)
+}
+
+// Whether the score has the period's figures for the setting.
+spec fn Scorer.is_score_in(self, score: Score, setting: Setting, period: Period) -> Bool {
+  rung = @alarms_for(setting)
+  setting.is_valid()
+    and @has_data_in(period)
+    and identical(score.setting, setting)
+    and @has_counts_of(score, rung, setting.snooze, period)
+    and score.observed.micros() == observed_micros(@recording.readings, period)
+    and score.ringing.micros() == ringing_micros(rung, @recording.readings, period)
+    and has_usual_rounding(score)
 }
 
 spec fn settings_of(scores: [Score]) -> [Setting] { scores.map(score => score.setting) }

@@ -4,22 +4,32 @@ part of alarmscore
 
 // How one setting would have done over a whole history. It borrows its Scorer.
 pub type Timeline {
-  scorer: read Scorer,
-  setting: Setting,
+  pub readonly scorer: read Scorer,
+  pub readonly setting: Setting,
   stretches: List<Stretch>,
   ledger: Ledger,
   incidents: List<JudgedIncident>,
   alarms: List<JudgedAlarm>,
 }
+  claim @scorer.is_ledger_of(@ledger, @setting) and @scorer.has_stretches(@stretches)
+  claim @incidents.size == @scorer.incidents.size and @alarms.size == @ledger.alarms.size
+  claim @scorer.report_over(@setting, no_time) returns _
+    and @incidents == @scorer.report_over(@setting, no_time).incidents
+    and @alarms == @scorer.report_over(@setting, no_time).alarms
+
+const no_time = Period { start: Moment.epoch(), end: Moment.epoch() }
 
 // Replays the history once. Each period then costs only as much as what happened in it.
 pub fn Scorer.timeline(self, setting: Setting) -> Timeline fails Problem {
   claim never panics
   claim terminates
   claim succeeds == setting.is_valid()
+  claim if succeeds {
+    identical(result.scorer, self) and identical(result.setting, setting)
+  }
 
   // This lists no reminders, since each period works out its own.
-  whole = @report_over(setting, Period { start: Moment.epoch(), end: Moment.epoch() })
+  whole = @report_over(setting, no_time)
   Timeline {
     scorer: self,
     setting,
@@ -34,12 +44,19 @@ pub fn Scorer.timeline(self, setting: Setting) -> Timeline fails Problem {
 pub fn Timeline.score_in(self, period: Period) -> Score fails TuningProblem {
   claim never panics
   claim terminates
+  claim succeeds == @scorer.has_data_in(period)
+  claim if succeeds { identical(result, @scorer.score_in(period, @setting)) }
 
   period.check()
-  observed = observed_within(@stretches, period)
+  proof covered_is_observed(
+    @stretches, @scorer.recording.readings, @scorer.incidents, @scorer.window, period,
+  )
+  observed = micros_within(@stretches, first_past(@stretches, period.start), period) * 1us
   if observed == 0s { fail TuningProblem.unobserved_period }
 
   totals = @scorer.totals_in(period, observed, @setting, @ledger, @stretches)
+  proof totals_give_the_score(@scorer, totals, @setting, @ledger, period)
+  proof score_is_unique(@scorer, totals.score(@setting, @scorer.window), @setting, period)
   totals.score(@setting, @scorer.window)
 }
 
@@ -47,10 +64,13 @@ pub fn Timeline.score_in(self, period: Period) -> Score fails TuningProblem {
 pub fn Timeline.replay_in(self, period: Period) -> Report fails TuningProblem {
   claim never panics
   claim terminates
+  claim succeeds == @scorer.has_data_in(period)
+  claim if succeeds { identical(result, @scorer.replay_in(period, @setting)) }
 
   score = @score_in(period)
   (first_incident, incidents_end) = closing_within(@scorer.incidents, period, @scorer.window)
   (first_alarm, alarms_end) = starting_within(@ledger.alarms, period)
+  proof slices_are_the_period(self, period, first_incident, incidents_end, first_alarm, alarms_end)
   reminders = @scorer.reminders_for(@ledger.alarms, @setting.snooze, period)
   Report {
     score,
@@ -68,6 +88,57 @@ fn Scorer.totals_in(
   ledger: Ledger,
   stretches: [Stretch],
 ) -> Totals {
+  proved require @is_ledger_of(ledger, setting) and @has_stretches(stretches)
+  proved require observed > 0s and observed.micros() == observed_micros(@recording.readings, period)
+  claim @are_totals_in(result, setting, ledger, period)
+
   reminded = @tally_for(ledger.alarms, setting.snooze, period)
-  ledger.totals_in(period, reminded, observed, @incidents, @window, stretches)
+  ledger.totals_in(
+    period,
+    reminded,
+    observed,
+    @incidents,
+    @window,
+    stretches,
+    proof_only(@recording.readings[..]),
+  )
+}
+
+// The claims above are written in terms of these definitions.
+
+spec fn Scorer.has_stretches(self, stretches: [Stretch]) -> Bool {
+  are_stretches_of(stretches, @recording.readings, @incidents, @window)
+}
+
+spec fn Scorer.is_ledger_of(self, ledger: Ledger, setting: Setting) -> Bool {
+  setting.is_valid()
+    and ledger.alarms == @alarms_for(setting)
+    and ledger.is_valid(@incidents, @window)
+}
+
+spec fn Scorer.are_totals_in(
+  self,
+  totals: Totals,
+  setting: Setting,
+  ledger: Ledger,
+  period: Period,
+) -> Bool {
+  opaque
+
+  times = @reminder_times(ledger.alarms, setting.snooze, period)
+  false_reminders = times.count(at => incidents.is_false(at, @incidents, @window))
+  @is_ledger_of(ledger, setting)
+    and @has_data_in(period)
+    and are_totals_of(
+      totals,
+      ledger.catchers,
+      @incidents,
+      ledger.alarms,
+      false_reminders,
+      times.size - false_reminders,
+      @window,
+      period,
+    )
+    and totals.observed.micros() == observed_micros(@recording.readings, period)
+    and totals.ringing.micros() == ringing_micros(ledger.alarms, @recording.readings, period)
 }

@@ -2,6 +2,7 @@
 
 part proofs/alarms
 
+import ./incidents { start_in_order }
 import ./periods { Period, count_grows, is_in, moments_of, time_within }
 import ./problem { Problem }
 import ./recording { Reading, Recording, is_observed }
@@ -143,12 +144,20 @@ pub fn alarms_under(recording: Recording, setting: Setting, period: Period?) -> 
 // The alarms that start in the period are those from the first position until just before the
 // second.
 pub fn starting_within(alarms: [Alarm], period: Period) -> (Size, Size) {
+  proved require start_in_order(alarms)
+  claim result.0 <= result.1 <= alarms.size
+  claim every a, alarm in alarms { is_in(alarm.start, period) == (result.0 <= a < result.1) }
+
   end = alarms.partition_point(alarm => alarm.start < period.end)
   (alarms[..end].partition_point(alarm => alarm.start < period.start), end)
 }
 
 // The alarms that ring at some time in the period.
 pub fn ringing_within(alarms: [Alarm], period: Period) -> [Alarm] {
+  proved require are_apart(alarms, 0s)
+  claim are_apart(result, 0s)
+  claim result == alarms.filter(alarm => reaches(alarm, period))
+
   begun = alarms[..alarms.partition_point(alarm => alarm.start < period.end)]
   begun[begun.partition_point(alarm => alarm.end is some(end) and end <= period.start)..]
 }
@@ -186,13 +195,16 @@ pub spec fn clears(run: Run, at: Moment) -> Bool { not run.is_high and run.start
 
 // Each alarm starts after the earlier ones have ended, and their snoozes have passed.
 pub spec fn are_apart(alarms: [Alarm], snooze: Duration) -> Bool {
-  every j in 0..alarms.size {
-    every i in 0..j {
-      alarms[i].end is some(end)
-        and alarms[i].start < end < alarms[j].start
-        and alarms[j].start - alarms[i].start >= snooze
+  (every alarm in alarms {
+    if alarm.end is some(end) { alarm.start < end }
+  })
+    and every j in 0..alarms.size {
+      every i in 0..j {
+        alarms[i].end is some(end)
+          and alarms[i].start < end < alarms[j].start
+          and alarms[j].start - alarms[i].start >= snooze
+      }
     }
-  }
 }
 
 // Whether each run goes on for as long as it can.
@@ -210,6 +222,10 @@ pub spec fn includes(run: Run, reading: Reading, threshold: F64) -> Bool {
 
 pub spec fn is_ringing(alarm: Alarm, at: Moment) -> Bool {
   alarm.start <= at and not (alarm.end is some(end) and end <= at)
+}
+
+pub spec fn reaches(alarm: Alarm, period: Period) -> Bool {
+  alarm.start < period.end and not (alarm.end is some(end) and end <= period.start)
 }
 
 pub spec fn any_rings(alarms: [Alarm], at: Moment) -> Bool {

@@ -1,5 +1,7 @@
 // Chooses one score within a budget.
 
+part proofs/budgets
+
 import ./problem { TuningProblem }
 import ./scores { Score }
 import ./tradeoffs { gains_something }
@@ -35,6 +37,9 @@ pub fn choice_among(scores: [Score], budget: Budget) -> Score? {
 
 // Whether the score becomes the choice, if it follows those that `leader` was chosen from.
 pub fn takes_lead(score: Score, leader: Score?, budget: Budget) -> Bool {
+  claim result
+    == (is_affordable(score, budget) and if leader is some(other) { is_preferred(score, other) })
+
   fits(score, budget) and not (leader is some(other) and preference(other) <= preference(score))
 }
 

@@ -1,11 +1,20 @@
 // Adds up any period's figures for one setting, and reads only that period's part of the history.
 
-import ./alarms { Alarm, are_apart, ringing_within, starting_within }
-import ./incidents { Incident, Window, catchers_of, closing_within, in_order }
-import ./periods { Period }
-import ./reminders { Tally }
-import ./scores { Totals }
-import ./stretches { Stretch, first_past }
+part proofs/ledgers
+
+import ./alarms { Alarm, any_rings, are_apart, ringing_micros, ringing_within, starting_within }
+import ./incidents {
+  Incident, Window, catchers_of, catches_leave_false_alarms, closing_within, credited_count,
+  in_order, is_assignment, is_counted, is_false, is_taken, starts_in,
+}
+import ./periods { Period, count_gains, is_in, moments_of }
+import ./recording { Reading, is_observed }
+import ./reminders { Tally, most_reminders }
+import ./scores { Totals, are_totals_of, catch_at, counts_at, warning_at }
+import ./stretches {
+  Stretch, are_stretches_of, covered_micros, first_past, follow_in_turn, is_covered, is_unexplained,
+  micros_within,
+}
 
 // A setting's alarms over the whole history, with the one that caught each incident, and whether
 // each was credited.
@@ -13,10 +22,14 @@ pub data Ledger { alarms: List<Alarm>, catchers: List<Size?>, credited: List<Boo
 
 pub fn ledger_of(take alarms: List<Alarm>, incidents: [Incident], window: Window) -> Ledger {
   proved require in_order(incidents) and are_apart(alarms, 0s)
+  claim result.alarms == old alarms and result.is_valid(incidents, window)
 
   catchers = catchers_of(incidents, alarms, window)
   var credited = List.filled(alarms.size, false)
-  for catcher in catchers {
+  for done, catcher in catchers {
+    invariant credited.size == alarms.size
+      and every a, is_credited in credited { is_credited == is_taken(a, catchers[..done]) }
+
     if catcher is some(a) { credited[a] = true }
   }
 
@@ -32,10 +45,30 @@ pub fn Ledger.totals_in(
   incidents: [Incident],
   window: Window,
   stretches: [Stretch],
+  readings: ProofOnly<[Reading]>,
 ) -> Totals {
+  proved require @is_valid(incidents, window) and period.start < period.end
+  proved require are_stretches_of(stretches, readings, incidents, window)
+  proved require every alarm in @alarms { is_observed(readings, alarm.start) }
+  proved require reminded.false_alarms + reminded.extra_alarms <= most_reminders
+  claim are_totals_of(
+    result, @catchers, incidents, @alarms, reminded.false_alarms, reminded.extra_alarms, window,
+    period,
+  )
+  claim result.observed == observed
+  claim result.ringing.micros() == ringing_micros(@alarms, readings, period)
+
   (first_incident, incidents_end) = closing_within(incidents, period, window)
   var catches: Size = 0, warning: i128 = 0
   for i in first_incident..incidents_end {
+    invariant catches <= i
+      and catches == range_list(0, i).count(
+        j => counts_at(j, incidents, period, window) and catch_at(j, @catchers, @alarms) is not none
+      )
+    invariant warning
+      == range_list(0, i).sum(j => warning_at(j, @catchers, incidents, @alarms, window, period))
+    invariant -(catches << 60) <= warning <= catches << 60
+
     a = @catchers[i] else continue
     catches += 1
     warning += (incidents[i].start - @alarms[a].start).micros()
@@ -44,6 +77,10 @@ pub fn Ledger.totals_in(
   (first_alarm, alarms_end) = starting_within(@alarms, period)
   uncredited = @credited[first_alarm..alarms_end].count(is_credited => not is_credited)
   (ringing, false_starts) = burden_within(@alarms, stretches, period)
+  proof others_add_nothing(self, first_incident, incidents_end, incidents, window, period)
+  proof uncredited_are_the_rest(self, first_alarm, alarms_end, incidents, window, period)
+  proof stretches_stand_in(@alarms, stretches, readings, incidents, window, period)
+  proof catches_leave_false_alarms(@catchers, incidents, @alarms, window, period)
   Totals {
     incidents: incidents_end - first_incident,
     catches,
@@ -51,30 +88,68 @@ pub fn Ledger.totals_in(
     false_alarms: false_starts + reminded.false_alarms,
     extra_alarms: uncredited - false_starts + reminded.extra_alarms,
     observed,
-    ringing,
+    ringing: ringing * 1us,
   }
 }
 
-// The period's ringing time, and how many false alarms start in it. The time is added up as an Int,
-// since clamping each sum to a Duration would slow down a trial.
-fn burden_within(alarms: [Alarm], stretches: [Stretch], period: Period) -> (Duration, Size) {
+// The period's ringing time in microseconds, and how many false alarms start in it.
+fn burden_within(alarms: [Alarm], stretches: [Stretch], period: Period) -> (Int, Size) {
+  proved require are_apart(alarms, 0s) and follow_in_turn(stretches) and period.start < period.end
+  proved require every alarm in alarms { is_covered(stretches, alarm.start) }
+  claim result.0 == rung_within(alarms, stretches, period)
+  claim result.1
+    == alarms.count(alarm => is_in(alarm.start, period) and is_unexplained(stretches, alarm.start))
+
+  ringing = ringing_within(alarms, period)
   var micros = 0, false_starts: Size = 0, next = first_past(stretches, period.start)
-  for alarm in ringing_within(alarms, period) {
-    start = max(alarm.start, period.start)
-    end = min(alarm.end else period.end, period.end)
-    while next < stretches.size and stretches[next].end <= start { next += 1 }
+  for done, alarm in ringing {
+    invariant micros == rung_within(ringing[..done], stretches, period)
+    invariant false_starts == ringing[..done].count(
+      earlier => is_in(earlier.start, period) and is_unexplained(stretches, earlier.start)
+    )
+    invariant next <= stretches.size and every i in 0..next {
+      done == ringing.size or stretches[i].end <= max(ringing[done].start, period.start)
+    }
+
+    rung = Period {
+      start: max(alarm.start, period.start),
+      end: min(alarm.end else period.end, period.end),
+    }
+
+    while next < stretches.size and stretches[next].end <= rung.start {
+      invariant next <= stretches.size and every i in 0..next { stretches[i].end <= rung.start }
+
+      next += 1
+    }
+
+    proof ring_one_more(ringing, done, stretches, period, rung)
+    micros += micros_within(stretches, next, rung)
 
     // An alarm starts when there's data, so this stretch has its cause.
     if alarm.start >= period.start and stretches[next].cause is none { false_starts += 1 }
-
-    while next < stretches.size and stretches[next].start < end {
-      micros += min(end, stretches[next].end).micros() - max(start, stretches[next].start).micros()
-
-      // The next alarm may ring in this stretch too.
-      if stretches[next].end > end { break }
-      next += 1
-    }
   }
 
-  (micros * 1us, false_starts)
+  proof count_same(
+    moments_of(period),
+    at => is_covered(stretches, at) and any_rings(ringing, at),
+    at => is_covered(stretches, at) and any_rings(alarms, at),
+  )
+  (micros, false_starts)
+}
+
+// The claims above are written in terms of these definitions.
+
+pub spec fn Ledger.is_valid(self, incidents: [Incident], window: Window) -> Bool {
+  in_order(incidents)
+    and are_apart(@alarms, 0s)
+    and @catchers == catchers_of(incidents, @alarms, window)
+    and is_assignment(@catchers, incidents, @alarms, window)
+    and @credited.size == @alarms.size
+    and every a, is_credited in @credited { is_credited == is_taken(a, @catchers) }
+}
+
+spec fn rung_within(alarms: [Alarm], stretches: [Stretch], period: Period) -> Int {
+  claim 0 <= result <= 1 << 60
+
+  moments_of(period).count(at => is_covered(stretches, at) and any_rings(alarms, at))
 }

@@ -1,6 +1,6 @@
 import ./alarms { Setting, alarms_under }
 import ./helpers { incident, minute, recording_of }
-import ./stretches { observed_within, stretches_of }
+import ./stretches { stretches_of }
 
 // For an incident at minute 10, this is from minute 4 to minute 8.
 const usual = Window { max_lead: 6m, min_lead: 2m }
@@ -16,10 +16,11 @@ fn totals_between(start: Int, end: Int) -> Totals {
   ledger_of(alarms, incidents, usual).totals_in(
     period,
     no_reminders,
-    observed_within(stretches, period),
+    recording.observed_in(period),
     incidents,
     usual,
     stretches,
+    proof_only(recording.readings[..]),
   )
 }
 

@@ -156,6 +156,11 @@ pub fn Recording.observed_in(self, period: Period) -> Duration {
     total += time_within(reading.start, reading.end, period)
   }
 
+  proof count_same(
+    moments_of(period),
+    at => is_observed(inside, at),
+    at => is_observed(@readings, at),
+  )
   total
 }
 

@@ -7,7 +7,9 @@ import ./incidents { Incident, Window, is_cause, is_false }
 import ./periods { Period, all_time, is_in, moments_join, moments_of, moments_rise }
 import ./problem { ReminderProblem }
 import ./recording { Reading, Recording, is_observed, span_of }
-import ./stretches { Stretch, are_stretches_of, first_past, follow_in_turn, is_covered }
+import ./stretches {
+  Stretch, are_stretches_of, first_past, follow_in_turn, is_covered, is_unexplained,
+}
 
 // Reminders that come at `first`, and then at each `interval` until just before `end`. They have
 // the same cause, so a sweep can count them without listing them.
@@ -66,8 +68,10 @@ pub fn reminders_of(
     while from < end {
       invariant from >= max(alarm.start + max(snooze, interval), bounds.start)
       invariant every series in reminders { series.end <= min(from, max(end, alarm.start)) }
-      invariant next <= stretches.size
-        and every i in 0..next { stretches[i].end <= min(from, max(end, alarm.start)) }
+      invariant next <= stretches.size and every i in 0..next {
+        stretches[i].end <= min(from, max(end, max(alarm.start, bounds.start)))
+      }
+
       invariant every at: Moment {
         is_listed(reminders, at)
           == (is_listed(before, at)

@@ -1,9 +1,12 @@
 // Sums up how one setting did.
 
+part proofs/scores
+
 import ./alarms { Alarm, Setting, starting_within }
 import ./incidents {
   Incident, Window, catchers_of, catches_leave_false_alarms, causes_of, closes_within,
-  credit_one_more, credited_count, in_order, is_counted, is_false, is_useful, start_in_order,
+  credit_one_more, credited_count, in_order, is_assignment, is_counted, is_false, is_useful,
+  start_in_order,
 }
 import ./periods { Period, is_in, is_within }
 import ./reminders { Tally, most_reminders }
@@ -94,12 +97,6 @@ pub fn score_of(
     invariant credited <= i and credited == credited_count(chosen[..i], alarms, period)
     invariant total_warning
       == range_list(0, i).sum(j => warning_at(j, chosen, incidents, alarms, window, period))
-    invariant range_list(0, i).sum(j => lateness_at(j, chosen, incidents, alarms, window, period))
-      == incidents[..i].count(incident => is_counted(incident, period, window)) * (
-        window.max_lead.micros() - window.min_lead.micros()
-      )
-        - total_warning
-        + catches * window.min_lead.micros()
     invariant catches * window.min_lead.micros()
       <= total_warning
       <= catches * window.max_lead.micros()
@@ -137,10 +134,13 @@ pub fn score_of(
     ringing,
   }
 
+  proof totals_make_a_score(totals, setting, chosen, incidents, alarms, reminded, window, period)
   totals.score(setting, window)
 }
 
 pub fn Totals.plus(self, next: Totals) -> Totals {
+  proved require @can_add(next)
+
   Totals {
     incidents: @incidents + next.incidents,
     catches: @catches + next.catches,
@@ -153,6 +153,12 @@ pub fn Totals.plus(self, next: Totals) -> Totals {
 }
 
 pub fn Totals.score(self, setting: Setting, window: Window) -> Score {
+  proved require @are_possible(window)
+  claim identical(result.setting, setting)
+  claim result.observed == @observed and result.ringing == @ringing
+  claim 0s <= result.lateness <= window.max_lead - window.min_lead
+  claim rates_agree(result) and has_usual_rounding(result)
+
   misses = @incidents - @catches
   total_lateness =
     i128(@incidents) * window.max_lead.micros() - @warning - i128(misses) * window.min_lead.micros()
@@ -207,6 +213,48 @@ fn mean(total_micros: i128, count: Size) -> Duration? {
 }
 
 // The claims above are written in terms of these definitions.
+
+pub spec fn Totals.can_add(self, next: Totals) -> Bool {
+  @incidents + next.incidents <= Size.largest()
+    and @catches + next.catches <= Size.largest()
+    and -(1 << 120) <= @warning + next.warning <= 1 << 120
+    and @false_alarms + next.false_alarms <= Size.largest()
+    and @extra_alarms + next.extra_alarms <= Size.largest()
+}
+
+pub spec fn Totals.are_possible(self, window: Window) -> Bool {
+  window.is_valid()
+    and @catches <= @incidents
+    and @catches * window.min_lead.micros() <= @warning <= @catches * window.max_lead.micros()
+    and @observed > 0s
+    and @ringing >= 0s
+}
+
+// Whether the counts and the warning are those of the period, given who caught each incident.
+pub spec fn are_totals_of(
+  totals: Totals,
+  catchers: [Size?],
+  incidents: [Incident],
+  alarms: [Alarm],
+  false_reminders: Int,
+  extra_reminders: Int,
+  window: Window,
+  period: Period?,
+) -> Bool {
+  positions = range_list(0, incidents.size)
+  totals.incidents == incidents.count(incident => is_counted(incident, period, window))
+    and totals.catches == positions.count(
+      i => counts_at(i, incidents, period, window) and catch_at(i, catchers, alarms) is not none
+    )
+    and totals.warning
+      == positions.sum(i => warning_at(i, catchers, incidents, alarms, window, period))
+    and totals.false_alarms
+      == false_reminders + alarms.count(
+        alarm => is_in(alarm.start, period) and is_false(alarm.start, incidents, window)
+      )
+    and credited_count(catchers, alarms, period) + totals.false_alarms + totals.extra_alarms
+      == alarms.count(alarm => is_in(alarm.start, period)) + false_reminders + extra_reminders
+}
 
 pub spec fn is_mean(average: Duration?, total_micros: Int, count: Int) -> Bool {
   if average is some(time) {

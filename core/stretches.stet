@@ -1,10 +1,12 @@
 // Splits the observed time by the incident that would explain an interruption. No setting changes
 // this, so it's worked out once for a history.
 
+part proofs/stretches
+
 import ./alarms { runs_of }
 import ./incidents { Incident, Window, in_order, is_cause }
-import ./periods { Period, time_within }
-import ./recording { Reading, Recording, is_observed }
+import ./periods { Period, count_grows, moments_of, time_within }
+import ./recording { Reading, Recording, is_observed, observed_micros }
 
 // A stretch of unbroken data. It doesn't include its end. `cause` is the position of the first
 // incident that explains each of its moments, if any does.
@@ -58,18 +60,33 @@ pub fn stretches_of(recording: Recording, incidents: [Incident], window: Window)
 
 // The position of the first stretch that goes on past that moment.
 pub fn first_past(stretches: [Stretch], at: Moment) -> Size {
+  proved require follow_in_turn(stretches)
+  claim is_first_past(result, stretches, at)
+
   stretches.partition_point(stretch => stretch.end <= at)
 }
 
-// The time in the period that had data.
-pub fn observed_within(stretches: [Stretch], period: Period) -> Duration {
-  var total = 0s, next = first_past(stretches, period.start)
+// How many of the period's microseconds had data, given the first stretch past its start. They're
+// added up as an Int, since clamping each sum to a Duration would slow down a trial.
+pub fn micros_within(stretches: [Stretch], first: Size, period: Period) -> Int {
+  proved require follow_in_turn(stretches) and is_first_past(first, stretches, period.start)
+  claim result == covered_micros(stretches, period)
+
+  var micros = 0, next = first
   while next < stretches.size and stretches[next].start < period.end {
-    total += time_within(stretches[next].start, stretches[next].end, period)
+    invariant next <= stretches.size and micros == covered_micros(stretches[..next], period)
+
+    proof cover_one_more(stretches, next, period)
+    micros += time_within(stretches[next].start, stretches[next].end, period).micros()
     next += 1
   }
 
-  total
+  proof count_same(
+    moments_of(period),
+    at => is_covered(stretches[..next], at),
+    at => is_covered(stretches, at),
+  )
+  micros
 }
 
 // The claims above are written in terms of these definitions.
@@ -100,4 +117,20 @@ pub spec fn has_right_cause(stretch: Stretch, incidents: [Incident], window: Win
   every at: Moment {
     if stretch.start <= at < stretch.end { is_cause(stretch.cause, at, incidents, window) }
   }
+}
+
+// Whether there's data at that moment, and no incident explains it.
+pub spec fn is_unexplained(stretches: [Stretch], at: Moment) -> Bool {
+  any stretch in stretches { stretch.start <= at < stretch.end and stretch.cause is none }
+}
+
+pub spec fn covered_micros(stretches: [Stretch], period: Period) -> Int {
+  claim 0 <= result <= 1 << 60
+
+  moments_of(period).count(at => is_covered(stretches, at))
+}
+
+pub spec fn is_first_past(first: Int, stretches: [Stretch], at: Moment) -> Bool {
+  0 <= first <= stretches.size
+    and every i, stretch in stretches { (stretch.end <= at) == (i < first) }
 }

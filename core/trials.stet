@@ -3,7 +3,7 @@
 import ./budgets { Budget, fits }
 import ./periods { Period }
 import ./problem { TuningProblem }
-import ./recording { Recording }
+import ./recording { Recording, observed_micros }
 import ./scores { Score, is_daily_rate, per_day }
 
 pub data Round {
@@ -41,6 +41,13 @@ pub fn check_cuts(cuts: [Moment], period: Period) fails TuningProblem {
 }
 
 pub fn parts_of(whole: Period, cuts: [Moment], recording: Recording) -> List<Part> {
+  claim result.size == cuts.size + 1
+  claim every i, part in result {
+    part.period.start == (if i == 0 { whole.start } else { cuts[i - 1] })
+      and part.period.end == (if i == cuts.size { whole.end } else { cuts[i] })
+      and part.observed.micros() == observed_micros(recording.readings, part.period)
+  }
+
   List.filled_by(cuts.size + 1, i => {
     period = Period { start: cuts.get(i - 1) else whole.start, end: cuts.get(i) else whole.end }
     Part { period, observed: recording.observed_in(period) }

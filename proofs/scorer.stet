@@ -44,6 +44,23 @@ proof fn is_part_of_replay(scorer: Scorer, setting: Setting, period: Period, obs
   )
 }
 
+// A score counts the reminders that a report lists.
+proof fn tally_is_of_series(scorer: Scorer, setting: Setting) {
+  spec rung = scorer.alarms_for(setting)
+  claim if setting.is_valid()
+      and alarms_under(scorer.recording, setting, none) returns _
+      and scorer.reminders_for(rung, setting.snooze, none) returns series
+      and scorer.tally_for(rung, setting.snooze, none) returns reminded {
+    reminded == tally_of(series)
+  }
+
+  if setting.is_valid()
+      and alarms_under(scorer.recording, setting, none) returns _
+      and scorer.reminders_for(rung, setting.snooze, none) returns series {
+    false_counts_add_up(series, scorer.incidents, scorer.window)
+  }
+}
+
 proof fn is_replay_but_for_reminders(scorer: Scorer, setting: Setting, period: Period) {
   require setting.is_valid()
 
@@ -88,11 +105,10 @@ proof fn totals_still_fit(
   after: Period,
 ) {
   require scorer.totals_fit_in(rounds, Period { start, end: after.start })
-  require scorer.has_data_in(after), round.chosen.setting.is_valid()
-  require identical(round.later, scorer.score_in(after, round.chosen.setting))
+  require scorer.is_score_in(round.later, round.chosen.setting, after)
   claim scorer.totals_fit_in(rounds + [round], Period { start, end: after.end })
 
-  score_fits_period(scorer, after, round.chosen.setting)
+  score_fits_period(scorer, round.later, round.chosen.setting, after)
   incidents_add_up(scorer.incidents, scorer.window, Period { start, end: after.start }, after)
 }
 
@@ -105,19 +121,14 @@ proof fn incidents_add_up(incidents: [Incident], window: Window, first: Period, 
       + incidents.count(incident => is_counted(incident, second, window))
 }
 
-proof fn score_fits_period(scorer: Scorer, period: Period, setting: Setting) {
-  require scorer.has_data_in(period), setting.is_valid()
-
-  spec score = scorer.score_in(period, setting)
+proof fn score_fits_period(scorer: Scorer, score: Score, setting: Setting, period: Period) {
+  require scorer.is_score_in(score, setting, period)
   claim score.catches + score.misses
     == scorer.incidents.count(incident => is_counted(incident, period, scorer.window))
   claim score.false_alarms + score.extra_alarms <= (period.end - period.start).micros()
   claim 0s < score.observed <= period.end - period.start
 
-  rung = alarms_under(scorer.recording, setting, period).alarms
-  catchers = catchers_of(scorer.incidents, rung, scorer.window)
-  reminded = scorer.tally_for(rung, setting.snooze, period)
-  prove follows_from(score, catchers, scorer.incidents, rung, reminded, scorer.window, period)
+  rung = scorer.alarms_for(setting)
   no_more_than_micros(
     scorer.recording.readings, rung, setting.snooze, scorer.reminder_interval, period,
   )

@@ -3,7 +3,7 @@
 part of alarms
 
 // High scores with no moment missing are all in one run, since a run goes on for as long as it can.
-proof fn due_in_one_run(runs: [Run], readings: [Reading], at: Moment, setting: Setting) {
+pub proof fn due_in_one_run(runs: [Run], readings: [Reading], at: Moment, setting: Setting) {
   require in_order(runs), are_whole(runs), setting.hold >= 0s, is_due(readings, at, setting)
   require every reading in readings {
     any run in runs { includes(run, reading, setting.threshold) }

@@ -54,3 +54,37 @@ pub proof fn moments_rise(period: Period?) {
     prove moments[at.micros() - bounds.start.micros()] == at
   }
 }
+
+// A test that passes on more moments in one part of the period gains just those.
+pub proof fn count_gains(
+  period: Period,
+  part: Period,
+  before: fn(Moment) -> Bool,
+  after: fn(Moment) -> Bool,
+  gained: fn(Moment) -> Bool,
+) {
+  require part.start >= part.end or period.start <= part.start and part.end <= period.end
+  require every at: Moment {
+    if is_in(at, part) {
+      not before(at) and after(at) == gained(at)
+    } else {
+      not is_in(at, period) or after(at) == before(at)
+    }
+  }
+
+  claim moments_of(period).count(after)
+    == moments_of(period).count(before) + moments_of(part).count(gained)
+
+  if part.start >= part.end {
+    count_same(moments_of(period), before, after)
+    return
+  }
+
+  (head, tail) = (Period { ..period, end: part.start }, Period { ..period, start: part.end })
+  moments_join(head, part)
+  moments_join(Period { ..period, end: part.end }, tail)
+  count_same(moments_of(head), before, after)
+  count_same(moments_of(part), gained, after)
+  count_same(moments_of(tail), before, after)
+  count_range(moments_of(part), before)
+}

@@ -107,6 +107,35 @@ pub proof fn series_are_right(
   prove every series in reminders { is_cause(series.cause, series.first, incidents, window) }
 }
 
+// They do so too for reminders that are only counted.
+pub proof fn stretches_judge_alike(
+  alarms: [Alarm],
+  snooze: Duration,
+  interval: Duration,
+  stretches: [Stretch],
+  period: Period?,
+  recording: Recording,
+  incidents: [Incident],
+  window: Window,
+) {
+  require are_apart(alarms, 0s), is_countable(interval, recording)
+  require are_stretches_of(stretches, recording.readings, incidents, window)
+
+  spec times = due_in(stretches, alarms, snooze, interval, period)
+  claim times == reminder_times(recording.readings, alarms, snooze, interval, period)
+  claim times.size <= most_reminders
+  claim times.count(at => is_unexplained(stretches, at))
+    == times.count(at => is_false(at, incidents, window))
+
+  filter_same(
+    moments_of(period),
+    at => is_covered(stretches, at) and any_falls_due(alarms, at, snooze, interval),
+    at => is_observed(recording.readings, at) and any_falls_due(alarms, at, snooze, interval),
+  )
+  few_enough(recording, alarms, snooze, interval, period)
+  count_same(times, at => is_unexplained(stretches, at), at => is_false(at, incidents, window))
+}
+
 // Reminders are at least an interval apart, even those of different alarms.
 proof fn keep_apart(alarms: [Alarm], a: Moment, b: Moment, snooze: Duration, interval: Duration) {
   require are_apart(alarms, 0s), a < b
@@ -114,7 +143,7 @@ proof fn keep_apart(alarms: [Alarm], a: Moment, b: Moment, snooze: Duration, int
   claim b - a >= interval
 }
 
-proof fn few_enough(
+pub proof fn few_enough(
   recording: Recording,
   alarms: [Alarm],
   snooze: Duration,

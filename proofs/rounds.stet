@@ -1,0 +1,169 @@
+// Lemmas that show that the leaders at the cuts end up as a trial's rounds.
+
+part of alarmscore
+
+// What `score_in` gives, or a blank score where that would be refused.
+spec fn Scorer.score_for(self, period: Period, setting: Setting) -> Score {
+  if @has_data_in(period)
+      and setting.is_valid()
+      and @score_in(period, setting) returns _
+      and @score_in(period, setting) returns score {
+    return score
+  }
+
+  Score {
+    setting,
+    catches: 0,
+    misses: 0,
+    lateness: 0s,
+    warning: none,
+    false_alarms: 0,
+    false_alarms_per_day: 0.0,
+    extra_alarms: 0,
+  }
+}
+
+spec fn Scorer.scores_for(self, period: Period, settings: [Setting]) -> [Score] {
+  settings.map(setting => @score_for(period, setting))
+}
+
+// Whether the leader is the round that there would be with just the settings seen so far.
+spec fn Scorer.leads(
+  self,
+  leader: Round?,
+  seen: [Setting],
+  before: Period,
+  after: Period,
+  budget: Budget,
+) -> Bool {
+  opaque
+
+  (if every setting in seen { @score_in(before, setting) returns _ } {
+    is_choice(leader?.chosen, @scores_for(before, seen), budget)
+  })
+    and if leader is some(round) {
+      round.cut == after.start
+        and @is_score_in(round.later, round.chosen.setting, after)
+        and round.kept_budget == is_affordable(round.later, budget)
+    }
+}
+
+spec fn Scorer.are_leaders(
+  self,
+  leaders: [Round?],
+  seen: [Setting],
+  parts: [Part],
+  budget: Budget,
+) -> Bool {
+  leaders.size == parts.size - 1
+    and (every setting in seen { setting.is_valid() })
+    and every i, leader in leaders {
+      @leads(leader, seen, joined_up_to(parts, i), parts[i + 1].period, budget)
+    }
+}
+
+proof fn lead_goes_on(
+  scorer: Scorer,
+  leader: Round?,
+  seen: [Setting],
+  setting: Setting,
+  round: Round,
+  before: Period,
+  after: Period,
+  budget: Budget,
+) {
+  require scorer.leads(leader, seen, before, after, budget)
+  require scorer.is_score_in(round.chosen, setting, before),
+    scorer.is_score_in(round.later, setting, after)
+  require round.cut == after.start, round.kept_budget == is_affordable(round.later, budget)
+  claim if takes_lead(round.chosen, leader?.chosen, budget) {
+    scorer.leads(round, seen + [setting], before, after, budget)
+  } else {
+    scorer.leads(leader, seen + [setting], before, after, budget)
+  }
+
+  if every listed in seen + [setting] { scorer.score_in(before, listed) returns _ } {
+    prove identical((seen + [setting])[seen.size], setting)
+    prove scorer.score_in(before, setting) returns _
+    prove every listed in seen { scorer.score_in(before, listed) returns _ }
+    score_is_unique(scorer, round.chosen, setting, before)
+    prove identical(
+      scorer.scores_for(before, seen + [setting]),
+      scorer.scores_for(before, seen) + [round.chosen],
+    )
+    choice_goes_on(leader?.chosen, scorer.scores_for(before, seen), round.chosen, budget)
+  }
+}
+
+proof fn leader_is_round(
+  scorer: Scorer,
+  leader: Round?,
+  before: Period,
+  after: Period,
+  candidates: Candidates,
+  budget: Budget,
+) {
+  require candidates.are_valid(),
+    budget.is_valid(),
+    scorer.has_data_in(before),
+    scorer.has_data_in(after)
+  require scorer.leads(leader, candidates.settings(), before, after, budget)
+  claim scorer.is_played(leader, before, after, candidates, budget)
+
+  if leader is some(round) {
+    score_is_unique(scorer, round.later, round.chosen.setting, after)
+  }
+
+  if scorer.choose_in(before, candidates, budget) returns choice {
+    prove scorer.sweep_in(before, candidates) returns _
+    if scorer.sweep_in(before, candidates) returns swept {
+      sweep_is_one_by_one(scorer, swept, before, candidates.settings())
+      choice_is_unique(leader?.chosen, choice, swept, budget)
+    }
+  }
+}
+
+proof fn sweep_is_one_by_one(scorer: Scorer, swept: [Score], period: Period, settings: [Setting]) {
+  require scorer.has_data_in(period), identical(settings_of(swept), settings)
+  require every setting in settings { setting.is_valid() }
+  require every score in swept {
+    scorer.score_in(period, score.setting) returns _
+      and identical(score, scorer.score_in(period, score.setting))
+  }
+
+  claim every setting in settings { scorer.score_in(period, setting) returns _ }
+  claim identical(swept, scorer.scores_for(period, settings))
+
+  prove every i in 0..swept.size { identical(swept[i].setting, settings[i]) }
+  prove every i in 0..swept.size { identical(swept[i], scorer.score_for(period, settings[i])) }
+}
+
+proof fn leaders_are_rounds(
+  scorer: Scorer,
+  leaders: [Round?],
+  parts: [Part],
+  candidates: Candidates,
+  budget: Budget,
+) {
+  require candidates.are_valid(), budget.is_valid(), scorer.are_parts(parts)
+  require scorer.are_leaders(leaders, candidates.settings(), parts, budget)
+  claim scorer.are_rounds(leaders, parts, candidates, budget)
+
+  prove every i, leader in leaders {
+    scorer.is_played(leader, joined_up_to(parts, i), parts[i + 1].period, candidates, budget)
+  } by {
+    joined_parts_have_data(scorer, parts, i)
+    leader_is_round(scorer, leader, joined_up_to(parts, i), parts[i + 1].period, candidates, budget)
+  }
+}
+
+proof fn joined_parts_have_data(scorer: Scorer, parts: [Part], i: Int) {
+  require scorer.are_parts(parts), 0 <= i < parts.size
+  decreases i
+  claim scorer.has_data_in(joined_up_to(parts, i))
+
+  if i > 0 {
+    joined_parts_have_data(scorer, parts, i - 1)
+    times_add_up([], scorer.recording.readings, joined_up_to(parts, i - 1), parts[i].period)
+  }
+}
