@@ -40,12 +40,10 @@ import ./core/reports {
   report_of, score_sums_up_part, sums_up_part,
 }
 import ./core/scores {
-  Totals, are_totals_of, totals_make_a_score, catch_at, counts_at, follows_from, has_usual_rounding,
-  is_daily_rate, lateness_at, rates_agree, score_of, warning_at,
+  Totals, are_totals_of, catch_at, counts_at, follows_from, has_usual_rounding, is_daily_rate,
+  lateness_at, rates_agree, score_of, totals_make_a_score, warning_at,
 }
-import ./core/stretches {
-  Stretch, are_stretches_of, covered_is_observed, first_past, micros_within, stretches_of,
-}
+import ./core/stretches { Stretch, are_stretches_of, first_past, micros_within, stretches_of }
 import ./core/tallies { Placing, are_placings_of, placings_of, tally_in }
 import ./core/tradeoffs { are_best_of, are_ranked, best_tradeoffs, unbeaten_count }
 import ./core/trials {
@@ -391,15 +389,7 @@ pub fn Scorer.warm_up_end(self, holds: [Duration]) -> Moment {
   // Every score is high at this threshold, so only a loss of data ends a run.
   runs = runs_of(@recording, -F64.infinity())
   var latest = @recording.readings[0].start
-  for done, hold in holds {
-    invariant every earlier in holds[..done] {
-      if any run in runs { run.end - run.start > earlier } {
-        any run in runs {
-          run.end - run.start > earlier and run.start + earlier <= latest
-        }
-      }
-    }
-
+  for hold in holds {
     if runs.first_where(run => run.end - run.start > hold) is some(run) {
       latest = max(latest, run.start + hold)
     }

@@ -38,7 +38,6 @@ fn Scorer.play_rounds(self, parts: [Part], candidates: Candidates, budget: Budge
     runs = runs_of(@recording, threshold)
     spec before_holds = seen
     for h, hold in candidates.holds {
-      invariant @are_leaders(leaders, seen, parts, budget)
       invariant identical(
         seen,
         before_holds + with_threshold(threshold, candidates.holds[..h], candidates.snoozes),
@@ -46,7 +45,6 @@ fn Scorer.play_rounds(self, parts: [Part], candidates: Candidates, budget: Budge
 
       spec before_snoozes = seen
       for s, snooze in candidates.snoozes {
-        invariant @are_leaders(leaders, seen, parts, budget)
         invariant identical(
           seen,
           before_snoozes + with_hold(threshold, hold, candidates.snoozes[..s]),
@@ -83,6 +81,7 @@ fn Scorer.challenge(
 
   var before = @totals_in(parts[0].period, parts[0].observed, setting, ledger, stretches)
   for i in 0..parts.size - 1 {
+    // `before` has the figures from the trial's start to this cut.
     invariant @are_totals_in(before, setting, ledger, joined_up_to(parts, i))
     invariant leaders.size == parts.size - 1 and every j, leader in leaders {
       @leads(

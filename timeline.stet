@@ -48,9 +48,6 @@ pub fn Timeline.score_in(self, period: Period) -> Score fails TuningProblem {
   claim if succeeds { identical(result, @scorer.score_in(period, @setting)) }
 
   period.check()
-  proof covered_is_observed(
-    @stretches, @scorer.recording.readings, @scorer.incidents, @scorer.window, period,
-  )
   observed = micros_within(@stretches, first_past(@stretches, period.start), period) * 1us
   if observed == 0s { fail TuningProblem.unobserved_period }
 

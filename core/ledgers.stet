@@ -67,7 +67,6 @@ pub fn Ledger.totals_in(
       )
     invariant warning
       == range_list(0, i).sum(j => warning_at(j, @catchers, incidents, @alarms, window, period))
-    invariant -(catches << 60) <= warning <= catches << 60
 
     a = @catchers[i] else continue
     catches += 1

@@ -44,15 +44,7 @@ pub fn reminders_of(
   ringing = ringing_within(alarms, bounds)
   var reminders = List<Series>(), next = first_past(stretches, bounds.start)
   for done, alarm in ringing {
-    invariant are_in_turn(reminders)
     invariant every series in reminders { lies_in(series, stretches) }
-    invariant every series in reminders {
-      done == ringing.size or series.end <= ringing[done].start
-    }
-
-    invariant next <= stretches.size and every i in 0..next {
-      done == ringing.size or stretches[i].end <= max(ringing[done].start, bounds.start)
-    }
 
     // The list has just the reminders of the alarms that are done.
     invariant every at: Moment {

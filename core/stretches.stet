@@ -6,7 +6,7 @@ part proofs/stretches
 import ./alarms { runs_of }
 import ./incidents { Incident, Window, in_order, is_cause }
 import ./periods { Period, count_grows, moments_of, time_within }
-import ./recording { Reading, Recording, is_observed, observed_micros }
+import ./recording { Reading, Recording, is_observed }
 
 // A stretch of unbroken data. It doesn't include its end. `cause` is the position of the first
 // incident that explains each of its moments, if any does.

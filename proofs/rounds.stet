@@ -83,9 +83,6 @@ proof fn lead_goes_on(
   }
 
   if every listed in seen + [setting] { scorer.score_in(before, listed) returns _ } {
-    prove identical((seen + [setting])[seen.size], setting)
-    prove scorer.score_in(before, setting) returns _
-    prove every listed in seen { scorer.score_in(before, listed) returns _ }
     score_is_unique(scorer, round.chosen, setting, before)
     prove identical(
       scorer.scores_for(before, seen + [setting]),
@@ -115,7 +112,6 @@ proof fn leader_is_round(
   }
 
   if scorer.choose_in(before, candidates, budget) returns choice {
-    prove scorer.sweep_in(before, candidates) returns _
     if scorer.sweep_in(before, candidates) returns swept {
       sweep_is_one_by_one(scorer, swept, before, candidates.settings())
       choice_is_unique(leader?.chosen, choice, swept, budget)
@@ -133,9 +129,6 @@ proof fn sweep_is_one_by_one(scorer: Scorer, swept: [Score], period: Period, set
 
   claim every setting in settings { scorer.score_in(period, setting) returns _ }
   claim identical(swept, scorer.scores_for(period, settings))
-
-  prove every i in 0..swept.size { identical(swept[i].setting, settings[i]) }
-  prove every i in 0..swept.size { identical(swept[i], scorer.score_for(period, settings[i])) }
 }
 
 proof fn leaders_are_rounds(

@@ -24,7 +24,6 @@ proof fn is_part_of_replay(scorer: Scorer, setting: Setting, period: Period, obs
   // These steps save a long search.
   prove score.ringing.micros() == ringing_micros(rung, scorer.recording.readings, period)
   prove score.observed == observed and rates_agree(score)
-  prove 0s <= score.ringing <= score.observed
   prove scorer.has_right_burden(score, whole, period)
 
   catchers = catchers_of(scorer.incidents, rung, scorer.window)

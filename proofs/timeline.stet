@@ -18,7 +18,6 @@ proof fn totals_give_the_score(
   times = scorer.reminder_times(rung, setting.snooze, period)
   false_alarms = times.count(at => incidents.is_false(at, listed, window))
   reminded = Tally { false_alarms, extra_alarms: times.size - false_alarms }
-  prove is_tally_of(reminded, times, listed, window)
   totals_make_a_score(totals, setting, ledger.catchers, listed, rung, reminded, window, period)
   prove scorer.has_counts_of(totals.score(setting, window), rung, setting.snooze, period)
 }
@@ -78,7 +77,6 @@ proof fn totals_add_up(
 
   (rung, listed, window) = (ledger.alarms, scorer.incidents, scorer.window)
   prove first.start < first.end and second.start < second.end
-  times_add_up(rung, scorer.recording.readings, first, second)
   reminders_add_up(scorer, rung, setting.snooze, first, second)
   incidents_add_up(listed, window, first, second)
   alarms_add_up(ledger.catchers, listed, rung, window, first, second)
@@ -86,7 +84,6 @@ proof fn totals_add_up(
   reminders_are_few(scorer, rung, setting.snooze, joined)
   totals_give_the_score(scorer, a, setting, ledger, first)
   totals_give_the_score(scorer, b, setting, ledger, second)
-  prove a.can_add(b)
 }
 
 proof fn warnings_add_up(
@@ -135,7 +132,6 @@ proof fn slices_are_the_period(
 
   if scorer.report_over(timeline.setting, period) returns whole {
     same_but_for_period(scorer, timeline.setting, period, no_time)
-    prove whole.incidents == timeline.incidents and whole.alarms == timeline.alarms
     filter_is_slice(
       whole.incidents,
       first_incident,
@@ -161,8 +157,6 @@ proof fn filter_is_slice<T: Exact>(items: [T], first: Int, end: Int, passes: fn(
   require 0 <= first <= end <= items.size,
     every i, item in items { passes(item) == (first <= i < end) }
   claim identical(items.filter(passes), items[first..end])
-
-  prove identical(items, items[..first] + items[first..end] + items[end..])
 
   filter_none(items[..first], passes)
   filter_all(items[first..end], passes)

@@ -17,8 +17,8 @@ proof fn stuck_alarm_is_early(scorer: Scorer, setting: Setting, warm: Moment) {
   rung = scorer.alarms_for(setting)
   runs = runs_of(scorer.recording, -F64.infinity())
   unbroken = Setting { ..setting, threshold: -F64.infinity() }
-  prove every alarm in rung { alarm.end is none }
-  prove rung.size <= 1
+
+  // No score is low, so the first alarm is the only one.
   if rung.first() is some(alarm) {
     prove alarms.is_due(readings, alarm.start, unbroken)
     alarms.due_in_one_run(runs, readings, alarm.start, unbroken)
@@ -51,9 +51,6 @@ proof fn early_alarms_catch_nothing(
 
   (listed, window) = (scorer.incidents, scorer.window)
   catchers = catchers_of(listed, rung, window)
-  prove every i in 0..listed.size {
-    not (counts_at(i, listed, period, window) and catch_at(i, catchers, rung) is not none)
-  }
 
   count_range(
     range_list(0, listed.size),

@@ -9,8 +9,6 @@ pub proof fn choice_goes_on(leader: Score?, scores: [Score], score: Score, budge
     scores + [score],
     budget,
   )
-
-  prove identical((scores + [score])[scores.size], score)
 }
 
 pub proof fn choice_is_unique(a: Score?, b: Score?, scores: [Score], budget: Budget) {

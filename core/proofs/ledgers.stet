@@ -42,11 +42,6 @@ proof fn stretches_stand_in(
     )
 
   count_same(
-    moments_of(period),
-    at => is_covered(stretches, at) and any_rings(alarms, at),
-    at => is_observed(readings, at) and any_rings(alarms, at),
-  )
-  count_same(
     alarms,
     alarm => is_in(alarm.start, period) and is_unexplained(stretches, alarm.start),
     alarm => is_in(alarm.start, period) and is_false(alarm.start, incidents, window),

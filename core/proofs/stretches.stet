@@ -17,16 +17,3 @@ proof fn cover_one_more(stretches: [Stretch], i: Int, period: Period) {
     at => is_covered(so_far, at),
   )
 }
-
-pub proof fn covered_is_observed(
-  stretches: [Stretch],
-  readings: [Reading],
-  incidents: [Incident],
-  window: Window,
-  period: Period,
-) {
-  require are_stretches_of(stretches, readings, incidents, window)
-  claim covered_micros(stretches, period) == observed_micros(readings, period)
-
-  count_same(moments_of(period), at => is_covered(stretches, at), at => is_observed(readings, at))
-}

@@ -11,9 +11,6 @@ proof fn steps_are_counted(first: Moment, interval: Duration, period: Period) {
   if period.start < period.end {
     last = period.end - 1us
     steps_are_counted(first, interval, Period { ..period, end: last })
-    prove moments_of(period) == moments_of(Period { ..period, end: last }) + [last]
-    prove steps_before(period.end, first, interval)
-      == steps_before(last, first, interval) + Int(is_in_step(last, first, interval))
   }
 }
 
