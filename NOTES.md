@@ -21,6 +21,7 @@ There are none.
     alone.
 11. Every reminder that comes is counted exactly once.
 12. Reminders change no alarm's start or end, and no ringing time.
+13. A period's figures are the same whether it's asked for alone, among others or in a trial.
 
 ## Other rules
 ### Settled by the owner
@@ -85,7 +86,8 @@ There are none.
 - A trial needs a cut. Its cuts have to rise strictly, and lie strictly inside its period.
 - A trial is refused at the first cut with no observed time before it, none after it, or nothing
   that fits, and the first of those reasons is given. Bad cuts, and a bad period or budget, are
-  refused before any round is played.
+  refused before any round is played. Bad candidates are refused after a first cut that has no
+  observed time on one side, and before anything else about a round.
 
 ### Details
 - A gap includes its start but not its end. A window and an incident include both of their ends.

@@ -52,6 +52,7 @@ demo/main.stet is a fuller program to start from, which tunes an alarm on a mont
 | `scorer.replay(setting)` | Adds a verdict on each alarm and reminder, and each incident's catch or the reason for its miss. |
 | `scorer.choose(candidates, budget)` | Returns one score that fits the budget, or none if no candidate does. |
 | `scorer.best_in(period, …)`, `sweep_in`, `score_in`, `replay_in`, `choose_in` | Do the same for one period. |
+| `scorer.timeline(setting)` | Replays once, for many periods. Ask it for each by `score_in(period)` or `replay_in(period)`. |
 | `scorer.warm_up_end(holds)` | Returns where to start a period, so that a score that was high all along has no catch. |
 | `scorer.trial(period, cuts, candidates, budget)` | Chooses at each cut, and scores the choice on the time after it. |
 
@@ -107,6 +108,44 @@ fn main() {
   counts them, but a report holds each one, so use `replay_in` if there are very many.
 - An interval of zero or less is refused. So is one that leaves room for more reminders than a score
   can count, which takes 16 microseconds or less on a recording that spans over 2,000 years.
+
+## Asking for many periods
+`scorer.score_in` and `scorer.replay_in` each replay the whole history. For more than a few periods,
+make a timeline, which replays it once. Each period then costs only as much as what happened in it.
+
+```stet
+import local/alarmscore { Incident, Period, Recording, Sample, Scorer, Setting, Window }
+
+fn hour(n: Int) -> Moment { Moment.epoch() + n * 1h }
+
+fn score_at(n: Int) -> F64 { if 22 <= n < 50 { 1.0 } else { 0.0 } }
+
+fn main() {
+  samples = List.filled_by(72, n => Sample { at: hour(n), score: score_at(n) })
+  incidents = [Incident { id: "disk full", start: hour(25), end: hour(26) }]
+  scorer = Scorer(Recording(samples, [], 1h), incidents, Window { max_lead: 3h, min_lead: 1h })
+
+  timeline = scorer.timeline(Setting { threshold: 1.0 })
+  for day in 1..=4 {
+    period = Period { start: hour(24 * (day - 1)), end: hour(24 * day) }
+    score = timeline.score_in(period) catch :unobserved_period {
+      Console.print("day {day}: no data")
+      continue
+    }
+
+    listed = timeline.replay_in(period).alarms.size
+    Console.print("day {day}: {listed} new, {score.catches} caught, rang {score.ringing / 1h}h")
+  }
+}
+```
+```text
+day 1: 1 new, 0 caught, rang 2h
+day 2: 0 new, 1 caught, rang 24h
+day 3: 0 new, 0 caught, rang 2h
+day 4: no data
+```
+Each answer or refusal is that of the period asked for alone. The periods may overlap, and come in
+any order. A timeline borrows its scorer, so it can't outlive it.
 
 ## Trying a choice on later data
 A setting looks better on the data that chose it than it will in use. A trial shows by how much. For
@@ -186,8 +225,8 @@ on if it begins at 2. An incident days later can be a catch in one, and a miss i
   gap from the end of your recording, as in `Gap { start: end, end: end + stale_after }`.
 - **Alarms.** An alarm starts once the score has been at or above the `threshold` for the `hold`,
   with no break in the data, and no sooner than the `snooze` after the previous alarm started. It
-  rings until a score is below the threshold. Nothing is ringing when the recording begins, so begin
-  it well before the first incident's window, or a score that was high all along can earn a catch.
+  rings until a score is below the threshold. Nothing is ringing when the recording begins, so a
+  score that was high all along can earn a catch, unless you leave out the warm-up.
 - **Catches.** An incident's useful window runs from `max_lead` to `min_lead` before its start. The
   first alarm that *starts* in it is the catch, unless an earlier incident took that one. Use a
   negative `min_lead` if an alarm soon after the start still helps.
@@ -211,18 +250,31 @@ on if it begins at 2. An incident days later can be a catch in one, and a miss i
   has the most catches, then the least lateness, the fewest false alarms, the fewest extra alarms
   and the least ringing time, and then comes first in a sweep.
 
-A year of scores, one a second, takes about 3 seconds and 1.7 GB to load and sweep with 10
-thresholds, 10 holds and 10 snoozes (bench/main.stet). Each threshold reads all the scores, so 1,000
-thresholds take about 35 seconds. A hold or snooze costs more the more often the score crosses the
-threshold: on pure noise, the 10 by 10 by 10 sweep takes about 18 seconds. A period's sweep, a
-choice and each round of a trial take about as long as a whole sweep, so the benchmark's 11 rounds
-take about 22 seconds. Hourly reminders add about a tenth to the benchmark's sweep. They can double
-the time if every sample goes stale before the next, and add about 0.1 seconds to 1,000 settings on
-a year of hourly samples.
+## How long it takes
+The benchmark (bench/main.stet) has a year of scores, one a second, and 1,000 candidates: 10
+thresholds, 10 holds and 10 snoozes. It needs about 1.7 GB.
+
+| On that year | Seconds |
+|-|-:|
+| Loading it | 1 |
+| A sweep or a choice, for the whole year or a period | 1.9 |
+| Adding hourly reminders, and sweeping with them | 2.1 |
+| A trial with a cut each week, or each day | 2.1 |
+| A trial with a cut each hour | 4.3 |
+| One setting's score or report, for the whole year or a period | 0.04 to 0.08 |
+| A timeline, and the scores and reports of all 365 days | 0.08 |
+
+Each threshold reads all the scores, so 1,000 thresholds take about 40 seconds. A hold or snooze
+costs more the more often the score crosses the threshold: on pure noise, the 10 by 10 by 10 sweep
+takes about 18 seconds.
+
+Reminders at most double a sweep's time where samples go stale before the next. On a year of such
+samples, one an hour, 100,000 settings take 2 seconds, or 3.1 with hourly reminders. A timeline, or
+a trial with several cuts, keeps about 30 bytes for each break in the data.
 
 ## What's proved
 These hold for every input, within the limits under "Where the proofs stop". Most of the claims are
-in alarmscore.stet, and those on data are in core/recording.stet.
+in alarmscore.stet. Those on data are in core/recording.stet, and a timeline's in timeline.stet.
 
 **Data**
 - A recording has a sample's score at exactly the moments when that sample stands: until the next
@@ -280,6 +332,9 @@ in alarmscore.stet, and those on data are in core/recording.stet.
   just those.
 - `score_in` gives exactly that score. `sweep_in` and `best_in` use it as `sweep` and `best` use
   `score`.
+- A timeline gives exactly the score of `score_in` and the report of `replay_in`, for any period.
+- If every score in the recording is high, a period that starts at or after `warm_up_end` has no
+  catch, under any of the holds that it was given.
 - For one setting, the catches, misses, false alarms, extra alarms, observed time and ringing time
   of two adjoining periods add up to those of the two joined.
 
@@ -299,8 +354,8 @@ in alarmscore.stet, and those on data are in core/recording.stet.
   backward or longer than a Duration can hold.
 - `with_reminders` fails if the interval isn't positive, or is too short for a score to count the
   reminders. Where that limit lies is only tested.
-- `score` and `replay` fail if the threshold is NaN, or the hold or snooze is negative. `sweep`,
-  `best` and `choose` fail if any candidate is like that, or there are no candidates.
+- `score`, `replay` and `timeline` fail if the threshold is NaN, or the hold or snooze is negative.
+  `sweep`, `best` and `choose` fail if any candidate is like that, or there are no candidates.
 - A choice also fails if a limit is negative or NaN.
 - A call for a period also fails if the period is empty, backward or without observed time.
 - A trial fails if its candidates or budget are bad in those ways, or if its cuts are missing, don't
@@ -311,7 +366,8 @@ in alarmscore.stet, and those on data are in core/recording.stet.
 
 ### Where the proofs stop
 - They say nothing about time or memory, and a call can still run out of memory. A rule that
-  involves a report assumes that it has at most 2^48 reminders.
+  involves a report assumes that it has at most 2^48 reminders. One that compares a trial or a
+  timeline with another call assumes that the other call doesn't run out.
 - They take your input as true. A dropout that you don't declare counts as observed for
   `stale_after`, as does the time after the last sample, and reminders can come in both. An alarm
   for an incident that you don't list may count as false.
@@ -334,11 +390,15 @@ in alarmscore.stet, and those on data are in core/recording.stet.
 - That ties keep the order in which they were given: incidents that start together, which decides
   who gets an alarm that both could take, and best settings that tie on everything.
 - That picking the best settings stays fast when many tie, and loading does when there are many
-  gaps. Other speeds are only measured by hand.
-- The demo, and the advice on leaving out a warm-up.
+  gaps. test/speed.stet checks that a trial takes five sweeps at most, that a timeline stays fast,
+  and that reminders at most double a sweep where the data breaks. Other speeds, and memory, are
+  only measured by hand.
+- That `warm_up_end` is no later than it has to be.
+- The demo.
 
 A claim could misread a rule, so the tests check the proved rules too. tests/model.tests compares
-whole reports, periods, choices and trials with a step-by-step model on random histories, with and
-without reminders, whose steps are as short as a microsecond. tests/edges.tests tries a microsecond
-on each side of the edges of a window, hold, snooze and gap, and tests/extremes.tests tries the ends
-of the ranges of times.
+whole reports, periods, timelines, choices and trials with a step-by-step model on random histories,
+with and without reminders, whose steps are as short as a microsecond. tests/edges.tests tries a
+microsecond on each side of the edges of a window, hold, snooze and gap, and tests/extremes.tests
+tries the ends of the ranges of times. tests/warm_up.tests follows the advice on a warm-up as it's
+written here.
