@@ -269,7 +269,7 @@ costs more the more often the score crosses the threshold: on pure noise, the 10
 takes about 18 seconds.
 
 Reminders at most double a sweep's time where samples go stale before the next. On a year of such
-samples, one an hour, 100,000 settings take 2 seconds, or 3.1 with hourly reminders. A timeline, or
+samples, one an hour, 100,000 settings take 2 seconds, or 2.8 with hourly reminders. A timeline, or
 a trial with several cuts, keeps about 30 bytes for each break in the data.
 
 ## What's proved
@@ -391,8 +391,8 @@ in alarmscore.stet. Those on data are in core/recording.stet, and a timeline's i
   who gets an alarm that both could take, and best settings that tie on everything.
 - That picking the best settings stays fast when many tie, and loading does when there are many
   gaps. test/speed.stet checks that a trial takes five sweeps at most, that a timeline stays fast,
-  and that reminders at most double a sweep where the data breaks. Other speeds, and memory, are
-  only measured by hand.
+  and that reminders at most double the sweep of stale samples above, and at most triple one on
+  other hourly histories. Other speeds, and memory, are only measured by hand.
 - That `warm_up_end` is no later than it has to be.
 - The demo.
 

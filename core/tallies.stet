@@ -11,7 +11,8 @@ import ./stretches { Stretch, first_past, follow_in_turn, is_covered, is_unexpla
 
 // Where a stretch lies on a grid that has a line at each multiple of the reminder interval. It
 // crosses `lines` of them, and its start and end are this many microseconds past the latest one.
-pub data Placing { lines: Int, start_phase: Int, end_phase: Int }
+// These types let `count` run with no guard, in fewer instructions.
+pub data Placing { lines: Int where -(1 << 61) <= it <= 1 << 61, start_phase: u64, end_phase: u64 }
 
 // Past this, it's quicker to go from one reminder to the next, as `reminders_of` does.
 const most_stretches_per_interval = 8
@@ -31,13 +32,13 @@ fn placing_of(stretch: Stretch, interval: Duration) -> Placing {
   (start, end, step) = (stretch.start.micros(), stretch.end.micros(), interval.micros())
   Placing {
     lines: end.floor_div(step) - start.floor_div(step),
-    start_phase: start.floor_mod(step),
-    end_phase: end.floor_mod(step),
+    start_phase: u64(start.floor_mod(step)),
+    end_phase: u64(end.floor_mod(step)),
   }
 }
 
 // How many of the stretch's moments are `phase` microseconds past a line.
-fn Placing.count(self, phase: Int) -> Int {
+fn Placing.count(self, phase: u64) -> Int {
   @lines + Int(phase < @end_phase) - Int(phase < @start_phase)
 }
 
@@ -46,6 +47,14 @@ fn steps_before(end: Moment, first: Moment, interval: Duration) -> Int {
   proved require interval > 0s
 
   if end <= first { 0 } else { (end.micros() - first.micros() - 1) / interval.micros() + 1 }
+}
+
+// How many of the stretch's moments are in the period, and in step with `first`.
+inline fn steps_within(stretch: Stretch, period: Period, first: Moment, interval: Duration) -> Int {
+  proved require interval > 0s
+
+  steps_before(min(stretch.end, period.end), first, interval)
+    - steps_before(max(stretch.start, period.start), first, interval)
 }
 
 // Counts the reminders that come in the period.
@@ -103,7 +112,7 @@ pub fn tally_in(
 }
 
 // Counts the period's moments that have data and are in step with `first`, and then those of them
-// that no incident explains. `next` moves on to the last stretch that this reads.
+// that no incident explains. `next` moves on past the stretches that end by the period's end.
 inline fn count_steps(
   first: Moment,
   interval: Duration,
@@ -124,31 +133,56 @@ inline fn count_steps(
     next += 1
   }
 
-  phase = first.micros().floor_mod(interval.micros())
-  var total = 0, false_alarms = 0, at = next
-  while at < stretches.size and stretches[at].start < period.end {
-    invariant next <= at <= stretches.size and every i in 0..next { stretches[i].end <= period.end }
-    invariant every i in at..stretches.size { stretches[i].end > period.start }
-    invariant are_step_counts(total, false_alarms, stretches[..at], first, interval, period)
-
-    // Only the stretches at the two ends can be cut short, and need a division.
-    stretch = stretches[at]
-    count = if period.start <= stretch.start and stretch.end <= period.end {
-      proof placing_counts_steps(stretch, first, interval)
-      placings[at].count(phase)
-    } else {
-      steps_before(min(period.end, stretch.end), first, interval)
-        - steps_before(max(period.start, stretch.start), first, interval)
+  // The first stretch and the last may be cut short, so they need a division.
+  var total = 0, false_alarms = 0
+  prove are_step_counts(0, 0, stretches[..next], first, interval, period)
+  if stretches.get(next) is some(stretch) and stretch.start < period.start {
+    total = steps_within(stretch, period, first, interval)
+    if stretch.cause is none { false_alarms = total }
+    proof step_one_more(0, 0, total, stretches, next, first, interval, period)
+    if stretch.end > period.end {
+      proof later_stretches_add_nothing(
+        total,
+        false_alarms,
+        stretches,
+        next + 1,
+        first,
+        interval,
+        period,
+      )
+      return (total, false_alarms)
     }
 
-    proof step_one_more(total, false_alarms, count, stretches, at, first, interval, period)
-    total += count
-    if stretch.cause is none { false_alarms += count }
-    next = at
-    at += 1
+    next += 1
   }
 
-  proof later_stretches_add_nothing(total, false_alarms, stretches, at, first, interval, period)
+  // This is where a sweep spends its time, so the loop is kept as short as it can be.
+  phase = u64(first.micros().floor_mod(interval.micros()))
+  while next < stretches.size and stretches[next].end <= period.end {
+    invariant next <= stretches.size and every i in 0..next { stretches[i].end <= period.end }
+    invariant every i in next..stretches.size { stretches[i].start >= period.start }
+    invariant are_step_counts(total, false_alarms, stretches[..next], first, interval, period)
+
+    count = placings[next].count(phase)
+    proof placing_counts_steps(stretches[next], first, interval)
+    proof step_one_more(total, false_alarms, count, stretches, next, first, interval, period)
+    total += count
+    if stretches[next].cause is none { false_alarms += count }
+    next += 1
+  }
+
+  spec var counted = next
+  if stretches.get(next) is some(stretch) and stretch.start < period.end {
+    count = steps_within(stretch, period, first, interval)
+    proof step_one_more(total, false_alarms, count, stretches, next, first, interval, period)
+    total += count
+    if stretch.cause is none { false_alarms += count }
+    spec counted += 1
+  }
+
+  proof later_stretches_add_nothing(
+    total, false_alarms, stretches, counted, first, interval, period,
+  )
   (total, false_alarms)
 }
 

@@ -16,12 +16,11 @@ fn time_of<E>(job: fn() fails E) -> Duration fails E {
   Clock.monotonic() - start
 }
 
-// A busy machine can slow either job down, so the fastest run of each is the one that counts.
+// A busy machine can slow either job down, so they take turns, and get several tries.
 fn expect_at_most<E>(name: Str, times: F64, usual: fn() fails E, job: fn() fails E) {
-  var usual_time = time_of(usual), job_time = 1000h
   for _ in 0..8 {
-    job_time = min(job_time, time_of(job))
-    usual_time = min(usual_time, time_of(usual))
+    usual_time = time_of(usual)
+    job_time = time_of(job)
     ratio = job_time.float_seconds() / usual_time.float_seconds()
     Console.print("{name}: {job_time} against {usual_time}, or {ratio.to_fixed(1)} times")
     if ratio <= times { return }
@@ -35,19 +34,22 @@ const window = Window { max_lead: 3h, min_lead: 1h }
 
 fn hour(n: Int) -> Moment { Moment.epoch() + n * 1h }
 
-fn expect_quick_reminders(name: Str, plain: Scorer, interval: Duration, thresholds: [F64]) {
+fn expect_quick_reminders(
+  name: Str,
+  times: F64,
+  plain: Scorer,
+  interval: Duration,
+  thresholds: [F64],
+) {
   candidates = Candidates {
     thresholds,
     holds: List.filled_by(100, n => n * 5s),
     snoozes: List.filled_by(100, n => n * 5m),
   }
 
-  // Without a break in the data, a sweep may have next to nothing else to do.
-  readings = plain.recording.readings
-  is_unbroken = plain.observed == readings[readings.size - 1].end - readings[0].start
   expect_at_most(
     name,
-    if is_unbroken { 4.0 } else { 2.0 },
+    times,
     () => { _ = plain.sweep(candidates) },
     () => { _ = plain.with_reminders(interval).sweep(candidates) },
   )
@@ -57,7 +59,7 @@ fn reminders_on_stale_samples() {
   samples = List.filled_by(365 * 24, n => Sample { at: hour(n), score: 1.0 })
   plain = Scorer(Recording(samples, [], 59m), [], window)
   thresholds = List.filled_by(10, n => F64(n) / 10.0)
-  expect_quick_reminders("hourly reminders on stale samples", plain, 1h, thresholds)
+  expect_quick_reminders("hourly reminders on stale samples", 2.0, plain, 1h, thresholds)
 }
 
 // The data breaks after every sample, some or none, alarms last from an hour to the whole year, and
@@ -79,7 +81,9 @@ fn reminders_on_drawn_history(seed: u32) {
   })
 
   plain = Scorer(Recording(samples, [], stale_after), incidents, window)
-  expect_quick_reminders("reminders on history {seed}", plain, interval, [1.0])
+
+  // Short alarms come close to double, so the limit leaves room for a busy machine.
+  expect_quick_reminders("reminders on history {seed}", 3.0, plain, interval, [1.0])
 }
 
 // The year's report takes about 0.04 seconds, so the limit is about one.

@@ -26,7 +26,7 @@ proof fn steps_follow_the_grid(end: Moment, first: Moment, interval: Duration) {
 
 proof fn placing_counts_steps(stretch: Stretch, first: Moment, interval: Duration) {
   require interval > 0s, first <= stretch.start <= stretch.end
-  claim placing_of(stretch, interval).count(first.micros().floor_mod(interval.micros()))
+  claim placing_of(stretch, interval).count(u64(first.micros().floor_mod(interval.micros())))
     == steps_before(stretch.end, first, interval) - steps_before(stretch.start, first, interval)
 
   steps_follow_the_grid(stretch.start, first, interval)
