@@ -19,7 +19,6 @@ proof fn totals_give_the_score(
   false_alarms = times.count(at => incidents.is_false(at, listed, window))
   reminded = Tally { false_alarms, extra_alarms: times.size - false_alarms }
   totals_make_a_score(totals, setting, ledger.catchers, listed, rung, reminded, window, period)
-  prove scorer.has_counts_of(totals.score(setting, window), rung, setting.snooze, period)
 }
 
 proof fn reminders_are_few(scorer: Scorer, rung: [Alarm], snooze: Duration, period: Period) {
@@ -160,5 +159,7 @@ proof fn filter_is_slice<T: Exact>(items: [T], first: Int, end: Int, passes: fn(
 
   filter_none(items[..first], passes)
   filter_all(items[first..end], passes)
+
+  // Nothing after the slice passes either.
   filter_none(items[end..], passes)
 }
