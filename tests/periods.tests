@@ -1,7 +1,7 @@
 // Scores a part of a history.
 
 import alarmscore {
-  Alarm, Candidates, Gap, JudgedAlarm, Period, Problem, Recording, Sample, Scorer, Setting,
+  Alarm, Candidates, Gap, JudgedAlarm, Outcome, Period, Problem, Recording, Sample, Scorer, Setting,
   TuningProblem, Window,
 }
 import ./hours { hour, hourly, hours, incident, scores }
@@ -120,4 +120,19 @@ test "a period leaves out a recording's warm-up and the time after its end, as t
   score = scorer.score_in(period, setting)
   expect score.catches == 0 and score.misses == 1
   expect score.observed == 20h - 1us and score.ringing_share == 1.0
+}
+
+test "a sample inside a gap is dropped, and the score from before a gap doesn't come back" {
+  caught = Outcome.caught(Alarm { start: hour(10), end: hour(20) })
+  (gaps, observed, outcome): (List<Gap>, Duration, Outcome) = each(
+    ([], 48h, caught),
+    ([Gap { start: hour(1), end: hour(1) + 1s }], 39h, caught),
+    ([Gap { start: hour(10), end: hour(10) + 1s }], 38h, Outcome.missed(:no_data)),
+  )
+
+  samples = [(0, 0.0), (10, 1.0), (20, 0.0)].map(((at, score)) => Sample { at: hour(at), score })
+  scorer =
+    Scorer(Recording(samples, gaps, 30h), [incident(13, 13)], Window { max_lead: 3h, min_lead: 1h })
+  report = scorer.replay_in(hours(0, 48), plain)
+  expect report.score.observed == observed and report.incidents[0].outcome == outcome
 }

@@ -143,3 +143,24 @@ test "a score counts the reminders that a report lists, however often the data b
   report = scorer.replay(setting)
   expect not report.reminders.is_empty() and scorer.score(setting) == report.score
 }
+
+test "reminders during an incident count against a budget, but not against being the best" {
+  scorer = hourly(scores(from_to(10, 29), twos: [11]), [incident(13, 30)]).with_reminders(1h)
+  candidates = Candidates { thresholds: [1.0, 2.0] }
+  expect scorer.best(candidates)
+      .map(s => (s.setting.threshold, s.catches, s.lateness, s.extra_alarms))
+    == [(1.0, 1, 0s, 19)]
+
+  choice = scorer.choose(candidates, Budget { needless_alarms_per_day: 5.0 })
+  expect choice.map(s => (s.setting.threshold, s.catches, s.lateness, s.extra_alarms))
+    == (2.0, 1, 1h, 0)
+}
+
+test "reminders go on while the last sample stands, unless a period leaves that time out" {
+  samples = List.filled_by(48, n => Sample { at: hour(n), score: if n == 47 { 1.0 } else { 0.0 } })
+  scorer = Scorer(Recording(samples, [], 10h), [], Window { max_lead: 3h, min_lead: 1h })
+    .with_reminders(1h)
+  (whole, recorded) = (scorer.score(plain), scorer.score_in(hours(0, 48), plain))
+  expect whole.false_alarms == 10 and whole.observed == 57h
+  expect recorded.false_alarms == 1 and recorded.observed == 48h
+}

@@ -113,3 +113,32 @@ test "bad candidates are refused after a first cut without data, and before a la
   expect trial(scorer, [48, 55], bad) fails TuningProblem.unobserved_after(hour(48))
   expect trial(scorer, [24, 48, 55], bad) fails Problem.negative_hold(-1s)
 }
+
+test "with no incident to learn from, a choice prefers silence" {
+  scorer = hourly(scores([5, 34]), [incident(37, 37)])
+  candidates = Candidates { thresholds: [1.0, 9.0] }
+  budget = Budget { needless_alarms_per_day: 5.0 }
+  round = scorer.trial(hours(0, 48), [hour(24)], candidates, budget).rounds[0]
+  expect round.chosen.setting.threshold == 9.0
+  expect round.later.catches == 0 and round.later.misses == 1 and round.kept_budget
+}
+
+test "a tie goes to the first candidate in every round, with one cut or several" {
+  scorer = hourly(scores([10, 40]), [incident(13, 13)])
+  thresholds: List<F64> = each([1.0, 0.5], [0.5, 1.0])
+  cuts: List<Moment> = each([hour(24)], [hour(24), hour(36)])
+  played = scorer.trial(hours(0, 48), cuts, Candidates { thresholds }, Budget {})
+  expect played.rounds.map(round => round.chosen.setting.threshold) == cuts.map(_ => thresholds[0])
+  expect (played.catches, played.misses, played.needless_alarms, played.observed) == (0, 0, 1, 24h)
+}
+
+test "a trial with several cuts is refused if any list of candidates is empty" {
+  candidates = each(
+    Candidates { thresholds: [] },
+    Candidates { thresholds: [1.0], holds: [] },
+    Candidates { thresholds: [1.0], snoozes: [] },
+  )
+
+  expect hourly(scores([]))
+    .trial(hours(0, 48), [hour(24), hour(36)], candidates, Budget {}) fails Problem.no_candidates
+}

@@ -50,6 +50,20 @@ test "the warm-up is no longer than it has to be, and ignores a hold that never 
   expect scorer.warm_up_end([45h]) == hour(2) + 1us
 }
 
+test "a negative hold, or none at all, gives the warm-up of a hold of 0" {
+  recording = Recording(stuck_samples(), [Gap { start: hour(0), end: hour(5) }], 1h)
+  holds: List<Duration> = each([0s], [-1h], [])
+  expect Scorer(recording, [], usual).warm_up_end(holds) == hour(7) + 1us
+}
+
+test "a warm-up that takes all of the recording leaves a period that's refused" {
+  scorer = Scorer(Recording(stuck_samples(), [], 1h), [], usual)
+  candidates = Candidates { thresholds: [1.0], holds: [46h] }
+  period = advised_period(scorer, stuck_samples(), candidates)
+  expect period.start == hour(48) + 1us
+  expect scorer.best_in(period, candidates) fails :backward_period
+}
+
 // Samples go missing, gaps fall anywhere, and there's an incident every hour.
 test "a score that was high all along has no catch in the advised period" (seed: u32) {
   var rng = random.new(seed), samples = List<Sample>()
