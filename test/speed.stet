@@ -1,11 +1,11 @@
 // Checks the speeds that the README promises, on histories of their real size. Each limit compares
-// two jobs, so that it holds on any machine.
+// two jobs, so that it holds on any machine. It needs an optimized build and a real clock, so it's
+// a script in test/, and not one of the tests in tests/.
 
-import alarmscore {
-  Budget, Candidates, Incident, Period, Recording, Sample, Scorer, Setting, Window,
-}
+import alarmscore { Budget, Candidates, Incident, Period, Recording, Sample, Scorer, Setting }
 import random
 import /bench/year
+import /tests/hours { hour, hourly, usual_window }
 
 data TooSlow { job: Text }
 data WrongFigures { job: Text }
@@ -30,10 +30,6 @@ fn expect_at_most<E>(name: Str, times: F64, usual: fn() fails E, job: fn() fails
   fail TooSlow { job: name }
 }
 
-const window = Window { max_lead: 3h, min_lead: 1h }
-
-fn hour(n: Int) -> Moment { Moment.epoch() + n * 1h }
-
 fn expect_quick_reminders(
   name: Str,
   times: F64,
@@ -56,8 +52,7 @@ fn expect_quick_reminders(
 }
 
 fn reminders_on_stale_samples() {
-  samples = List.filled_by(365 * 24, n => Sample { at: hour(n), score: 1.0 })
-  plain = Scorer(Recording(samples, [], 59m), [], window)
+  plain = hourly(List.filled(365 * 24, 1.0), stale_after: 59m)
   thresholds = List.filled_by(10, n => F64(n) / 10.0)
   expect_quick_reminders("hourly reminders on stale samples", 2.0, plain, 1h, thresholds)
 }
@@ -80,7 +75,7 @@ fn reminders_on_drawn_history(seed: u32) {
     Incident { id: "{n}", start, end: start + 2h }
   })
 
-  plain = Scorer(Recording(samples, [], stale_after), incidents, window)
+  plain = Scorer(Recording(samples, [], stale_after), incidents, usual_window)
 
   // Short alarms come close to double, so the limit leaves room for a busy machine.
   expect_quick_reminders("reminders on history {seed}", 3.0, plain, interval, [1.0])

@@ -1,5 +1,5 @@
 // Compares the package with a slow model that steps through a short history a tick at a time.
-// The model is written from SPEC.md and NOTES.md, and calls nothing of the package's.
+// The model is written from SPEC.md, README.md and NOTES.md, and calls nothing of the package's.
 
 import alarmscore {
   Alarm, Budget, Candidates, Gap, Incident, JudgedAlarm, JudgedIncident, JudgedReminder, Miss,
@@ -43,6 +43,16 @@ fn candidates_of(tick: Duration) -> Candidates {
     holds: [0s, tick, 3 * tick],
     snoozes: [0s, 3 * tick, 8 * tick],
   }
+}
+
+fn settings_of(candidates: Candidates) -> List<Setting> {
+  candidates.thresholds.flat_map(threshold => {
+    candidates.holds.flat_map(hold => candidates.snoozes.map(snooze => Setting {
+      threshold,
+      hold,
+      snooze,
+    }))
+  })
 }
 
 // Everything is in a random order, and packed closely enough that ties and overlaps are common.
@@ -264,30 +274,15 @@ test "replays, sweeps and the best settings agree with the model" (seed: u32) {
 
   candidates = candidates_of(history.scale.tick)
   var scores = List<Score>()
-  for threshold in candidates.thresholds {
-    for hold in candidates.holds {
-      for snooze in candidates.snoozes {
-        setting = Setting { threshold, hold, snooze }
-        report = history.report(setting, history.all_time())
-        expect scorer.replay(setting) == report
-        scores.push(report.score)
-      }
-    }
+  for setting in settings_of(candidates) {
+    report = history.report(setting, history.all_time())
+    expect scorer.replay(setting) == report
+    scores.push(report.score)
   }
 
   expect scorer.sweep(candidates) == scores
 
   expect_best_of(scores, scorer.best(candidates))
-}
-
-fn settings_of(candidates: Candidates) -> List<Setting> {
-  candidates.thresholds.flat_map(threshold => {
-    candidates.holds.flat_map(hold => candidates.snoozes.map(snooze => Setting {
-      threshold,
-      hold,
-      snooze,
-    }))
-  })
 }
 
 // A tick from a little before a history to a little after it.

@@ -2,9 +2,9 @@
 
 import alarmscore {
   Alarm, Candidates, Gap, JudgedAlarm, Outcome, Period, Problem, Recording, Sample, Scorer, Setting,
-  TuningProblem, Window,
+  TuningProblem,
 }
-import ./hours { hour, hourly, hours, incident, scores }
+import ./hours { four_days, from_to, hour, hourly, hours, incident, scores, usual_window }
 
 const plain = Setting { threshold: 1.0 }
 
@@ -13,7 +13,7 @@ fn false_alarm(start: Int, end: Int) -> JudgedAlarm {
 }
 
 test "an alarm rings on into the next period, and earns no catch there" {
-  scorer = hourly(scores([20, 21, 22, 23, 24, 25, 26, 27]), [incident(28, 29)])
+  scorer = hourly(scores(from_to(20, 27)), [incident(28, 29)])
   first = scorer.replay_in(hours(0, 24), plain)
   expect first.incidents.is_empty() and first.alarms == [false_alarm(20, 28)]
   expect first.score.false_alarms == 1 and first.score.ringing == 4h
@@ -24,14 +24,14 @@ test "an alarm rings on into the next period, and earns no catch there" {
 }
 
 test "a snooze carries into a period" {
-  scorer = hourly(scores([22, 25, 26, 27, 28, 29]))
+  scorer = hourly(scores([22] + from_to(25, 29)))
   report = scorer.replay_in(hours(24, 48), Setting { ..plain, snooze: 6h })
   expect report.alarms == [false_alarm(28, 30)]
   expect report.score.false_alarms == 1 and report.score.ringing == 2h
 }
 
 test "a hold carries into a period" {
-  report = hourly(scores([22, 23, 24, 25])).replay_in(hours(24, 48), Setting { ..plain, hold: 3h })
+  report = hourly(scores(from_to(22, 25))).replay_in(hours(24, 48), Setting { ..plain, hold: 3h })
   expect report.alarms == [false_alarm(25, 26)] and report.score.ringing == 1h
 }
 
@@ -49,8 +49,7 @@ test "a catch and its alarm can be in different periods" {
 }
 
 test "only observed time counts, in a period that reaches past the recording" {
-  scorer =
-    hourly(scores(List.filled_by(12, n => 10 + n)), gaps: [Gap { start: hour(12), end: hour(18) }])
+  scorer = hourly(scores(from_to(10, 21)), gaps: [Gap { start: hour(12), end: hour(18) }])
   score = scorer.score_in(hours(-100, 30), plain)
   expect score.observed == 24h and score.needless_alarms_per_day == 1.0
   expect score.ringing == 6h and score.ringing_share == 0.25
@@ -71,8 +70,7 @@ fn ask(scorer: Scorer, call: Call, period: Period) {
 
 test "a period that's empty, backward or without observed time is refused" {
   call = each(Call.all)
-  scorer =
-    hourly(scores(List.filled_by(12, n => 10 + n)), gaps: [Gap { start: hour(12), end: hour(18) }])
+  scorer = hourly(scores(from_to(10, 21)), gaps: [Gap { start: hour(12), end: hour(18) }])
   expect ask(scorer, call, hours(12, 18)) fails TuningProblem.unobserved_period
   expect ask(scorer, call, hours(48, 60)) fails TuningProblem.unobserved_period
   expect ask(scorer, call, hours(5, 5)) fails TuningProblem.empty_period
@@ -89,8 +87,7 @@ test "bad settings are refused in a period too" {
 }
 
 test "a timeline gives each day what it gets when it's asked for alone" {
-  levels = scores(List.filled_by(28, n => 22 + n), twos: [70], length: 96)
-  scorer = hourly(levels, [incident(25, 26), incident(73, 74)]).with_reminders(12h)
+  scorer = four_days()
   days = List.filled_by(4, n => hours(24 * n, 24 * n + 24))
   timeline = scorer.timeline(plain)
   expect days.map(day => timeline.score_in(day)).map(s => (s.catches, s.false_alarms, s.ringing))
@@ -103,25 +100,6 @@ test "a timeline gives each day what it gets when it's asked for alone" {
   expect reports == days.map(day => scorer.replay_in(day, plain))
 }
 
-test "a period leaves out a recording's warm-up and the time after its end, as the README says" {
-  // The score is stuck high, and the first window is from hour 1 to hour 3.
-  samples = List.filled_by(24, n => Sample { at: hour(n), score: 1.0 })
-  window = Window { max_lead: 3h, min_lead: 1h }
-  scorer = Scorer(
-    Recording(samples, [], 100h),
-    [incident(4, 5), incident(12, 13), incident(40, 41)],
-    window,
-  )
-  setting = Setting { ..plain, hold: 1h }
-  whole = scorer.score(setting)
-  expect whole.catches == 1 and whole.misses == 2 and whole.observed == 123h
-
-  period = Period { start: scorer.warm_up_end([setting.hold]), end: samples[23].at }
-  score = scorer.score_in(period, setting)
-  expect score.catches == 0 and score.misses == 1
-  expect score.observed == 20h - 1us and score.ringing_share == 1.0
-}
-
 test "a sample inside a gap is dropped, and the score from before a gap doesn't come back" {
   caught = Outcome.caught(Alarm { start: hour(10), end: hour(20) })
   (gaps, observed, outcome): (List<Gap>, Duration, Outcome) = each(
@@ -131,8 +109,7 @@ test "a sample inside a gap is dropped, and the score from before a gap doesn't 
   )
 
   samples = [(0, 0.0), (10, 1.0), (20, 0.0)].map(((at, score)) => Sample { at: hour(at), score })
-  scorer =
-    Scorer(Recording(samples, gaps, 30h), [incident(13, 13)], Window { max_lead: 3h, min_lead: 1h })
+  scorer = Scorer(Recording(samples, gaps, 30h), [incident(13, 13)], usual_window)
   report = scorer.replay_in(hours(0, 48), plain)
   expect report.score.observed == observed and report.incidents[0].outcome == outcome
 }

@@ -4,12 +4,9 @@ import alarmscore {
   Alarm, Budget, Candidates, Gap, JudgedReminder, Recording, ReminderProblem, Report, Sample,
   Scorer, Setting, Verdict, Window,
 }
-import ./hours { hour, hourly, hours, incident, scores }
+import ./hours { from_to, hour, hourly, hours, incident, scores }
 
 const plain = Setting { threshold: 1.0 }
-
-// Both hours are included.
-fn from_to(first: Int, last: Int) -> List<Int> { List.filled_by(last - first + 1, n => first + n) }
 
 fn alarm(start: Int, end: Int?) -> Alarm {
   Alarm { start: hour(start), end: end.map(n => hour(n)) }
@@ -125,8 +122,7 @@ test "a history has one interval, which is the last that it was given" {
 }
 
 test "a year of samples that each go stale before the next has a reminder in each" {
-  samples = List.filled_by(365 * 24, n => Sample { at: hour(n), score: 1.0 })
-  scorer = Scorer(Recording(samples, [], 59m), [], Window { max_lead: 3h, min_lead: 1h })
+  scorer = hourly(List.filled(365 * 24, 1.0), stale_after: 59m)
   candidates = Candidates { thresholds: [0.9], snoozes: [0s, 5h] }
   expect scorer.with_reminders(1h).sweep(candidates).map(score => score.false_alarms)
     == [8760, 8756]
@@ -157,9 +153,7 @@ test "reminders during an incident count against a budget, but not against being
 }
 
 test "reminders go on while the last sample stands, unless a period leaves that time out" {
-  samples = List.filled_by(48, n => Sample { at: hour(n), score: if n == 47 { 1.0 } else { 0.0 } })
-  scorer = Scorer(Recording(samples, [], 10h), [], Window { max_lead: 3h, min_lead: 1h })
-    .with_reminders(1h)
+  scorer = hourly(scores([47]), stale_after: 10h).with_reminders(1h)
   (whole, recorded) = (scorer.score(plain), scorer.score_in(hours(0, 48), plain))
   expect whole.false_alarms == 10 and whole.observed == 57h
   expect recorded.false_alarms == 1 and recorded.observed == 48h

@@ -1,7 +1,7 @@
 // Chooses on the time before each cut, and tries the choice on the time after it.
 
 import alarmscore { Budget, Candidates, Gap, Problem, Scorer, Trial, TuningProblem }
-import ./hours { hour, hourly, hours, incident, scores }
+import ./hours { four_days, hour, hourly, hours, incident, scores }
 
 const both = Candidates { thresholds: [1.0, 2.0] }
 const one_a_day = Budget { needless_alarms_per_day: 1.0 }
@@ -87,8 +87,7 @@ test "a trial with a bad period, budget or list of candidates is refused" {
 }
 
 test "a daily trial's rounds have the figures of their periods asked for alone" {
-  levels = scores(List.filled_by(28, n => 22 + n), twos: [70], length: 96)
-  scorer = hourly(levels, [incident(25, 26), incident(73, 74)]).with_reminders(12h)
+  scorer = four_days()
   played = scorer.trial(hours(0, 96), [hour(24), hour(48), hour(72)], both, Budget {})
   expect played.rounds.map(round => round.chosen.setting.threshold) == [2.0, 1.0, 1.0]
   expect (played.catches, played.misses, played.needless_alarms, played.observed) == (1, 1, 0, 72h)

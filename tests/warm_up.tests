@@ -2,9 +2,7 @@
 
 import alarmscore { Candidates, Gap, Period, Recording, Sample, Scorer, Setting, Window }
 import random
-import ./hours { hour, hours, incident }
-
-const usual = Window { max_lead: 3h, min_lead: 1h }
+import ./hours { hour, hourly, hours, incident, usual_window }
 
 fn advised_period(scorer: Scorer, samples: [Sample], candidates: Candidates) -> Period {
   last_sample = samples[samples.size - 1]
@@ -21,11 +19,25 @@ test "the advice that's tested here is the README's, as it's written" {
   for line in advice.split('\n') { expect this_file.contains(concat(["\n  ", line, "\n"])) }
 }
 
+test "a period leaves out a recording's warm-up and the time after its end, as the README says" {
+  // The score is stuck high, and the first window is from hour 1 to hour 3.
+  incidents = [incident(4, 5), incident(12, 13), incident(40, 41)]
+  scorer = hourly(List.filled(24, 1.0), incidents, stale_after: 100h)
+  setting = Setting { threshold: 1.0, hold: 1h }
+  whole = scorer.score(setting)
+  expect whole.catches == 1 and whole.misses == 2 and whole.observed == 123h
+
+  period = Period { start: scorer.warm_up_end([setting.hold]), end: hour(23) }
+  score = scorer.score_in(period, setting)
+  expect score.catches == 0 and score.misses == 1
+  expect score.observed == 20h - 1us and score.ringing_share == 1.0
+}
+
 fn stuck_samples() -> List<Sample> { List.filled_by(48, n => Sample { at: hour(n), score: 1.0 }) }
 
 // Threshold 1 is stuck high, and threshold 9 never rings.
 fn expect_stuck_gains_nothing(samples: [Sample], gaps: [Gap], hold: Duration) {
-  scorer = Scorer(Recording(samples, gaps, 1h), [incident(8, 8)], usual)
+  scorer = Scorer(Recording(samples, gaps, 1h), [incident(8, 8)], usual_window)
   candidates = Candidates { thresholds: [1.0, 9.0], holds: [hold] }
   expect scorer.best(candidates).map(score => score.catches) == [1]
 
@@ -43,7 +55,7 @@ test "the warm-up leaves out a stuck score's catch if the recording begins in a 
 
 test "the warm-up is no longer than it has to be, and ignores a hold that never passes" {
   samples = stuck_samples().filter(sample => sample.at != hour(2))
-  scorer = Scorer(Recording(samples, [], 1h), [incident(8, 8)], usual)
+  scorer = Scorer(Recording(samples, [], 1h), [incident(8, 8)], usual_window)
   expect scorer.warm_up_end([0s, 2h - 1us]) == hour(4)
   expect scorer.warm_up_end([2h, 45h, 0s]) == hour(7) + 1us
   expect scorer.score_in(hours(7, 47), Setting { threshold: 1.0, hold: 2h }).catches == 1
@@ -53,11 +65,11 @@ test "the warm-up is no longer than it has to be, and ignores a hold that never 
 test "a negative hold, or none at all, gives the warm-up of a hold of 0" {
   recording = Recording(stuck_samples(), [Gap { start: hour(0), end: hour(5) }], 1h)
   holds: List<Duration> = each([0s], [-1h], [])
-  expect Scorer(recording, [], usual).warm_up_end(holds) == hour(7) + 1us
+  expect Scorer(recording, [], usual_window).warm_up_end(holds) == hour(7) + 1us
 }
 
 test "a warm-up that takes all of the recording leaves a period that's refused" {
-  scorer = Scorer(Recording(stuck_samples(), [], 1h), [], usual)
+  scorer = Scorer(Recording(stuck_samples(), [], 1h), [], usual_window)
   candidates = Candidates { thresholds: [1.0], holds: [46h] }
   period = advised_period(scorer, stuck_samples(), candidates)
   expect period.start == hour(48) + 1us
