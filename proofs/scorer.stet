@@ -164,27 +164,6 @@ proof fn follows_from_alarms(scorer: Scorer, setting: Setting, period: Period) {
   )
 }
 
-spec fn Scorer.has_counts_of(
-  self,
-  score: Score,
-  rung: [Alarm],
-  snooze: Duration,
-  period: Period?,
-) -> Bool {
-  are_apart(rung, 0s) and any reminded: Tally {
-    is_tally_of(reminded, @reminder_times(rung, snooze, period), @incidents, @window)
-      and follows_from(
-        score,
-        catchers_of(@incidents, rung, @window),
-        @incidents,
-        rung,
-        reminded,
-        @window,
-        period,
-      )
-  }
-}
-
 proof fn reminders_add_up(
   scorer: Scorer,
   rung: [Alarm],
