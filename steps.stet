@@ -1,0 +1,154 @@
+// The private steps that a Scorer's calls share. Where a period is optional, none stands for the
+// whole history.
+
+part of alarmscore
+
+// Refuses a period that has no observed time to measure against.
+fn Scorer.observed_time(self, period: Period) -> Duration fails TuningProblem {
+  claim succeeds == @has_data_in(period)
+  claim if succeeds {
+    result > 0s and result.micros() == observed_micros(@recording.readings, period)
+  }
+
+  period.check()
+  observed = @recording.observed_in(period)
+  if observed == 0s { fail TuningProblem.unobserved_period }
+  observed
+}
+
+// Judges all the incidents and alarms, but only the period's reminders, since a long history may
+// have far too many to list.
+fn Scorer.report_over(self, setting: Setting, period: Period?) -> Report fails Problem {
+  setting.check()
+  raised = alarms_under(@recording, setting, none)
+  reminders = @reminders_for(raised.alarms, setting.snooze, period)
+  report_of(
+    setting, raised.alarms, raised.ringing, reminders, @incidents, @window, @recording, @observed,
+  )
+}
+
+fn Scorer.sweep_over(
+  self,
+  candidates: Candidates,
+  period: Period?,
+  observed: Duration,
+) -> List<Score> fails Problem {
+  proved require observed > 0s
+  claim succeeds == candidates.are_valid()
+  claim if succeeds {
+    @are_scores_over(result, candidates.settings(), period, observed)
+  }
+
+  var scores = List<Score>()
+  for t, threshold in candidates.thresholds {
+    invariant @are_scores_over(
+      scores,
+      combine(candidates.thresholds[..t], candidates.holds, candidates.snoozes),
+      period,
+      observed,
+    )
+
+    runs = runs_of(@recording, threshold)
+    spec before_holds = settings_of(scores)
+    for h, hold in candidates.holds {
+      invariant @are_scores_over(
+        scores,
+        before_holds + with_threshold(threshold, candidates.holds[..h], candidates.snoozes),
+        period,
+        observed,
+      )
+
+      spec before_snoozes = settings_of(scores)
+      for s, snooze in candidates.snoozes {
+        invariant @are_scores_over(
+          scores,
+          before_snoozes + with_hold(threshold, hold, candidates.snoozes[..s]),
+          period,
+          observed,
+        )
+
+        setting = Setting { threshold, hold, snooze }
+        proof is_combined(candidates, t, h, s)
+        setting.check()
+        raised = alarms_of(runs, hold, snooze, period)
+        scores.push(@score_raised(raised, setting, period, observed))
+      }
+    }
+  }
+
+  if scores.is_empty() { fail Problem.no_candidates }
+  scores
+}
+
+fn Scorer.score_over(self, setting: Setting, period: Period?, observed: Duration) -> Score
+    fails Problem {
+  proved require observed > 0s
+  claim never panics
+  claim terminates
+  claim succeeds == setting.is_valid()
+
+  setting.check()
+  @score_raised(alarms_under(@recording, setting, period), setting, period, observed)
+}
+
+fn Scorer.score_raised(
+  self,
+  raised: Raised,
+  setting: Setting,
+  period: Period?,
+  observed: Duration,
+) -> Score {
+  proved require are_apart(raised.alarms, 0s) and raised.ringing >= 0s and observed > 0s
+
+  reminded = @tally_for(raised.alarms, setting.snooze, period)
+  score_of(setting, raised.alarms, raised.ringing, reminded, @incidents, @window, period, observed)
+}
+
+fn Scorer.tally_for(self, rung: [Alarm], snooze: Duration, period: Period?) -> Tally {
+  proved require are_apart(rung, 0s)
+  claim never panics
+  claim terminates
+  claim is_tally_of(result, @reminder_times(rung, snooze, period), @incidents, @window)
+  claim result.false_alarms + result.extra_alarms <= most_reminders
+
+  if @reminder_interval is some(interval) and @placings is some(placings) {
+    proof stretches_judge_alike(
+      rung, snooze, interval, @stretches, period, @recording, @incidents, @window,
+    )
+    return tally_in(rung, snooze, interval, @stretches, placings, period)
+  }
+
+  reminders = @reminders_for(rung, snooze, period)
+  proof false_counts_add_up(reminders, @incidents, @window)
+  tally_of(reminders)
+}
+
+fn Scorer.reminders_for(self, rung: [Alarm], snooze: Duration, period: Period?) -> List<Series> {
+  proved require are_apart(rung, 0s)
+  claim times_of(result) == @reminder_times(rung, snooze, period)
+  claim are_judged(result, @incidents, @window)
+
+  interval = @reminder_interval else return []
+  reminders = reminders_of(rung, snooze, interval, @stretches, period)
+  proof series_are_right(
+    reminders, rung, snooze, interval, @stretches, period, @recording, @incidents, @window,
+  )
+  reminders
+}
+
+// The claims above are written in terms of these definitions, and those in definitions.stet.
+
+// Whether each of the settings has the score that it would get on its own, in the same order.
+spec fn Scorer.are_scores_over(
+  self,
+  scores: [Score],
+  settings: [Setting],
+  period: Period?,
+  observed: Duration,
+) -> Bool {
+  observed > 0s and identical(settings_of(scores), settings) and every score in scores {
+    score.setting.is_valid()
+      and @score_over(score.setting, period, observed) returns _
+      and identical(score, @score_over(score.setting, period, observed))
+  }
+}
