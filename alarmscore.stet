@@ -21,6 +21,7 @@ import ./core/alarms {
 import ./core/budgets {
   choice_among, choice_goes_on, choice_is_unique, is_affordable, is_choice, is_sound, takes_lead,
 }
+import ./core/candidates { Walk }
 import ./core/incidents {
   are_valid, catchers_of, closes_within, closing_within, ids_differ, in_order, in_time_order,
   is_counted, is_useful, none_catches_more,
@@ -65,6 +66,7 @@ pub type Window = incidents.Window
 pub type Period = periods.Period
 pub type Setting = alarms.Setting
 pub type Alarm = alarms.Alarm
+pub type Candidates = candidates.Candidates
 pub type Score = scores.Score
 pub type Budget = budgets.Budget
 pub type Round = trials.Round
@@ -76,13 +78,6 @@ pub type Miss = reports.Miss
 pub type JudgedAlarm = reports.JudgedAlarm
 pub type JudgedReminder = reports.JudgedReminder
 pub type Verdict = reports.Verdict
-
-// Every combination of these is tried.
-pub data Candidates {
-  thresholds: List<F64>,
-  holds: List<Duration> = [0s],
-  snoozes: List<Duration> = [0s],
-}
 
 // A detector's history, which can be replayed under any setting.
 pub type Scorer {
@@ -541,37 +536,4 @@ spec fn Scorer.is_round(
     and @is_score_in(round.later, round.chosen.setting, after)
     and (if @score_in(after, round.chosen.setting) returns later { identical(round.later, later) })
     and round.kept_budget == is_affordable(round.later, budget)
-}
-
-spec fn Candidates.are_valid(self) -> Bool {
-  @settings().size > 0 and every setting in @settings() { setting.is_valid() }
-}
-
-// Every combination, with the snooze varying fastest and the threshold slowest.
-spec fn Candidates.settings(self) -> [Setting] { combine(@thresholds, @holds, @snoozes) }
-
-spec fn combine(thresholds: [F64], holds: [Duration], snoozes: [Duration]) -> [Setting] {
-  thresholds.flat_map(threshold => with_threshold(threshold, holds, snoozes))
-}
-
-spec fn with_threshold(threshold: F64, holds: [Duration], snoozes: [Duration]) -> [Setting] {
-  holds.flat_map(hold => with_hold(threshold, hold, snoozes))
-}
-
-spec fn with_hold(threshold: F64, hold: Duration, snoozes: [Duration]) -> [Setting] {
-  snoozes.map(snooze => Setting { threshold, hold, snooze })
-}
-
-proof fn is_combined(candidates: Candidates, t: Size, h: Size, s: Size) {
-  require t < candidates.thresholds.size, h < candidates.holds.size, s < candidates.snoozes.size
-
-  spec setting = Setting {
-    threshold: candidates.thresholds[t],
-    hold: candidates.holds[h],
-    snooze: candidates.snoozes[s],
-  }
-
-  claim any listed in candidates.settings() { identical(listed, setting) }
-
-  prove identical(with_hold(setting.threshold, setting.hold, candidates.snoozes)[s], setting)
 }

@@ -19,45 +19,17 @@ fn Scorer.play_rounds(self, parts: [Part], candidates: Candidates, budget: Budge
     return [round_of(after.period.start, chosen, @score_in(after.period, chosen.setting), budget)]
   }
 
-  if candidates.thresholds.is_empty()
-      or candidates.holds.is_empty()
-      or candidates.snoozes.is_empty() {
-    fail Problem.no_candidates
-  }
-
   stretches = stretches_of(@recording, @incidents, @window)
   var leaders: List<Round?> = List.filled(parts.size - 1, none)
   spec var seen: [Setting] = []
-  for t, threshold in candidates.thresholds {
+  for (setting, raised) in Walk(candidates, @recording, none) {
+    invariant _rest.covers(candidates, @recording, none) and identical(seen, _rest.visited())
     invariant @are_leaders(leaders, seen, parts, budget)
-    invariant identical(
-      seen,
-      combine(candidates.thresholds[..t], candidates.holds, candidates.snoozes),
-    )
+    decreases candidates.settings().size - seen.size
 
-    runs = runs_of(@recording, threshold)
-    spec before_holds = seen
-    for h, hold in candidates.holds {
-      invariant identical(
-        seen,
-        before_holds + with_threshold(threshold, candidates.holds[..h], candidates.snoozes),
-      )
-
-      spec before_snoozes = seen
-      for s, snooze in candidates.snoozes {
-        invariant identical(
-          seen,
-          before_snoozes + with_hold(threshold, hold, candidates.snoozes[..s]),
-        )
-
-        setting = Setting { threshold, hold, snooze }
-        proof is_combined(candidates, t, h, s)
-        setting.check()
-        ledger = ledger_of(alarms_of(runs, hold, snooze, none).alarms, @incidents, @window)
-        @challenge(edit leaders, proof_only(seen), setting, ledger, parts, stretches, budget)
-        spec seen = seen + [setting]
-      }
-    }
+    ledger = ledger_of(raised.alarms, @incidents, @window)
+    @challenge(edit leaders, proof_only(seen), setting, ledger, parts, stretches, budget)
+    spec seen = seen + [setting]
   }
 
   proof leaders_are_rounds(self, leaders, parts, candidates, budget)

@@ -40,43 +40,14 @@ fn Scorer.sweep_over(
   }
 
   var scores = List<Score>()
-  for t, threshold in candidates.thresholds {
-    invariant @are_scores_over(
-      scores,
-      combine(candidates.thresholds[..t], candidates.holds, candidates.snoozes),
-      period,
-      observed,
-    )
+  for (setting, raised) in Walk(candidates, @recording, period) {
+    invariant _rest.covers(candidates, @recording, period)
+    invariant @are_scores_over(scores, _rest.visited(), period, observed)
+    decreases candidates.settings().size - _rest.visited().size
 
-    runs = runs_of(@recording, threshold)
-    spec before_holds = settings_of(scores)
-    for h, hold in candidates.holds {
-      invariant @are_scores_over(
-        scores,
-        before_holds + with_threshold(threshold, candidates.holds[..h], candidates.snoozes),
-        period,
-        observed,
-      )
-
-      spec before_snoozes = settings_of(scores)
-      for s, snooze in candidates.snoozes {
-        invariant @are_scores_over(
-          scores,
-          before_snoozes + with_hold(threshold, hold, candidates.snoozes[..s]),
-          period,
-          observed,
-        )
-
-        setting = Setting { threshold, hold, snooze }
-        proof is_combined(candidates, t, h, s)
-        setting.check()
-        raised = alarms_of(runs, hold, snooze, period)
-        scores.push(@score_raised(raised, setting, period, observed))
-      }
-    }
+    scores.push(@score_raised(raised, setting, period, observed))
   }
 
-  if scores.is_empty() { fail Problem.no_candidates }
   scores
 }
 
