@@ -4,14 +4,14 @@
 pub module
 
 part definitions
-part rounds
 part steps
 part theorems
 part timeline
+part trial
 part proofs/hindsight
-part proofs/rounds
 part proofs/scorer
 part proofs/timeline
+part proofs/trial
 part proofs/warm_up
 
 import ./core/alarms {
@@ -19,7 +19,8 @@ import ./core/alarms {
   rules_fix_the_alarms, runs_of, starting_within, was_seen,
 }
 import ./core/budgets {
-  choice_among, choice_goes_on, choice_is_unique, is_affordable, is_choice, is_sound, takes_lead,
+  choice_among, choice_goes_on, choice_is_unique, fits, is_affordable, is_choice, is_sound,
+  takes_lead,
 }
 import ./core/candidates { Walk }
 import ./core/incidents {
@@ -45,14 +46,11 @@ import ./core/reports {
 }
 import ./core/scores {
   Totals, are_totals_of, catch_at, counts_at, follows_from, has_usual_rounding, is_daily_rate,
-  lateness_at, rates_agree, score_of, totals_make_a_score, warning_at,
+  lateness_at, per_day, rates_agree, score_of, totals_make_a_score, warning_at,
 }
 import ./core/stretches { Stretch, are_stretches_of, first_past, micros_within, stretches_of }
 import ./core/tallies { Placing, are_placings_of, placings_of, tally_in }
 import ./core/tradeoffs { are_best_of, are_ranked, best_tradeoffs, unbeaten_count }
-import ./core/trials {
-  Part, are_valid_cuts, check_cuts, parts_of, round_of, totals_agree, totals_fit, trial_of,
-}
 
 pub type Problem = problem.Problem
 pub type TuningProblem = problem.TuningProblem
@@ -69,8 +67,6 @@ pub type Alarm = alarms.Alarm
 pub type Candidates = candidates.Candidates
 pub type Score = scores.Score
 pub type Budget = budgets.Budget
-pub type Round = trials.Round
-pub type Trial = trials.Trial
 pub type Report = reports.Report
 pub type JudgedIncident = reports.JudgedIncident
 pub type Outcome = reports.Outcome
@@ -424,116 +420,4 @@ pub fn Scorer.choose_in(self, period: Period, candidates: Candidates, budget: Bu
   choice_among(@sweep_in(period, candidates), budget)
 }
 
-// Plays a round for each cut. It chooses on the time from the period's start to that cut, and then
-// scores the choice on the time from there to the next cut, or to the period's end.
-pub fn Scorer.trial(
-  self,
-  period: Period,
-  cuts: [Moment],
-  candidates: Candidates,
-  budget: Budget,
-) -> Trial fails Problem | TuningProblem {
-  claim never panics
-  claim terminates
-
-  spec is_valid = are_valid_cuts(cuts, period) and candidates.are_valid() and budget.is_valid()
-  claim if succeeds { is_valid }
-  claim if is_valid and every i in 0..cuts.size {
-    @can_play(before_cut(period, cuts, i), after_cut(period, cuts, i), candidates, budget)
-  } {
-    succeeds
-  }
-
-  claim if succeeds { result.rounds.size == cuts.size and totals_agree(result) }
-  claim if succeeds {
-    every i, round in result.rounds {
-      @is_round(round, before_cut(period, cuts, i), after_cut(period, cuts, i), candidates, budget)
-    }
-  }
-
-  period.check()
-  check_cuts(cuts, period)
-  budget.check()
-
-  parts = parts_of(period, cuts, @recording)
-  if parts[0].observed == 0s { fail TuningProblem.unobserved_before(cuts[0]) }
-
-  // The rounds before a part without data are still played, since one of them may be refused first.
-  playable = parts[1..].find_where(part => part.observed == 0s) else cuts.size
-  if playable == 0 { fail TuningProblem.unobserved_after(cuts[0]) }
-  prove every i in 0..playable {
-    joined_up_to(parts[..playable + 1], i) == before_cut(period, cuts, i)
-      and parts[..playable + 1][i + 1].period == after_cut(period, cuts, i)
-  }
-
-  leaders = @play_rounds(parts[..playable + 1], candidates, budget)
-
-  var rounds = List<Round>()
-  for i, cut in cuts {
-    invariant i <= playable and rounds.size == i and every done, round in rounds {
-      @is_round(
-        round,
-        before_cut(period, cuts, done),
-        after_cut(period, cuts, done),
-        candidates,
-        budget,
-      )
-    }
-
-    invariant @totals_fit_in(rounds, Period { start: cuts[0], end: cuts.get(i) else period.end })
-
-    if i == playable { fail TuningProblem.unobserved_after(cut) }
-    round = leaders[i] else fail TuningProblem.nothing_fits(cut)
-    proof totals_still_fit(self, rounds, round, cuts[0], after_cut(period, cuts, i))
-    rounds.push(round)
-  }
-
-  trial_of(rounds)
-}
-
 // The claims above are written in terms of these definitions.
-
-spec fn before_cut(period: Period, cuts: [Moment], i: Int) -> Period {
-  Period { ..period, end: cuts.get(i) else period.end }
-}
-
-spec fn after_cut(period: Period, cuts: [Moment], i: Int) -> Period {
-  Period { start: cuts.get(i) else period.end, end: cuts.get(i + 1) else period.end }
-}
-
-spec fn Scorer.can_play(
-  self,
-  before: Period,
-  after: Period,
-  candidates: Candidates,
-  budget: Budget,
-) -> Bool {
-  @has_data_in(before)
-    and @has_data_in(after)
-    and candidates.are_valid()
-    and budget.is_valid()
-    and @choose_in(before, candidates, budget) returns _
-    and @choose_in(before, candidates, budget) returns some(_)
-}
-
-// A trial doesn't make the calls that this compares it with, and they could run out of memory where
-// it doesn't.
-spec fn Scorer.is_round(
-  self,
-  round: Round,
-  before: Period,
-  after: Period,
-  candidates: Candidates,
-  budget: Budget,
-) -> Bool {
-  @has_data_in(before)
-    and candidates.are_valid()
-    and budget.is_valid()
-    and round.cut == after.start
-    and (if @choose_in(before, candidates, budget) returns choice {
-      identical(choice, some(round.chosen))
-    })
-    and @is_score_in(round.later, round.chosen.setting, after)
-    and (if @score_in(after, round.chosen.setting) returns later { identical(round.later, later) })
-    and round.kept_budget == is_affordable(round.later, budget)
-}

@@ -160,3 +160,38 @@ proof fn joined_parts_have_data(scorer: Scorer, parts: [Part], i: Int) {
     times_add_up([], scorer.recording.readings, joined_up_to(parts, i - 1), parts[i].period)
   }
 }
+
+// The rounds so far have no more than the time that they cover has room for, so no total overflows.
+spec fn Scorer.totals_fit_in(self, rounds: [Round], period: Period) -> Bool {
+  incident_count = @incidents.count(incident => is_counted(incident, period, @window))
+  period.start <= period.end
+    and totals_fit(rounds, incident_count, (period.end - period.start).micros())
+}
+
+proof fn totals_still_fit(
+  scorer: Scorer,
+  rounds: [Round],
+  round: Round,
+  start: Moment,
+  after: Period,
+) {
+  require scorer.totals_fit_in(rounds, Period { start, end: after.start })
+  require scorer.is_score_in(round.later, round.chosen.setting, after)
+  claim scorer.totals_fit_in(rounds + [round], Period { start, end: after.end })
+
+  score_fits_period(scorer, round.later, round.chosen.setting, after)
+  incidents_add_up(scorer.incidents, scorer.window, Period { start, end: after.start }, after)
+}
+
+proof fn score_fits_period(scorer: Scorer, score: Score, setting: Setting, period: Period) {
+  require scorer.is_score_in(score, setting, period)
+  claim score.catches + score.misses
+    == scorer.incidents.count(incident => is_counted(incident, period, scorer.window))
+  claim score.false_alarms + score.extra_alarms <= (period.end - period.start).micros()
+  claim 0s < score.observed <= period.end - period.start
+
+  rung = scorer.alarms_for(setting)
+  no_more_than_micros(
+    scorer.recording.readings, rung, setting.snooze, scorer.reminder_interval, period,
+  )
+}

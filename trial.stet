@@ -1,0 +1,349 @@
+// Tries a choice on later data. A trial splits its period into parts at the cuts, plays a round at
+// each cut, and adds up the rounds.
+
+part of alarmscore
+
+pub data Round {
+  cut: Moment,
+
+  // The choice, with its score from the period's start to the cut.
+  chosen: Score,
+
+  // That setting's score from the cut to the next one, or to the period's end.
+  later: Score,
+  kept_budget: Bool,
+}
+
+// The totals are of the rounds' later scores.
+pub data Trial {
+  rounds: List<Round>,
+  catches: Int,
+  misses: Int,
+  needless_alarms: Int,
+  observed: Duration,
+  needless_alarms_per_day: F64,
+}
+
+// The time before the first cut, between two cuts or after the last, and how much of it had data.
+data Part { period: Period, observed: Duration }
+
+// Plays a round for each cut. It chooses on the time from the period's start to that cut, and then
+// scores the choice on the time from there to the next cut, or to the period's end.
+pub fn Scorer.trial(
+  self,
+  period: Period,
+  cuts: [Moment],
+  candidates: Candidates,
+  budget: Budget,
+) -> Trial fails Problem | TuningProblem {
+  claim never panics
+  claim terminates
+
+  spec is_valid = are_valid_cuts(cuts, period) and candidates.are_valid() and budget.is_valid()
+  claim if succeeds { is_valid }
+  claim if is_valid and every i in 0..cuts.size {
+    @can_play(before_cut(period, cuts, i), after_cut(period, cuts, i), candidates, budget)
+  } {
+    succeeds
+  }
+
+  claim if succeeds { result.rounds.size == cuts.size and totals_agree(result) }
+  claim if succeeds {
+    every i, round in result.rounds {
+      @is_round(round, before_cut(period, cuts, i), after_cut(period, cuts, i), candidates, budget)
+    }
+  }
+
+  period.check()
+  check_cuts(cuts, period)
+  budget.check()
+
+  parts = parts_of(period, cuts, @recording)
+  if parts[0].observed == 0s { fail TuningProblem.unobserved_before(cuts[0]) }
+
+  // The rounds before a part without data are still played, since one of them may be refused first.
+  playable = parts[1..].find_where(part => part.observed == 0s) else cuts.size
+  if playable == 0 { fail TuningProblem.unobserved_after(cuts[0]) }
+  prove every i in 0..playable {
+    joined_up_to(parts[..playable + 1], i) == before_cut(period, cuts, i)
+      and parts[..playable + 1][i + 1].period == after_cut(period, cuts, i)
+  }
+
+  leaders = @play_rounds(parts[..playable + 1], candidates, budget)
+
+  var rounds = List<Round>()
+  for i, cut in cuts {
+    invariant i <= playable and rounds.size == i and every done, round in rounds {
+      @is_round(
+        round,
+        before_cut(period, cuts, done),
+        after_cut(period, cuts, done),
+        candidates,
+        budget,
+      )
+    }
+
+    invariant @totals_fit_in(rounds, Period { start: cuts[0], end: cuts.get(i) else period.end })
+
+    if i == playable { fail TuningProblem.unobserved_after(cut) }
+    round = leaders[i] else fail TuningProblem.nothing_fits(cut)
+    proof totals_still_fit(self, rounds, round, cuts[0], after_cut(period, cuts, i))
+    rounds.push(round)
+  }
+
+  trial_of(rounds)
+}
+
+fn check_cuts(cuts: [Moment], period: Period) fails TuningProblem {
+  claim succeeds == are_valid_cuts(cuts, period)
+
+  if cuts.is_empty() { fail TuningProblem.no_cuts }
+  for i, cut in cuts {
+    if not (period.start < cut < period.end) { fail TuningProblem.cut_outside_period(cut) }
+    if i > 0 and cut <= cuts[i - 1] { fail TuningProblem.cut_out_of_order(cut) }
+  }
+}
+
+fn parts_of(whole: Period, cuts: [Moment], recording: Recording) -> List<Part> {
+  claim result.size == cuts.size + 1
+  claim every i, part in result {
+    part.period.start == (if i == 0 { whole.start } else { cuts[i - 1] })
+      and part.period.end == (if i == cuts.size { whole.end } else { cuts[i] })
+      and part.observed.micros() == observed_micros(recording.readings, part.period)
+  }
+
+  List.filled_by(cuts.size + 1, i => {
+    period = Period { start: cuts.get(i - 1) else whole.start, end: cuts.get(i) else whole.end }
+    Part { period, observed: recording.observed_in(period) }
+  })
+}
+
+// Returns the round at each cut between two of the parts, or none where no candidate fits.
+fn Scorer.play_rounds(self, parts: [Part], candidates: Candidates, budget: Budget) -> List<Round?>
+    fails Problem | TuningProblem {
+  proved require @are_parts(parts) and budget.is_valid()
+  claim never panics
+  claim terminates
+  claim succeeds == candidates.are_valid()
+  claim if succeeds { @are_rounds(result, parts, candidates, budget) }
+
+  // A single round has nothing to share, and a plain sweep is quicker than a ledger.
+  if parts is [before, after] {
+    chosen = @choose_in(before.period, candidates, budget) else return [none]
+    proof follows_from_alarms(self, chosen.setting, after.period)
+    return [round_of(after.period.start, chosen, @score_in(after.period, chosen.setting), budget)]
+  }
+
+  stretches = stretches_of(@recording, @incidents, @window)
+  var leaders: List<Round?> = List.filled(parts.size - 1, none)
+  spec var seen: [Setting] = []
+  for (setting, raised) in Walk(candidates, @recording, none) {
+    invariant _rest.covers(candidates, @recording, none) and identical(seen, _rest.visited())
+    invariant @are_leaders(leaders, seen, parts, budget)
+    decreases candidates.settings().size - seen.size
+
+    ledger = ledger_of(raised.alarms, @incidents, @window)
+    @challenge(edit leaders, proof_only(seen), setting, ledger, parts, stretches, budget)
+    spec seen = seen + [setting]
+  }
+
+  proof leaders_are_rounds(self, leaders, parts, candidates, budget)
+  leaders
+}
+
+// Lets one more candidate take the lead at each cut where it's the better choice.
+fn Scorer.challenge(
+  self,
+  edit leaders: List<Round?>,
+  seen: ProofOnly<[Setting]>,
+  setting: Setting,
+  ledger: Ledger,
+  parts: [Part],
+  stretches: [Stretch],
+  budget: Budget,
+) {
+  proved require @are_parts(parts) and @has_stretches(stretches) and @is_ledger_of(ledger, setting)
+  proved require @are_leaders(leaders, seen, parts, budget)
+  claim @are_leaders(leaders, seen + [setting], parts, budget)
+
+  var before = @totals_in(parts[0].period, parts[0].observed, setting, ledger, stretches)
+  for i in 0..parts.size - 1 {
+    // `before` has the figures from the trial's start to this cut.
+    invariant @are_totals_in(before, setting, ledger, joined_up_to(parts, i))
+    invariant leaders.size == parts.size - 1 and every j, leader in leaders {
+      @leads(
+        leader,
+        if j < i { seen + [setting] } else { seen },
+        joined_up_to(parts, j),
+        parts[j + 1].period,
+        budget,
+      )
+    }
+
+    part = parts[i + 1]
+    after = @totals_in(part.period, part.observed, setting, ledger, stretches)
+    proof totals_give_the_score(self, before, setting, ledger, joined_up_to(parts, i))
+    proof totals_give_the_score(self, after, setting, ledger, part.period)
+    proof totals_add_up(self, before, after, setting, ledger, joined_up_to(parts, i), part.period)
+    chosen = before.score(setting, @window)
+    spec round = round_of(part.period.start, chosen, after.score(setting, @window), budget)
+    proof lead_goes_on(
+      self,
+      leaders[i],
+      seen,
+      setting,
+      round,
+      joined_up_to(parts, i),
+      part.period,
+      budget,
+    )
+    if takes_lead(chosen, leaders[i]?.chosen, budget) {
+      leaders[i] = round_of(part.period.start, chosen, after.score(setting, @window), budget)
+    }
+
+    before = before.plus(after)
+  }
+}
+
+fn round_of(cut: Moment, chosen: Score, later: Score, budget: Budget) -> Round {
+  Round { cut, chosen, later, kept_budget: fits(later, budget) }
+}
+
+fn trial_of(take rounds: List<Round>) -> Trial {
+  proved require rounds.size > 0 and every round in rounds { round.later.observed > 0s }
+  proved require totals_fit(rounds, 1 << 60, 1 << 60)
+  claim identical(result.rounds, old rounds) and totals_agree(result)
+
+  var catches = 0, misses = 0, needless_alarms = 0, observed = 0s
+  for done, round in rounds {
+    invariant catches == rounds[..done].sum(played => played.later.catches)
+    invariant misses == rounds[..done].sum(played => played.later.misses)
+    invariant needless_alarms
+      == rounds[..done].sum(played => played.later.false_alarms + played.later.extra_alarms)
+    invariant observed.micros() == rounds[..done].sum(played => played.later.observed.micros())
+
+    catches += round.later.catches
+    misses += round.later.misses
+    needless_alarms += round.later.false_alarms + round.later.extra_alarms
+    observed += round.later.observed
+  }
+
+  needless_alarms_per_day = per_day(needless_alarms, observed)
+  Trial { rounds, catches, misses, needless_alarms, observed, needless_alarms_per_day }
+}
+
+// The claims above are written in terms of these definitions, and those in definitions.stet.
+
+spec fn are_valid_cuts(cuts: [Moment], period: Period) -> Bool {
+  cuts.size > 0
+    and (every cut in cuts { period.start < cut < period.end })
+    and every i in 1..cuts.size { cuts[i - 1] < cuts[i] }
+}
+
+spec fn totals_agree(trial: Trial) -> Bool {
+  trial.catches == trial.rounds.sum(round => round.later.catches)
+    and trial.misses == trial.rounds.sum(round => round.later.misses)
+    and trial.needless_alarms
+      == trial.rounds.sum(round => round.later.false_alarms + round.later.extra_alarms)
+    and trial.observed.micros() == trial.rounds.sum(round => round.later.observed.micros())
+    and is_daily_rate(trial.needless_alarms_per_day, trial.needless_alarms, trial.observed)
+}
+
+spec fn before_cut(period: Period, cuts: [Moment], i: Int) -> Period {
+  Period { ..period, end: cuts.get(i) else period.end }
+}
+
+spec fn after_cut(period: Period, cuts: [Moment], i: Int) -> Period {
+  Period { start: cuts.get(i) else period.end, end: cuts.get(i + 1) else period.end }
+}
+
+spec fn Scorer.can_play(
+  self,
+  before: Period,
+  after: Period,
+  candidates: Candidates,
+  budget: Budget,
+) -> Bool {
+  @has_data_in(before)
+    and @has_data_in(after)
+    and candidates.are_valid()
+    and budget.is_valid()
+    and @choose_in(before, candidates, budget) returns _
+    and @choose_in(before, candidates, budget) returns some(_)
+}
+
+// A trial doesn't make the calls that this compares it with, and they could run out of memory where
+// it doesn't.
+spec fn Scorer.is_round(
+  self,
+  round: Round,
+  before: Period,
+  after: Period,
+  candidates: Candidates,
+  budget: Budget,
+) -> Bool {
+  @has_data_in(before)
+    and candidates.are_valid()
+    and budget.is_valid()
+    and round.cut == after.start
+    and (if @choose_in(before, candidates, budget) returns choice {
+      identical(choice, some(round.chosen))
+    })
+    and @is_score_in(round.later, round.chosen.setting, after)
+    and (if @score_in(after, round.chosen.setting) returns later { identical(round.later, later) })
+    and round.kept_budget == is_affordable(round.later, budget)
+}
+
+// Whether there are two or more, which adjoin and all have data.
+spec fn Scorer.are_parts(self, parts: [Part]) -> Bool {
+  parts.size >= 2
+    and (every i in 1..parts.size { parts[i - 1].period.end == parts[i].period.start })
+    and every part in parts {
+      part.observed > 0s
+        and part.observed.micros() == observed_micros(@recording.readings, part.period)
+    }
+}
+
+// The first part, and all the others up to and including part i.
+spec fn joined_up_to(parts: [Part], i: Int) -> Period {
+  if 0 <= i < parts.size {
+    Period { start: parts[0].period.start, end: parts[i].period.end }
+  } else {
+    no_time
+  }
+}
+
+spec fn Scorer.are_rounds(
+  self,
+  rounds: [Round?],
+  parts: [Part],
+  candidates: Candidates,
+  budget: Budget,
+) -> Bool {
+  rounds.size == parts.size - 1 and every i, played in rounds {
+    @is_played(played, joined_up_to(parts, i), parts[i + 1].period, candidates, budget)
+  }
+}
+
+spec fn Scorer.is_played(
+  self,
+  played: Round?,
+  before: Period,
+  after: Period,
+  candidates: Candidates,
+  budget: Budget,
+) -> Bool {
+  if played is some(round) {
+    @is_round(round, before, after, candidates, budget)
+  } else {
+    if @choose_in(before, candidates, budget) returns choice { choice is none }
+  }
+}
+
+// Whether the later scores have at most this many incidents, and no more observed microseconds or
+// needless alarms than `micros`.
+spec fn totals_fit(rounds: [Round], incidents: Int, micros: Int) -> Bool {
+  rounds.sum(round => round.later.catches) + rounds.sum(round => round.later.misses) <= incidents
+    and rounds.sum(round => round.later.false_alarms + round.later.extra_alarms) <= micros
+    and rounds.sum(round => round.later.observed.micros()) <= micros
+}
