@@ -58,39 +58,23 @@ pub fn Scorer.trial(
   check_cuts(cuts, period)
   budget.check()
 
-  parts = parts_of(period, cuts, @recording)
-  if parts[0].observed == 0s { fail TuningProblem.unobserved_before(cuts[0]) }
+  parts = leading_parts_with_data(period, cuts, @recording)
+  if parts.size == 0 { fail TuningProblem.unobserved_before(cuts[0]) }
+  if parts.size == 1 { fail TuningProblem.unobserved_after(cuts[0]) }
 
-  // The rounds before a part without data are still played, since one of them may be refused first.
-  playable = parts[1..].find_where(part => part.observed == 0s) else cuts.size
-  if playable == 0 { fail TuningProblem.unobserved_after(cuts[0]) }
-  prove every i in 0..playable {
-    joined_up_to(parts[..playable + 1], i) == before_cut(period, cuts, i)
-      and parts[..playable + 1][i + 1].period == after_cut(period, cuts, i)
+  // A later part without data refuses the trial too. But a refusal names the first cut at fault, so
+  // the rounds before that part are played first.
+  played = @play_rounds(parts, candidates, budget)
+  prove every i in 0..played.size {
+    joined_up_to(parts, i) == before_cut(period, cuts, i)
+      and parts[i + 1].period == after_cut(period, cuts, i)
   }
 
-  leaders = @play_rounds(parts[..playable + 1], candidates, budget)
+  if played.find(none) is some(i) { fail TuningProblem.nothing_fits(cuts[i]) }
+  if played.size < cuts.size { fail TuningProblem.unobserved_after(cuts[played.size]) }
 
-  var rounds = List<Round>()
-  for i, cut in cuts {
-    invariant i <= playable and rounds.size == i and every done, round in rounds {
-      @is_round(
-        round,
-        before_cut(period, cuts, done),
-        after_cut(period, cuts, done),
-        candidates,
-        budget,
-      )
-    }
-
-    invariant @totals_fit_in(rounds, Period { start: cuts[0], end: cuts.get(i) else period.end })
-
-    if i == playable { fail TuningProblem.unobserved_after(cut) }
-    round = leaders[i] else fail TuningProblem.nothing_fits(cut)
-    proof totals_still_fit(self, rounds, round, cuts[0], after_cut(period, cuts, i))
-    rounds.push(round)
-  }
-
+  rounds = played.filter_map(round => round)
+  proof totals_have_room(self, rounds, period, cuts, rounds.size)
   trial_of(rounds)
 }
 
@@ -104,21 +88,31 @@ fn check_cuts(cuts: [Moment], period: Period) fails TuningProblem {
   }
 }
 
-fn parts_of(whole: Period, cuts: [Moment], recording: Recording) -> List<Part> {
-  claim result.size == cuts.size + 1
+// Splits the period at the cuts, and stops before the first part that has no data.
+fn leading_parts_with_data(whole: Period, cuts: [Moment], recording: Recording) -> List<Part> {
+  claim result.size <= cuts.size + 1
   claim every i, part in result {
-    part.period.start == (if i == 0 { whole.start } else { cuts[i - 1] })
-      and part.period.end == (if i == cuts.size { whole.end } else { cuts[i] })
-      and part.observed.micros() == observed_micros(recording.readings, part.period)
+    part.period == part_at(whole, cuts, i) and part.is_measured(recording)
   }
 
-  List.filled_by(cuts.size + 1, i => {
+  claim if result.size <= cuts.size {
+    observed_micros(recording.readings, part_at(whole, cuts, result.size)) == 0
+  }
+
+  var parts = List<Part>()
+  for i in 0..cuts.size + 1 {
     period = Period { start: cuts.get(i - 1) else whole.start, end: cuts.get(i) else whole.end }
-    Part { period, observed: recording.observed_in(period) }
-  })
+    observed = recording.observed_in(period)
+    if observed == 0s { break }
+    parts.push(Part { period, observed })
+  }
+
+  parts
 }
 
-// Returns the round at each cut between two of the parts, or none where no candidate fits.
+// Returns the round at each cut between two of the parts, or none where no candidate fits. A
+// setting's alarms are the same in every round, so each candidate is replayed once, and only the
+// one that leads at each cut is kept.
 fn Scorer.play_rounds(self, parts: [Part], candidates: Candidates, budget: Budget) -> List<Round?>
     fails Problem | TuningProblem {
   proved require @are_parts(parts) and budget.is_valid()
@@ -134,10 +128,11 @@ fn Scorer.play_rounds(self, parts: [Part], candidates: Candidates, budget: Budge
     return [round_of(after.period.start, chosen, @score_in(after.period, chosen.setting), budget)]
   }
 
+  walk = Walk(candidates, @recording, none)
   stretches = stretches_of(@recording, @incidents, @window)
   var leaders: List<Round?> = List.filled(parts.size - 1, none)
   spec var seen: [Setting] = []
-  for (setting, raised) in Walk(candidates, @recording, none) {
+  for (setting, raised) in walk {
     invariant _rest.covers(candidates, @recording, none) and identical(seen, _rest.visited())
     invariant @are_leaders(leaders, seen, parts, budget)
     decreases candidates.settings().size - seen.size
@@ -294,23 +289,26 @@ spec fn Scorer.is_round(
     and round.kept_budget == is_affordable(round.later, budget)
 }
 
+spec fn part_at(period: Period, cuts: [Moment], i: Int) -> Period {
+  if i == 0 { before_cut(period, cuts, 0) } else { after_cut(period, cuts, i - 1) }
+}
+
+spec fn Part.is_measured(self, recording: Recording) -> Bool {
+  @observed > 0s and @observed.micros() == observed_micros(recording.readings, @period)
+}
+
 // Whether there are two or more, which adjoin and all have data.
 spec fn Scorer.are_parts(self, parts: [Part]) -> Bool {
   parts.size >= 2
     and (every i in 1..parts.size { parts[i - 1].period.end == parts[i].period.start })
-    and every part in parts {
-      part.observed > 0s
-        and part.observed.micros() == observed_micros(@recording.readings, part.period)
-    }
+    and every part in parts { part.is_measured(@recording) }
 }
 
 // The first part, and all the others up to and including part i.
 spec fn joined_up_to(parts: [Part], i: Int) -> Period {
-  if 0 <= i < parts.size {
-    Period { start: parts[0].period.start, end: parts[i].period.end }
-  } else {
-    no_time
-  }
+  require 0 <= i < parts.size
+
+  Period { start: parts[0].period.start, end: parts[i].period.end }
 }
 
 spec fn Scorer.are_rounds(

@@ -168,6 +168,36 @@ spec fn Scorer.totals_fit_in(self, rounds: [Round], period: Period) -> Bool {
     and totals_fit(rounds, incident_count, (period.end - period.start).micros())
 }
 
+proof fn totals_have_room(
+  scorer: Scorer,
+  rounds: [Round],
+  period: Period,
+  cuts: [Moment],
+  done: Int,
+) {
+  require are_valid_cuts(cuts, period), 0 <= done <= rounds.size, rounds.size == cuts.size
+  require every i, round in rounds {
+    scorer.is_score_in(round.later, round.chosen.setting, after_cut(period, cuts, i))
+  }
+
+  decreases done
+  claim scorer.totals_fit_in(rounds[..done], Period {
+    start: cuts[0],
+    end: cuts.get(done) else period.end,
+  })
+
+  if done > 0 {
+    totals_have_room(scorer, rounds, period, cuts, done - 1)
+    totals_still_fit(
+      scorer,
+      rounds[..done - 1],
+      rounds[done - 1],
+      cuts[0],
+      after_cut(period, cuts, done - 1),
+    )
+  }
+}
+
 proof fn totals_still_fit(
   scorer: Scorer,
   rounds: [Round],
