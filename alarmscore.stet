@@ -39,10 +39,10 @@ import ./core/reminders {
   reminders_of, series_are_right, stretches_judge_alike, tally_of, times_of,
 }
 import ./core/reports {
-  averages_agree, counts_agree, credits_agree, has_right_reason, is_false_just_if_unexplained,
-  judge_reminders, lists_reminders, moments_fix_the_reminders, names_first_cause,
-  no_alarm_catches_twice, no_incident_credited_twice, part_of_reminders, passes_over_none,
-  report_of, score_sums_up_part, sums_up_part,
+  JudgedHistory, averages_agree, counts_agree, credits_agree, has_right_reason,
+  is_false_just_if_unexplained, judge_history, judge_reminders, lists_reminders,
+  moments_fix_the_reminders, names_first_cause, no_alarm_catches_twice, no_incident_credited_twice,
+  part_of_reminders, passes_over_none, report_of, score_sums_up_part, sums_up_part,
 }
 import ./core/scores {
   Totals, are_totals_of, catch_at, counts_at, follows_from, has_usual_rounding, is_daily_rate,
@@ -291,7 +291,13 @@ pub fn Scorer.replay(self, setting: Setting) -> Report fails Problem {
 
   claim if succeeds { @has_right_burden(result.score, result, none) }
 
-  report = @report_over(setting, none)
+  setting.check()
+  raised = alarms_under(@recording, setting, none)
+  reminders = @reminders_for(raised.alarms, setting.snooze, none)
+  report = report_of(
+    setting, raised.alarms, raised.ringing, reminders, @incidents, @window, @recording, @observed,
+  )
+
   proof reminders_come_when_allowed(self, report, setting)
   report
 }
@@ -362,13 +368,14 @@ pub fn Scorer.replay_in(self, period: Period, setting: Setting) -> Report
   }
 
   score = @score_in(period, setting)
-  whole = @report_over(setting, period)
-  proof is_replay_but_for_reminders(self, setting, period)
+  rung = alarms_under(@recording, setting, none).alarms
+  whole = judge_history(rung, @incidents, @window, @recording)
+  proof replay_has_the_same(self, setting, period)
   Report {
     score,
     incidents: whole.incidents.filter(judged => closes_within(judged.incident, period, @window)),
     alarms: whole.alarms.filter(judged => is_within(judged.alarm.start, period)),
-    reminders: whole.reminders,
+    reminders: @list_reminders(rung, setting.snooze, period),
   }
 }
 

@@ -16,17 +16,6 @@ fn Scorer.observed_time(self, period: Period) -> Duration fails TuningProblem {
   observed
 }
 
-// Judges all the incidents and alarms, but only the period's reminders, since a long history may
-// have far too many to list.
-fn Scorer.report_over(self, setting: Setting, period: Period?) -> Report fails Problem {
-  setting.check()
-  raised = alarms_under(@recording, setting, none)
-  reminders = @reminders_for(raised.alarms, setting.snooze, period)
-  report_of(
-    setting, raised.alarms, raised.ringing, reminders, @incidents, @window, @recording, @observed,
-  )
-}
-
 fn Scorer.sweep_over(
   self,
   candidates: Candidates,
@@ -73,6 +62,18 @@ fn Scorer.score_raised(
 
   reminded = @tally_for(raised.alarms, setting.snooze, period)
   score_of(setting, raised.alarms, raised.ringing, reminded, @incidents, @window, period, observed)
+}
+
+// Lists only the period's reminders, since a long history may have far too many.
+fn Scorer.list_reminders(
+  self,
+  rung: [Alarm],
+  snooze: Duration,
+  period: Period,
+) -> List<JudgedReminder> {
+  proved require are_apart(rung, 0s)
+
+  judge_reminders(@reminders_for(rung, snooze, period), @incidents, proof_only(@window))
 }
 
 fn Scorer.tally_for(self, rung: [Alarm], snooze: Duration, period: Period?) -> Tally {

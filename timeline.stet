@@ -8,16 +8,16 @@ pub type Timeline {
   pub readonly setting: Setting,
   stretches: List<Stretch>,
   ledger: Ledger,
-  incidents: List<JudgedIncident>,
-  alarms: List<JudgedAlarm>,
+  whole: JudgedHistory,
 }
   claim @scorer.is_ledger_of(@ledger, @setting) and @scorer.has_stretches(@stretches)
-  claim @incidents.size == @scorer.incidents.size and @alarms.size == @ledger.alarms.size
-  claim @scorer.report_over(@setting, no_time) returns _
-    and @incidents == @scorer.report_over(@setting, no_time).incidents
-    and @alarms == @scorer.report_over(@setting, no_time).alarms
-
-const no_time = Period { start: Moment.epoch(), end: Moment.epoch() }
+  claim @whole.incidents.size == @scorer.incidents.size
+    and @whole.alarms.size == @ledger.alarms.size
+  claim judge_history(
+    @ledger.alarms, @scorer.incidents, @scorer.window, @scorer.recording,
+  ) returns _
+    and @whole
+      == judge_history(@ledger.alarms, @scorer.incidents, @scorer.window, @scorer.recording)
 
 // Replays the history once. Each period then costs only as much as what happened in it.
 pub fn Scorer.timeline(self, setting: Setting) -> Timeline fails Problem {
@@ -28,16 +28,11 @@ pub fn Scorer.timeline(self, setting: Setting) -> Timeline fails Problem {
     identical(result.scorer, self) and identical(result.setting, setting)
   }
 
-  // This lists no reminders, since each period works out its own.
-  whole = @report_over(setting, no_time)
-  Timeline {
-    scorer: self,
-    setting,
-    stretches: stretches_of(@recording, @incidents, @window),
-    ledger: ledger_of(whole.alarms.map(judged => judged.alarm), @incidents, @window),
-    incidents: whole.incidents,
-    alarms: whole.alarms,
-  }
+  setting.check()
+  ledger = ledger_of(alarms_under(@recording, setting, none).alarms, @incidents, @window)
+  whole = judge_history(ledger.alarms, @incidents, @window, @recording)
+  stretches = stretches_of(@recording, @incidents, @window)
+  Timeline { scorer: self, setting, stretches, ledger, whole }
 }
 
 // Gives what `Scorer.score_in` would, and refuses the same periods.
@@ -68,12 +63,11 @@ pub fn Timeline.replay_in(self, period: Period) -> Report fails TuningProblem {
   (first_incident, incidents_end) = closing_within(@scorer.incidents, period, @scorer.window)
   (first_alarm, alarms_end) = starting_within(@ledger.alarms, period)
   proof slices_are_the_period(self, period, first_incident, incidents_end, first_alarm, alarms_end)
-  reminders = @scorer.reminders_for(@ledger.alarms, @setting.snooze, period)
   Report {
     score,
-    incidents: @incidents[first_incident..incidents_end],
-    alarms: @alarms[first_alarm..alarms_end],
-    reminders: judge_reminders(reminders, @scorer.incidents, proof_only(@scorer.window)),
+    incidents: @whole.incidents[first_incident..incidents_end],
+    alarms: @whole.alarms[first_alarm..alarms_end],
+    reminders: @scorer.list_reminders(@ledger.alarms, @setting.snooze, period),
   }
 }
 

@@ -25,6 +25,9 @@ pub data Report {
   reminders: List<JudgedReminder> = [],
 }
 
+// What became of every incident and alarm. A period changes none of this, and only picks from it.
+pub data JudgedHistory { incidents: List<JudgedIncident>, alarms: List<JudgedAlarm> }
+
 pub data JudgedIncident { incident: Incident, outcome: Outcome }
 pub data JudgedAlarm { alarm: Alarm, verdict: Verdict }
 
@@ -44,6 +47,7 @@ pub type Miss =
 // The text is an incident's id.
 pub type Verdict = credited(Text) | extra(Text) | false_alarm
 
+// The report of the whole history.
 pub fn report_of(
   setting: Setting,
   alarms: [Alarm],
@@ -68,7 +72,8 @@ pub fn report_of(
   claim counts_agree(result) and averages_agree(result, window)
   claim is_judged_by(result, catchers_of(incidents, alarms, window), incidents, alarms, window)
 
-  catchers = catchers_of(incidents, alarms, window)
+  spec catchers = catchers_of(incidents, alarms, window)
+  history = judge_history(alarms, incidents, window, recording)
   report = Report {
     score: score_of(
       setting,
@@ -80,8 +85,8 @@ pub fn report_of(
       none,
       observed,
     ),
-    incidents: judge_incidents(incidents, alarms, catchers, window, recording),
-    alarms: judge_alarms(incidents, alarms, catchers, window),
+    incidents: history.incidents,
+    alarms: history.alarms,
     reminders: judge_reminders(reminders, incidents, proof_only(window)),
   }
 
@@ -101,6 +106,21 @@ pub fn report_of(
   }
 
   report
+}
+
+pub fn judge_history(
+  alarms: [Alarm],
+  incidents: [Incident],
+  window: Window,
+  recording: Recording,
+) -> JudgedHistory {
+  proved require in_order(incidents) and are_apart(alarms, 0s) and window.is_valid()
+
+  catchers = catchers_of(incidents, alarms, window)
+  JudgedHistory {
+    incidents: judge_incidents(incidents, alarms, catchers, window, recording),
+    alarms: judge_alarms(incidents, alarms, catchers, window),
+  }
 }
 
 fn judge_incidents(

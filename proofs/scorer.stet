@@ -60,15 +60,17 @@ proof fn tally_is_of_series(scorer: Scorer, setting: Setting) {
   }
 }
 
-proof fn is_replay_but_for_reminders(scorer: Scorer, setting: Setting, period: Period) {
+// `replay` judges the history alike, and lists the period's reminders among its own.
+proof fn replay_has_the_same(scorer: Scorer, setting: Setting, period: Period) {
   require setting.is_valid()
 
-  spec report = scorer.report_over(setting, period)
+  spec rung = alarms_under(scorer.recording, setting, none).alarms
+  spec history = judge_history(rung, scorer.incidents, scorer.window, scorer.recording)
+  spec listed = scorer.list_reminders(rung, setting.snooze, period)
   spec whole = scorer.replay(setting)
-  claim report.incidents == whole.incidents and report.alarms == whole.alarms
-  claim report.reminders == whole.reminders.filter(judged => is_in(judged.at, period))
+  claim history.incidents == whole.incidents and history.alarms == whole.alarms
+  claim listed == whole.reminders.filter(judged => is_in(judged.at, period))
 
-  rung = alarms_under(scorer.recording, setting, none).alarms
   prove whole.alarms.map(judged => judged.alarm) == rung
   period_keeps_its_own(
     scorer.recording.readings, rung, setting.snooze, scorer.reminder_interval, period,
@@ -81,7 +83,7 @@ proof fn is_replay_but_for_reminders(scorer: Scorer, setting: Setting, period: P
     period,
   )
   moments_fix_the_reminders(
-    report.reminders,
+    listed,
     whole.reminders.filter(judged => is_in(judged.at, period)),
     scorer.reminder_times(rung, setting.snooze, period),
     scorer.incidents,

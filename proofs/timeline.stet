@@ -122,34 +122,24 @@ proof fn slices_are_the_period(
     is_in(alarm.start, period) == (first_alarm <= a < alarms_end)
   }
 
-  claim if scorer.report_over(timeline.setting, period) returns whole {
-    timeline.incidents[first_incident..incidents_end]
-        == whole.incidents.filter(judged => closes_within(judged.incident, period, scorer.window))
-      and timeline.alarms[first_alarm..alarms_end]
-        == whole.alarms.filter(judged => is_within(judged.alarm.start, period))
-  }
+  spec whole = timeline.whole
+  claim whole.incidents[first_incident..incidents_end]
+    == whole.incidents.filter(judged => closes_within(judged.incident, period, scorer.window))
+  claim whole.alarms[first_alarm..alarms_end]
+    == whole.alarms.filter(judged => is_within(judged.alarm.start, period))
 
-  if scorer.report_over(timeline.setting, period) returns whole {
-    same_but_for_period(scorer, timeline.setting, period, no_time)
-    filter_is_slice(
-      whole.incidents,
-      first_incident,
-      incidents_end,
-      judged => closes_within(judged.incident, period, scorer.window),
-    )
-    filter_is_slice(
-      whole.alarms,
-      first_alarm,
-      alarms_end,
-      judged => is_within(judged.alarm.start, period),
-    )
-  }
-}
-
-proof fn same_but_for_period(scorer: Scorer, setting: Setting, a: Period, b: Period) {
-  require setting.is_valid()
-  claim scorer.report_over(setting, a).incidents == scorer.report_over(setting, b).incidents
-  claim scorer.report_over(setting, a).alarms == scorer.report_over(setting, b).alarms
+  filter_is_slice(
+    whole.incidents,
+    first_incident,
+    incidents_end,
+    judged => closes_within(judged.incident, period, scorer.window),
+  )
+  filter_is_slice(
+    whole.alarms,
+    first_alarm,
+    alarms_end,
+    judged => is_within(judged.alarm.start, period),
+  )
 }
 
 proof fn filter_is_slice<T: Exact>(items: [T], first: Int, end: Int, passes: fn(T) -> Bool) {
