@@ -15,8 +15,8 @@ part proofs/trial
 part proofs/warm_up
 
 import ./core/alarms {
-  Raised, alarms_of, alarms_under, any_rings, are_alarms_of, are_apart, ringing_micros,
-  rules_fix_the_alarms, runs_of, starting_within, was_seen,
+  Raised, alarms_of, alarms_under, any_rings, are_alarms_of, are_apart, lowest_threshold,
+  ringing_micros, rules_fix_the_alarms, starting_within, unbroken_data, was_seen,
 }
 import ./core/budgets {
   choice_among, choice_goes_on, choice_is_unique, fits, is_affordable, is_choice, is_sound,
@@ -387,8 +387,7 @@ pub fn Scorer.warm_up_end(self, holds: [Duration]) -> Moment {
   claim terminates
   claim every hold in holds { @has_warmed_up(result, hold) }
 
-  // Every score is high at this threshold, so only a loss of data ends a run.
-  runs = runs_of(@recording, -F64.infinity())
+  runs = unbroken_data(@recording)
   var latest = @recording.readings[0].start
   for hold in holds {
     if runs.first_where(run => run.end - run.start > hold) is some(run) {

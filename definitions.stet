@@ -69,7 +69,7 @@ spec fn Scorer.has_counts_of(
 // If the data is ever unbroken for the hold, whether it was so more than a window's length before
 // that moment, or that moment is the last of all.
 spec fn Scorer.has_warmed_up(self, at: Moment, hold: Duration) -> Bool {
-  runs = runs_of(@recording, -F64.infinity())
+  runs = unbroken_data(@recording)
   if hold >= 0s
       and not recording.is_end_of_time(at)
       and any run in runs { run.end - run.start > hold } {

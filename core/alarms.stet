@@ -51,6 +51,12 @@ pub fn runs_of(recording: Recording, threshold: F64) -> List<Run> {
   runs
 }
 
+// Every score is high at this threshold.
+pub const lowest_threshold = -F64.infinity()
+
+// The runs that only a loss of data ends, whatever the scores were.
+pub fn unbroken_data(recording: Recording) -> List<Run> { runs_of(recording, lowest_threshold) }
+
 // The ringing time is added up here, since a second pass over the runs would slow down a sweep.
 pub fn alarms_of(runs: [Run], hold: Duration, snooze: Duration, period: Period?) -> Raised {
   proved require in_order(runs) and hold >= 0s and snooze >= 0s

@@ -1,4 +1,4 @@
-import ./helpers { alarm, recording_of }
+import ./helpers { alarm, minute, recording_of }
 
 fn alarms_in(chart: Str, hold: Duration = 0s, snooze: Duration = 0s) -> List<Alarm> {
   require hold >= 0s and snooze >= 0s
@@ -45,4 +45,9 @@ test "a setting with no meaning is refused" {
   expect Setting { threshold: 0.0 / 0.0 }.check() fails Problem.nan_threshold
   expect Setting { threshold: 1.0, hold: -1s }.check() fails Problem.negative_hold(-1s)
   expect Setting { threshold: 1.0, snooze: -1s }.check() fails Problem.negative_snooze(-1s)
+}
+
+test "only a loss of data breaks the unbroken data" {
+  expect unbroken_data(recording_of("0909..90")).map(run => (run.start, run.end))
+    == [(minute(0), minute(4)), (minute(6), minute(8))]
 }

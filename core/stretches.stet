@@ -3,7 +3,7 @@
 
 part proofs/stretches
 
-import ./alarms { runs_of }
+import ./alarms { unbroken_data }
 import ./incidents { Incident, Window, in_order, is_cause }
 import ./periods { Period, count_grows, moments_of, time_within }
 import ./recording { Reading, Recording, is_observed }
@@ -17,9 +17,7 @@ pub fn stretches_of(recording: Recording, incidents: [Incident], window: Window)
   claim are_stretches_of(result, recording.readings, incidents, window)
 
   var stretches = List<Stretch>(), next: Size = 0
-
-  // Every score is high at this threshold, so only a loss of data ends a run.
-  runs = runs_of(recording, -F64.infinity())
+  runs = unbroken_data(recording)
   for done, run in runs {
     invariant follow_in_turn(stretches)
     invariant every at: Moment {

@@ -15,8 +15,8 @@ proof fn stuck_alarm_is_early(scorer: Scorer, setting: Setting, warm: Moment) {
 
   readings = scorer.recording.readings
   rung = scorer.alarms_for(setting)
-  runs = runs_of(scorer.recording, -F64.infinity())
-  unbroken = Setting { ..setting, threshold: -F64.infinity() }
+  runs = unbroken_data(scorer.recording)
+  unbroken = Setting { ..setting, threshold: lowest_threshold }
 
   // No score is low, so the first alarm is the only one.
   if rung.first() is some(alarm) {
@@ -26,7 +26,7 @@ proof fn stuck_alarm_is_early(scorer: Scorer, setting: Setting, warm: Moment) {
       if run.end - run.start > setting.hold { alarm.start <= run.start + setting.hold }
     } by {
       if run.end - run.start > setting.hold {
-        prove was_seen(readings, run.start, -F64.infinity(), run.is_high)
+        prove was_seen(readings, run.start, lowest_threshold, run.is_high)
         prove alarms.is_due(readings, run.start + setting.hold, setting)
       }
     }
