@@ -117,16 +117,17 @@ pub fn closes_within(incident: Incident, period: Period?, window: Window) -> Boo
 
 // The incidents that belong to the period are those from the first position until just before the
 // second.
-pub fn closing_within(incidents: [Incident], period: Period, window: Window) -> (Size, Size) {
+pub fn closing_within(incidents: [Incident], period: Period?, window: Window) -> (Size, Size) {
   proved require in_order(incidents)
   claim result.0 <= result.1 <= incidents.size
   claim every i, incident in incidents {
     is_counted(incident, period, window) == (result.0 <= i < result.1)
   }
 
-  end = incidents.partition_point(incident => incident.start - period.end < window.min_lead)
+  bounds = period else return (0, incidents.size)
+  end = incidents.partition_point(incident => incident.start - bounds.end < window.min_lead)
   first =
-    incidents[..end].partition_point(incident => incident.start - period.start < window.min_lead)
+    incidents[..end].partition_point(incident => incident.start - bounds.start < window.min_lead)
   (first, end)
 }
 

@@ -4,13 +4,13 @@ part proofs/ledgers
 
 import ./alarms { Alarm, any_rings, are_apart, ringing_micros, ringing_within, starting_within }
 import ./incidents {
-  Incident, Window, catchers_of, catches_leave_false_alarms, closing_within, credited_count,
-  in_order, is_assignment, is_counted, is_false, is_taken, starts_in,
+  Incident, Window, catchers_of, catches_leave_false_alarms, credited_count, in_order,
+  is_assignment, is_false, is_taken, starts_in,
 }
 import ./periods { Period, count_gains, is_in, moments_of }
 import ./recording { Reading, is_observed }
 import ./reminders { Tally, most_reminders }
-import ./scores { Totals, are_totals_of, catch_at, counts_at, warning_at }
+import ./scores { Totals, are_totals_of, catches_within }
 import ./stretches {
   Stretch, are_stretches_of, covered_micros, first_past, follow_in_turn, is_covered, is_unexplained,
   micros_within,
@@ -36,7 +36,9 @@ pub fn ledger_of(take alarms: List<Alarm>, incidents: [Incident], window: Window
   Ledger { alarms, catchers, credited }
 }
 
-// `reminded` and `observed` are the period's.
+// `reminded` and `observed` are the period's. This gives what `totals_of` in scores.stet does. That
+// one goes through all the incidents, and has its ringing time from a pass over the whole history,
+// which is too slow to repeat for each of a timeline's periods or a trial's parts.
 pub fn Ledger.totals_in(
   self,
   period: Period,
@@ -58,32 +60,18 @@ pub fn Ledger.totals_in(
   claim result.observed == observed
   claim result.ringing.micros() == ringing_micros(@alarms, readings, period)
 
-  (first_incident, incidents_end) = closing_within(incidents, period, window)
-  var catches: Size = 0, warning: i128 = 0
-  for i in first_incident..incidents_end {
-    invariant catches <= i
-      and catches == range_list(0, i).count(
-        j => counts_at(j, incidents, period, window) and catch_at(j, @catchers, @alarms) is not none
-      )
-    invariant warning
-      == range_list(0, i).sum(j => warning_at(j, @catchers, incidents, @alarms, window, period))
-
-    a = @catchers[i] else continue
-    catches += 1
-    warning += (incidents[i].start - @alarms[a].start).micros()
-  }
-
+  (incident_count, catches, total_warning_micros) =
+    catches_within(@catchers, incidents, @alarms, window, period)
   (first_alarm, alarms_end) = starting_within(@alarms, period)
   uncredited = @credited[first_alarm..alarms_end].count(is_credited => not is_credited)
   (ringing, false_starts) = burden_within(@alarms, stretches, period)
-  proof others_add_nothing(self, first_incident, incidents_end, incidents, window, period)
   proof uncredited_are_the_rest(self, first_alarm, alarms_end, incidents, window, period)
   proof stretches_stand_in(@alarms, stretches, readings, incidents, window, period)
   proof catches_leave_false_alarms(@catchers, incidents, @alarms, window, period)
   Totals {
-    incidents: incidents_end - first_incident,
+    incidents: incident_count,
     catches,
-    warning,
+    total_warning_micros,
     false_alarms: false_starts + reminded.false_alarms,
     extra_alarms: uncredited - false_starts + reminded.extra_alarms,
     observed,

@@ -28,7 +28,7 @@ test "a period that has the whole history has all of its figures" {
   expect totals_between(-9, 99) == Totals {
     incidents: 2,
     catches: 1,
-    warning: 5m.micros(),
+    total_warning_micros: 5m.micros(),
     false_alarms: 2,
     extra_alarms: 1,
     observed: 22m,
@@ -40,7 +40,7 @@ test "a period has a catch whose window closes in it, and the ringing of an earl
   expect totals_between(6, 10) == Totals {
     incidents: 1,
     catches: 1,
-    warning: 5m.micros(),
+    total_warning_micros: 5m.micros(),
     false_alarms: 0,
     extra_alarms: 0,
     observed: 2m,

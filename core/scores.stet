@@ -4,8 +4,8 @@ part proofs/scores
 
 import ./alarms { Alarm, Setting, starting_within }
 import ./incidents {
-  Incident, Window, catchers_of, catches_leave_false_alarms, causes_of, closes_within,
-  credit_one_more, credited_count, in_order, is_assignment, is_counted, is_false, is_useful,
+  Incident, Window, catchers_of, catches_leave_false_alarms, causes_of, closing_within,
+  credit_one_more, credited_count, in_order, is_assignment, is_counted, is_false, none_is_shared,
   start_in_order,
 }
 import ./periods { Period, is_in, is_within }
@@ -52,8 +52,8 @@ pub data Totals {
   incidents: Size,
   catches: Size,
 
-  // The microseconds from each catch to its incident.
-  warning: i128,
+  // The time from each catch to its incident, added up.
+  total_warning_micros: i128,
   false_alarms: Size,
   extra_alarms: Size,
   observed: Duration,
@@ -77,9 +77,6 @@ pub fn score_of(
   proved require reminded.false_alarms + reminded.extra_alarms <= most_reminders
   claim identical(result.setting, setting)
   claim result.observed == observed and result.ringing == ringing
-  claim result.catches <= incidents.count(incident => {
-    any alarm in alarms { is_useful(alarm, incident, window) }
-  })
 
   // reports.stet restates this in terms of a report's outcomes and verdicts.
   spec chosen = catchers_of(incidents, alarms, window)
@@ -87,55 +84,117 @@ pub fn score_of(
   claim 0s <= result.lateness <= window.max_lead - window.min_lead
   claim rates_agree(result) and has_usual_rounding(result)
 
+  totals = totals_of(alarms, ringing, reminded, incidents, window, period, observed)
+  proof totals_make_a_score(totals, setting, chosen, incidents, alarms, reminded, window, period)
+  totals.score(setting, window)
+}
+
+// Adds up one period, or the whole history, straight from the alarms. `Ledger.totals_in` gives the
+// same, and is much quicker for many periods. But it needs a ledger and the stretches to be made
+// first, which a single score, or a sweep for one period, would never earn back.
+fn totals_of(
+  alarms: [Alarm],
+  ringing: Duration,
+  reminded: Tally,
+  incidents: [Incident],
+  window: Window,
+  period: Period?,
+  observed: Duration,
+) -> Totals {
+  proved require in_order(incidents) and start_in_order(alarms)
+  proved require reminded.false_alarms + reminded.extra_alarms <= most_reminders
+  claim are_totals_of(
+    result,
+    catchers_of(incidents, alarms, window),
+    incidents,
+    alarms,
+    reminded.false_alarms,
+    reminded.extra_alarms,
+    window,
+    period,
+  )
+  claim result.observed == observed and result.ringing == ringing
+
+  catchers = catchers_of(incidents, alarms, window)
+  (incident_count, catches, total_warning_micros) =
+    catches_within(catchers, incidents, alarms, window, period)
+
   // A catch and its alarm may be in different periods, so they're counted separately.
-  var catches: Size = 0, credited: Size = 0, total_warning: i128 = 0
-  for i, catcher in catchers_of(incidents, alarms, window) {
-    invariant catches == range_list(0, i).count(
-      j => counts_at(j, incidents, period, window) and catch_at(j, chosen, alarms) is not none
-    )
-    invariant catches <= incidents[..i].count(incident => is_counted(incident, period, window))
-    invariant credited <= i and credited == credited_count(chosen[..i], alarms, period)
-    invariant total_warning
-      == range_list(0, i).sum(j => warning_at(j, chosen, incidents, alarms, window, period))
-    invariant catches * window.min_lead.micros()
-      <= total_warning
-      <= catches * window.max_lead.micros()
-    invariant catches <= incidents[..i].count(incident => {
-      any alarm in alarms { is_useful(alarm, incident, window) }
-    })
-
-    proof credit_one_more(chosen, i, alarms, period)
-    a = catcher else continue
-    if is_within(alarms[a].start, period) { credited += 1 }
-    if closes_within(incidents[i], period, window) {
-      catches += 1
-      total_warning += (incidents[i].start - alarms[a].start).micros()
-    }
-  }
-
   started = started_within(alarms, period)
-  needless_alarms = started.size - credited + reminded.false_alarms + reminded.extra_alarms
+  uncredited = started.size - credited_within(catchers, alarms, period)
   false_starts = causes_of(incidents, started, window).count(cause => cause is none)
-  false_alarms = false_starts + reminded.false_alarms
   prove false_starts == alarms.count(
     alarm => is_in(alarm.start, period) and is_false(alarm.start, incidents, window)
   ) by {
     prove false_starts == started.count(alarm => is_false(alarm.start, incidents, window))
   }
 
-  proof catches_leave_false_alarms(chosen, incidents, alarms, window, period)
-  totals = Totals {
-    incidents: incidents.count(incident => closes_within(incident, period, window)),
+  proof catches_leave_false_alarms(catchers, incidents, alarms, window, period)
+  Totals {
+    incidents: incident_count,
     catches,
-    warning: total_warning,
-    false_alarms,
-    extra_alarms: needless_alarms - false_alarms,
+    total_warning_micros,
+    false_alarms: false_starts + reminded.false_alarms,
+    extra_alarms: uncredited - false_starts + reminded.extra_alarms,
     observed,
     ringing,
   }
+}
 
-  proof totals_make_a_score(totals, setting, chosen, incidents, alarms, reminded, window, period)
-  totals.score(setting, window)
+// How many incidents belong to the period, how many of those were caught, and their total warning
+// in microseconds.
+pub fn catches_within(
+  catchers: [Size?],
+  incidents: [Incident],
+  alarms: [Alarm],
+  window: Window,
+  period: Period?,
+) -> (Size, Size, i128) {
+  proved require in_order(incidents) and is_assignment(catchers, incidents, alarms, window)
+
+  spec positions = range_list(0, incidents.size)
+  claim result.0 == incidents.count(incident => is_counted(incident, period, window))
+  claim result.1 == positions.count(
+    i => counts_at(i, incidents, period, window) and catch_at(i, catchers, alarms) is not none
+  )
+  claim result.2 == positions.sum(i => warning_at(i, catchers, incidents, alarms, window, period))
+
+  (first, end) = closing_within(incidents, period, window)
+  var catches: Size = 0, total_warning_micros: i128 = 0
+  for i in first..end {
+    invariant catches <= i
+      and catches == range_list(0, i).count(
+        j => counts_at(j, incidents, period, window) and catch_at(j, catchers, alarms) is not none
+      )
+    invariant total_warning_micros
+      == range_list(0, i).sum(j => warning_at(j, catchers, incidents, alarms, window, period))
+
+    a = catchers[i] else continue
+    catches += 1
+    total_warning_micros += (incidents[i].start - alarms[a].start).micros()
+  }
+
+  proof others_add_nothing(first, end, catchers, incidents, alarms, window, period)
+  (end - first, catches, total_warning_micros)
+}
+
+// How many of the alarms that start in the period were credited.
+fn credited_within(catchers: [Size?], alarms: [Alarm], period: Period?) -> Size {
+  proved require none_is_shared(catchers) and every catcher in catchers {
+    if catcher is some(a) { a < alarms.size }
+  }
+
+  claim result == credited_count(catchers, alarms, period)
+
+  var credited: Size = 0
+  for i, catcher in catchers {
+    invariant credited <= i and credited == credited_count(catchers[..i], alarms, period)
+
+    proof credit_one_more(catchers, i, alarms, period)
+    if catcher is some(a) and is_within(alarms[a].start, period) { credited += 1 }
+  }
+
+  credited
 }
 
 pub fn Totals.plus(self, next: Totals) -> Totals {
@@ -144,7 +203,7 @@ pub fn Totals.plus(self, next: Totals) -> Totals {
   Totals {
     incidents: @incidents + next.incidents,
     catches: @catches + next.catches,
-    warning: @warning + next.warning,
+    total_warning_micros: @total_warning_micros + next.total_warning_micros,
     false_alarms: @false_alarms + next.false_alarms,
     extra_alarms: @extra_alarms + next.extra_alarms,
     observed: @observed + next.observed,
@@ -160,15 +219,16 @@ pub fn Totals.score(self, setting: Setting, window: Window) -> Score {
   claim rates_agree(result) and has_usual_rounding(result)
 
   misses = @incidents - @catches
-  total_lateness =
-    i128(@incidents) * window.max_lead.micros() - @warning - i128(misses) * window.min_lead.micros()
+  total_lateness = i128(@incidents) * window.max_lead.micros()
+    - @total_warning_micros
+    - i128(misses) * window.min_lead.micros()
 
   Score {
     setting,
     catches: @catches,
     misses,
     lateness: mean(total_lateness, @incidents) else 0s,
-    warning: mean(@warning, @catches),
+    warning: mean(@total_warning_micros, @catches),
     false_alarms: @false_alarms,
     false_alarms_per_day: per_day(@false_alarms, @observed),
     extra_alarms: @extra_alarms,
@@ -217,7 +277,7 @@ fn mean(total_micros: i128, count: Size) -> Duration? {
 pub spec fn Totals.can_add(self, next: Totals) -> Bool {
   @incidents + next.incidents <= Size.largest()
     and @catches + next.catches <= Size.largest()
-    and -(1 << 120) <= @warning + next.warning <= 1 << 120
+    and -(1 << 120) <= @total_warning_micros + next.total_warning_micros <= 1 << 120
     and @false_alarms + next.false_alarms <= Size.largest()
     and @extra_alarms + next.extra_alarms <= Size.largest()
 }
@@ -225,7 +285,9 @@ pub spec fn Totals.can_add(self, next: Totals) -> Bool {
 pub spec fn Totals.are_possible(self, window: Window) -> Bool {
   window.is_valid()
     and @catches <= @incidents
-    and @catches * window.min_lead.micros() <= @warning <= @catches * window.max_lead.micros()
+    and @catches * window.min_lead.micros()
+      <= @total_warning_micros
+      <= @catches * window.max_lead.micros()
     and @observed > 0s
     and @ringing >= 0s
 }
@@ -246,7 +308,7 @@ pub spec fn are_totals_of(
     and totals.catches == positions.count(
       i => counts_at(i, incidents, period, window) and catch_at(i, catchers, alarms) is not none
     )
-    and totals.warning
+    and totals.total_warning_micros
       == positions.sum(i => warning_at(i, catchers, incidents, alarms, window, period))
     and totals.false_alarms
       == false_reminders + alarms.count(
@@ -285,7 +347,7 @@ pub spec fn rates_agree(score: Score) -> Bool {
     and is_share(score.ringing_share, score.ringing, score.observed)
 }
 
-// Whether those are rounded as `score_of` does it, so that the same counts give the same rates.
+// Whether those are rounded as `Totals.score` does it, so that the same counts give the same rates.
 pub spec fn has_usual_rounding(score: Score) -> Bool {
   score.observed > 0s
     and score.ringing >= 0s

@@ -48,37 +48,6 @@ proof fn stretches_stand_in(
   )
 }
 
-proof fn others_add_nothing(
-  ledger: Ledger,
-  first: Int,
-  end: Int,
-  incidents: [Incident],
-  window: Window,
-  period: Period,
-) {
-  require 0 <= first <= end <= incidents.size
-  require every i, incident in incidents {
-    is_counted(incident, period, window) == (first <= i < end)
-  }
-
-  claim incidents.count(incident => is_counted(incident, period, window)) == end - first
-  claim range_list(0, incidents.size).count(
-    j => counts_at(j, incidents, period, window)
-      and catch_at(j, ledger.catchers, ledger.alarms) is not none
-  )
-    == range_list(0, end).count(
-      j => counts_at(j, incidents, period, window)
-        and catch_at(j, ledger.catchers, ledger.alarms) is not none
-    )
-  claim range_list(0, incidents.size)
-      .sum(j => warning_at(j, ledger.catchers, incidents, ledger.alarms, window, period))
-    == range_list(0, end)
-      .sum(j => warning_at(j, ledger.catchers, incidents, ledger.alarms, window, period))
-
-  prove incidents == incidents[..first] + incidents[first..end] + incidents[end..]
-  prove range_list(0, incidents.size) == range_list(0, end) + range_list(end, incidents.size)
-}
-
 proof fn uncredited_are_the_rest(
   ledger: Ledger,
   first: Int,

@@ -61,3 +61,32 @@ proof fn lateness_is_the_rest(
     lateness_is_the_rest(done - 1, catchers, incidents, alarms, window, period)
   }
 }
+
+proof fn others_add_nothing(
+  first: Int,
+  end: Int,
+  catchers: [Size?],
+  incidents: [Incident],
+  alarms: [Alarm],
+  window: Window,
+  period: Period?,
+) {
+  require 0 <= first <= end <= incidents.size
+  require every i, incident in incidents {
+    is_counted(incident, period, window) == (first <= i < end)
+  }
+
+  claim incidents.count(incident => is_counted(incident, period, window)) == end - first
+  claim range_list(0, incidents.size).count(
+    j => counts_at(j, incidents, period, window) and catch_at(j, catchers, alarms) is not none
+  )
+    == range_list(0, end).count(
+      j => counts_at(j, incidents, period, window) and catch_at(j, catchers, alarms) is not none
+    )
+  claim range_list(0, incidents.size)
+      .sum(j => warning_at(j, catchers, incidents, alarms, window, period))
+    == range_list(0, end).sum(j => warning_at(j, catchers, incidents, alarms, window, period))
+
+  prove incidents == incidents[..first] + incidents[first..end] + incidents[end..]
+  prove range_list(0, incidents.size) == range_list(0, end) + range_list(end, incidents.size)
+}
