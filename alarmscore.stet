@@ -28,7 +28,7 @@ import ./core/incidents {
   is_counted, is_useful, none_catches_more,
 }
 import ./core/ledgers { Ledger, ledger_of }
-import ./core/periods { is_in, is_within, moments_join, moments_of }
+import ./core/periods { check_observed, is_in, is_within, moments_join, moments_of }
 import ./core/problem
 import ./core/recording {
   invent_nothing, is_observed, lose_nothing, observed_micros, span_of, stands,
@@ -89,7 +89,9 @@ pub type Scorer {
   // How often the pager repeats an alarm that's still ringing, if it does.
   pub readonly reminder_interval: Duration? = none,
 
-  // Only reminders need these, so there are none without an interval.
+  // Every call needs these if there's an interval, so they're kept. Without one there are none,
+  // since most calls would never use them, and they take a pass over the recording to make. A
+  // timeline or a trial needs them either way, and asks `find_stretches`.
   stretches: List<Stretch> = [],
   placings: List<Placing>? = none,
 }

@@ -3,16 +3,33 @@
 
 part of alarmscore
 
-// Refuses a period that has no observed time to measure against.
+// A history's stretches, which are borrowed from its Scorer if that keeps them.
+type Stretches = borrowed([Stretch]) | made(List<Stretch>)
+
+fn Stretches.all(self) -> [Stretch] {
+  match self {
+    :borrowed(stretches) => stretches
+    :made(stretches) => stretches
+  }
+}
+
+fn Scorer.find_stretches(self) -> Stretches {
+  claim @has_stretches(result.all())
+
+  if @reminder_interval is not none { return :borrowed(@stretches) }
+  :made(stretches_of(@recording, @incidents, @window))
+}
+
+// Refuses a period that has no observed time to measure against. This reads each of the period's
+// readings. `Timeline.score_in` is quicker, but needs the stretches, which a Scorer may not have.
 fn Scorer.observed_time(self, period: Period) -> Duration fails TuningProblem {
   claim succeeds == @has_data_in(period)
   claim if succeeds {
     result > 0s and result.micros() == observed_micros(@recording.readings, period)
   }
 
-  period.check()
   observed = @recording.observed_in(period)
-  if observed == 0s { fail TuningProblem.unobserved_period }
+  check_observed(period, observed)
   observed
 }
 
@@ -123,4 +140,8 @@ spec fn Scorer.are_scores_over(
       and @score_over(score.setting, period, observed) returns _
       and identical(score, @score_over(score.setting, period, observed))
   }
+}
+
+spec fn Scorer.has_stretches(self, stretches: [Stretch]) -> Bool {
+  are_stretches_of(stretches, @recording.readings, @incidents, @window)
 }

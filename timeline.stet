@@ -6,11 +6,11 @@ part of alarmscore
 pub type Timeline {
   pub readonly scorer: read Scorer,
   pub readonly setting: Setting,
-  stretches: List<Stretch>,
+  stretches: Stretches,
   ledger: Ledger,
   whole: JudgedHistory,
 }
-  claim @scorer.is_ledger_of(@ledger, @setting) and @scorer.has_stretches(@stretches)
+  claim @scorer.is_ledger_of(@ledger, @setting) and @scorer.has_stretches(@stretches.all())
   claim @whole.incidents.size == @scorer.incidents.size
     and @whole.alarms.size == @ledger.alarms.size
   claim judge_history(
@@ -31,8 +31,7 @@ pub fn Scorer.timeline(self, setting: Setting) -> Timeline fails Problem {
   setting.check()
   ledger = ledger_of(alarms_under(@recording, setting, none).alarms, @incidents, @window)
   whole = judge_history(ledger.alarms, @incidents, @window, @recording)
-  stretches = stretches_of(@recording, @incidents, @window)
-  Timeline { scorer: self, setting, stretches, ledger, whole }
+  Timeline { scorer: self, setting, stretches: @find_stretches(), ledger, whole }
 }
 
 // Gives what `Scorer.score_in` would, and refuses the same periods.
@@ -42,11 +41,12 @@ pub fn Timeline.score_in(self, period: Period) -> Score fails TuningProblem {
   claim succeeds == @scorer.has_data_in(period)
   claim if succeeds { identical(result, @scorer.score_in(period, @setting)) }
 
-  period.check()
-  observed = micros_within(@stretches, first_past(@stretches, period.start), period) * 1us
-  if observed == 0s { fail TuningProblem.unobserved_period }
+  // This is what `Scorer.observed_time` gives, but a period has far fewer stretches than readings.
+  stretches = @stretches.all()
+  observed = micros_within(stretches, first_past(stretches, period.start), period) * 1us
+  check_observed(period, observed)
 
-  totals = @scorer.totals_in(period, observed, @setting, @ledger, @stretches)
+  totals = @scorer.totals_in(period, observed, @setting, @ledger, stretches)
   proof totals_give_the_score(@scorer, totals, @setting, @ledger, period)
   proof score_is_unique(@scorer, totals.score(@setting, @scorer.window), @setting, period)
   totals.score(@setting, @scorer.window)
@@ -96,10 +96,6 @@ fn Scorer.totals_in(
 }
 
 // The claims above are written in terms of these definitions.
-
-spec fn Scorer.has_stretches(self, stretches: [Stretch]) -> Bool {
-  are_stretches_of(stretches, @recording.readings, @incidents, @window)
-}
 
 spec fn Scorer.is_ledger_of(self, ledger: Ledger, setting: Setting) -> Bool {
   setting.is_valid()

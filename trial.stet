@@ -129,7 +129,7 @@ fn Scorer.play_rounds(self, parts: [Part], candidates: Candidates, budget: Budge
   }
 
   walk = Walk(candidates, @recording, none)
-  stretches = stretches_of(@recording, @incidents, @window)
+  stretches = @find_stretches()
   var leaders: List<Round?> = List.filled(parts.size - 1, none)
   spec var seen: [Setting] = []
   for (setting, raised) in walk {
@@ -138,7 +138,7 @@ fn Scorer.play_rounds(self, parts: [Part], candidates: Candidates, budget: Budge
     decreases candidates.settings().size - seen.size
 
     ledger = ledger_of(raised.alarms, @incidents, @window)
-    @challenge(edit leaders, proof_only(seen), setting, ledger, parts, stretches, budget)
+    @challenge(edit leaders, proof_only(seen), setting, ledger, parts, stretches.all(), budget)
     spec seen = seen + [setting]
   }
 

@@ -14,6 +14,14 @@ pub fn Period.check(self) fails TuningProblem {
   if @end == @start { fail TuningProblem.empty_period }
 }
 
+// Refuses a period that can't be scored, given how much of it had data.
+pub fn check_observed(period: Period, observed: Duration) fails TuningProblem {
+  claim succeeds == (period.start < period.end and observed != 0s)
+
+  period.check()
+  if observed == 0s { fail TuningProblem.unobserved_period }
+}
+
 pub fn is_within(at: Moment, period: Period?) -> Bool {
   claim result == is_in(at, period)
 
