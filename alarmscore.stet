@@ -34,9 +34,9 @@ import ./core/recording {
   invent_nothing, is_observed, lose_nothing, observed_micros, span_of, stands,
 }
 import ./core/reminders {
-  Series, Tally, any_falls_due, are_judged, check_interval, false_counts_add_up, is_countable,
-  is_tally_of, most_reminders, no_more_than_micros, period_keeps_its_own, reminder_times,
-  reminders_of, series_are_right, stretches_judge_alike, tally_of, times_of,
+  Series, any_falls_due, are_judged, check_interval, false_counts_add_up, is_countable,
+  most_reminders, no_more_than_micros, period_keeps_its_own, reminder_times, series_are_right,
+  series_due, stretches_judge_alike, times_of,
 }
 import ./core/reports {
   JudgedHistory, averages_agree, counts_agree, credits_agree, has_right_reason,
@@ -49,7 +49,9 @@ import ./core/scores {
   lateness_at, per_day, rates_agree, score_of, totals_make_a_score, warning_at,
 }
 import ./core/stretches { Stretch, are_stretches_of, first_past, micros_within, stretches_of }
-import ./core/tallies { Placing, are_placings_of, placings_of, tally_in }
+import ./core/tallies {
+  Placing, Tally, are_placings_of, is_tally_of, placings_of, tally_by_series, tally_by_stretches,
+}
 import ./core/tradeoffs { are_best_of, are_ranked, best_tradeoffs, unbeaten_count }
 
 pub type Problem = problem.Problem
@@ -93,6 +95,8 @@ pub type Scorer {
   // since most calls would never use them, and they take a pass over the recording to make. A
   // timeline or a trial needs them either way, and asks `find_stretches`.
   stretches: List<Stretch> = [],
+
+  // There are none of these either if the data breaks many times in each interval.
   placings: List<Placing>? = none,
 }
   claim in_order(@incidents) and ids_differ(@incidents) and @window.is_valid()
@@ -295,7 +299,7 @@ pub fn Scorer.replay(self, setting: Setting) -> Report fails Problem {
 
   setting.check()
   raised = alarms_under(@recording, setting, none)
-  reminders = @reminders_for(raised.alarms, setting.snooze, none)
+  reminders = @reminder_series(raised.alarms, setting.snooze, none)
   report = report_of(
     setting, raised.alarms, raised.ringing, reminders, @incidents, @window, @recording, @observed,
   )

@@ -77,7 +77,7 @@ fn Scorer.score_raised(
 ) -> Score {
   proved require are_apart(raised.alarms, 0s) and raised.ringing >= 0s and observed > 0s
 
-  reminded = @tally_for(raised.alarms, setting.snooze, period)
+  reminded = @count_reminders(raised.alarms, setting.snooze, period)
   score_of(setting, raised.alarms, raised.ringing, reminded, @incidents, @window, period, observed)
 }
 
@@ -90,10 +90,13 @@ fn Scorer.list_reminders(
 ) -> List<JudgedReminder> {
   proved require are_apart(rung, 0s)
 
-  judge_reminders(@reminders_for(rung, snooze, period), @incidents, proof_only(@window))
+  judge_reminders(@reminder_series(rung, snooze, period), @incidents, proof_only(@window))
 }
 
-fn Scorer.tally_for(self, rung: [Alarm], snooze: Duration, period: Period?) -> Tally {
+// Counts the period's reminders, in one of two ways that give the same tally. Going by the
+// stretches is quicker, unless most of them have no reminder. The Scorer then has no placings, and
+// this goes by the series, which skip such stretches.
+fn Scorer.count_reminders(self, rung: [Alarm], snooze: Duration, period: Period?) -> Tally {
   proved require are_apart(rung, 0s)
   claim never panics
   claim terminates
@@ -104,21 +107,23 @@ fn Scorer.tally_for(self, rung: [Alarm], snooze: Duration, period: Period?) -> T
     proof stretches_judge_alike(
       rung, snooze, interval, @stretches, period, @recording, @incidents, @window,
     )
-    return tally_in(rung, snooze, interval, @stretches, placings, period)
+    return tally_by_stretches(rung, snooze, interval, @stretches, placings, period)
   }
 
-  reminders = @reminders_for(rung, snooze, period)
+  reminders = @reminder_series(rung, snooze, period)
   proof false_counts_add_up(reminders, @incidents, @window)
-  tally_of(reminders)
+  tally_by_series(reminders)
 }
 
-fn Scorer.reminders_for(self, rung: [Alarm], snooze: Duration, period: Period?) -> List<Series> {
+// The period's reminders as series, ready to be listed or counted. Without an interval, there are
+// none.
+fn Scorer.reminder_series(self, rung: [Alarm], snooze: Duration, period: Period?) -> List<Series> {
   proved require are_apart(rung, 0s)
   claim times_of(result) == @reminder_times(rung, snooze, period)
   claim are_judged(result, @incidents, @window)
 
   interval = @reminder_interval else return []
-  reminders = reminders_of(rung, snooze, interval, @stretches, period)
+  reminders = series_due(rung, snooze, interval, @stretches, period)
   proof series_are_right(
     reminders, rung, snooze, interval, @stretches, period, @recording, @incidents, @window,
   )

@@ -83,7 +83,7 @@ fn Scorer.totals_in(
   proved require observed > 0s and observed.micros() == observed_micros(@recording.readings, period)
   claim @are_totals_in(result, setting, ledger, period)
 
-  reminded = @tally_for(ledger.alarms, setting.snooze, period)
+  reminded = @count_reminders(ledger.alarms, setting.snooze, period)
   ledger.totals_in(
     period,
     reminded,

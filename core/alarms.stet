@@ -95,7 +95,7 @@ pub fn alarms_of(runs: [Run], hold: Duration, snooze: Duration, period: Period?)
           previous.end = run.start
         }
 
-        proof ring_one_more(
+        proof one_more_run_rings(
           runs,
           done,
           before,
@@ -114,7 +114,7 @@ pub fn alarms_of(runs: [Run], hold: Duration, snooze: Duration, period: Period?)
       ringing += time_within(start, run.end, period)
     }
 
-    proof ring_one_more(
+    proof one_more_run_rings(
       runs,
       done,
       before,

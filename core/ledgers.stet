@@ -9,12 +9,13 @@ import ./incidents {
 }
 import ./periods { Period, count_gains, is_in, moments_of }
 import ./recording { Reading, is_observed }
-import ./reminders { Tally, most_reminders }
+import ./reminders { most_reminders }
 import ./scores { Totals, are_totals_of, catches_within }
 import ./stretches {
   Stretch, are_stretches_of, covered_micros, first_past, follow_in_turn, is_covered, is_unexplained,
   micros_within,
 }
+import ./tallies { Tally }
 
 // A setting's alarms over the whole history, with the one that caught each incident, and whether
 // each was credited.
@@ -109,7 +110,7 @@ fn burden_within(alarms: [Alarm], stretches: [Stretch], period: Period) -> (Int,
       next += 1
     }
 
-    proof ring_one_more(ringing, done, stretches, period, rung)
+    proof one_more_alarm_rings(ringing, done, stretches, period, rung)
     micros += micros_within(stretches, next, rung)
 
     // An alarm starts when there's data, so this stretch has its cause.

@@ -15,9 +15,6 @@ import ./stretches {
 // the same cause, so a sweep can count them without listing them.
 pub data Series { first: Moment, end: Moment, interval: Duration, cause: Size? }
 
-// How many reminders were false alarms, and how many were extra ones.
-pub data Tally { false_alarms: Size, extra_alarms: Size }
-
 // A Score counts in Sizes, which also need room for a whole list of alarms.
 pub const most_reminders = Size.largest() - Size.max_items()
 
@@ -28,8 +25,8 @@ pub fn check_interval(interval: Duration, recording: Recording) fails ReminderPr
   if span_of(recording) / interval >= most_reminders { fail ReminderProblem.too_many_to_count }
 }
 
-// The reminders that come in the period, in time order.
-pub fn reminders_of(
+// The reminders that come in the period, as series in time order.
+pub fn series_due(
   alarms: [Alarm],
   snooze: Duration,
   interval: Duration,
@@ -97,29 +94,6 @@ pub fn reminders_of(
     at => is_covered(stretches, at) and any_falls_due(alarms, at, snooze, interval),
   )
   reminders
-}
-
-pub fn tally_of(reminders: [Series]) -> Tally {
-  proved require every series in reminders { series.is_valid() }
-  proved require times_of(reminders).size <= most_reminders
-  claim result.false_alarms + result.extra_alarms == times_of(reminders).size
-  claim result.false_alarms == reminders.sum(series => series.false_count())
-
-  var false_alarms: Size = 0, extra_alarms: Size = 0
-  for done, series in reminders {
-    invariant false_alarms + extra_alarms == times_of(reminders[..done]).size
-    invariant false_alarms == reminders[..done].sum(earlier => earlier.false_count())
-
-    prove times_of(reminders)
-      == times_of(reminders[..done]) + series.moments() + times_of(reminders[done + 1..])
-    if series.cause is none {
-      false_alarms += series.count()
-    } else {
-      extra_alarms += series.count()
-    }
-  }
-
-  Tally { false_alarms, extra_alarms }
 }
 
 pub fn Series.count(self) -> Int {
@@ -218,16 +192,4 @@ pub spec fn are_judged(reminders: [Series], incidents: [Incident], window: Windo
       and (series.cause else -1) < incidents.size
       and every at in series.moments() { is_cause(series.cause, at, incidents, window) }
   }
-}
-
-// Whether each of the moments is counted once: as false if no incident explains it, or else as
-// extra.
-pub spec fn is_tally_of(
-  tally: Tally,
-  times: [Moment],
-  incidents: [Incident],
-  window: Window,
-) -> Bool {
-  tally.false_alarms == times.count(at => is_false(at, incidents, window))
-    and tally.false_alarms + tally.extra_alarms == times.size
 }

@@ -15,7 +15,7 @@ fn series_in(
   recording = recording_of(chart)
   stretches = stretches_of(recording, incidents, Window { max_lead: 3m, min_lead: 1m })
   alarms = alarms_under(recording, setting, period).alarms
-  reminders_of(alarms, setting.snooze, interval, stretches, period)
+  series_due(alarms, setting.snooze, interval, stretches, period)
 }
 
 fn minutes_of(reminders: [Series]) -> List<Int> {

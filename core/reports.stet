@@ -10,12 +10,11 @@ import ./incidents {
 }
 import ./periods { Period, is_in }
 import ./recording { Reading, Recording }
-import ./reminders {
-  Series, Tally, are_judged, false_counts_add_up, is_tally_of, tally_of, times_of,
-}
+import ./reminders { Series, are_judged, false_counts_add_up, times_of }
 import ./scores {
   Score, catch_at, counts_at, follows_from, is_mean, lateness_at, score_of, warning_at,
 }
+import ./tallies { Tally, is_tally_of, tally_by_series }
 
 // Each list is in time order. `reminders` has a default for callers that build a Report without it.
 pub data Report {
@@ -79,7 +78,7 @@ pub fn report_of(
       setting,
       alarms,
       ringing,
-      tally_of(reminders),
+      tally_by_series(reminders),
       incidents,
       window,
       none,
@@ -99,7 +98,7 @@ pub fn report_of(
       catchers,
       incidents,
       alarms,
-      tally_of(reminders),
+      tally_by_series(reminders),
       times_of(reminders),
       window,
     )

@@ -9,7 +9,8 @@ import ./incidents {
   start_in_order,
 }
 import ./periods { Period, is_in, is_within }
-import ./reminders { Tally, most_reminders }
+import ./reminders { most_reminders }
+import ./tallies { Tally }
 
 pub data Score {
   setting: Setting,

@@ -1,20 +1,49 @@
-// Counts a setting's reminders where they're about as many as the stretches, as when each sample
-// goes stale before the next. A sweep does this for every candidate, so a stretch has to cost less
-// here than a run does in `alarms_of`. That leaves no time to list the reminders, or to divide.
+// Counts a setting's reminders, by their series or by the stretches. `Scorer.count_reminders` picks
+// the quicker way.
 
 part proofs/tallies
 
 import ./alarms { Alarm, are_apart, is_ringing, reaches, ringing_within }
+import ./incidents { Incident, Window, is_false }
 import ./periods { Period, all_time, count_gains, is_in, moments_of }
-import ./reminders { Tally, any_falls_due, due_in, falls_due, is_in_step, most_reminders }
+import ./reminders {
+  Series, any_falls_due, due_in, falls_due, is_in_step, most_reminders, times_of,
+}
 import ./stretches { Stretch, first_past, follow_in_turn, is_covered, is_unexplained }
+
+// How many reminders were false alarms, and how many were extra ones.
+pub data Tally { false_alarms: Size, extra_alarms: Size }
+
+// Counts the reminders that `series_due` found. Finding them takes a division for each series.
+pub fn tally_by_series(reminders: [Series]) -> Tally {
+  proved require every series in reminders { series.is_valid() }
+  proved require times_of(reminders).size <= most_reminders
+  claim result.false_alarms + result.extra_alarms == times_of(reminders).size
+  claim result.false_alarms == reminders.sum(series => series.false_count())
+
+  var false_alarms: Size = 0, extra_alarms: Size = 0
+  for done, series in reminders {
+    invariant false_alarms + extra_alarms == times_of(reminders[..done]).size
+    invariant false_alarms == reminders[..done].sum(earlier => earlier.false_count())
+
+    prove times_of(reminders)
+      == times_of(reminders[..done]) + series.moments() + times_of(reminders[done + 1..])
+    if series.cause is none {
+      false_alarms += series.count()
+    } else {
+      extra_alarms += series.count()
+    }
+  }
+
+  Tally { false_alarms, extra_alarms }
+}
 
 // Where a stretch lies on a grid that has a line at each multiple of the reminder interval. It
 // crosses `lines` of them, and its start and end are this many microseconds past the latest one.
 // These types let `count` run with no guard, in fewer instructions.
 pub data Placing { lines: Int where -(1 << 61) <= it <= 1 << 61, start_phase: u64, end_phase: u64 }
 
-// Past this, it's quicker to go from one reminder to the next, as `reminders_of` does.
+// Past this, it's quicker to go from one reminder to the next, as `series_due` does.
 const most_stretches_per_interval = 8
 
 // Places each stretch of a recording with that span, unless most of them would have no reminder.
@@ -57,8 +86,11 @@ inline fn steps_within(stretch: Stretch, period: Period, first: Moment, interval
     - steps_before(max(stretch.start, period.start), first, interval)
 }
 
-// Counts the reminders that come in the period.
-pub fn tally_in(
+// Counts the reminders that come in the period, where they're about as many as the stretches, as
+// when each sample goes stale before the next. A sweep does this for every candidate, so a stretch
+// has to cost less here than a run does in `alarms_of`. That leaves no time to find the series, or
+// to divide.
+pub fn tally_by_stretches(
   alarms: [Alarm],
   snooze: Duration,
   interval: Duration,
@@ -97,7 +129,7 @@ pub fn tally_in(
       end: min(alarm.end else bounds.end, bounds.end),
     }
 
-    proof ring_one_more(
+    proof one_more_alarm_reminds(
       total, false_alarms, stretches, ringing, done, snooze, interval, bounds, first, due,
     )
     if due.start >= due.end { continue }
@@ -187,6 +219,18 @@ inline fn count_steps(
 }
 
 // The claims above are written in terms of these definitions.
+
+// Whether each of the moments is counted once: as false if no incident explains it, or else as
+// extra.
+pub spec fn is_tally_of(
+  tally: Tally,
+  times: [Moment],
+  incidents: [Incident],
+  window: Window,
+) -> Bool {
+  tally.false_alarms == times.count(at => is_false(at, incidents, window))
+    and tally.false_alarms + tally.extra_alarms == times.size
+}
 
 pub spec fn are_placings_of(placings: [Placing], stretches: [Stretch], interval: Duration) -> Bool {
   interval > 0s

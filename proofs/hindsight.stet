@@ -400,8 +400,8 @@ proof fn same_score(a: Scorer, b: Scorer, period: Period, setting: Setting) {
   same_reminders(
     a_alarms, b_alarms, count, a_readings, b_readings, setting.snooze, a.reminder_interval, period,
   )
-  reminded = a.tally_for(a_alarms, setting.snooze, period)
-  prove reminded == b.tally_for(b_alarms, setting.snooze, period)
+  reminded = a.count_reminders(a_alarms, setting.snooze, period)
+  prove reminded == b.count_reminders(b_alarms, setting.snooze, period)
   same_catches_give_same_counts(
     a.score_in(period, setting),
     b.score_in(period, setting),

@@ -36,7 +36,7 @@ proof fn is_part_of_replay(scorer: Scorer, setting: Setting, period: Period, obs
     catchers,
     scorer.incidents,
     rung,
-    scorer.tally_for(rung, setting.snooze, period),
+    scorer.count_reminders(rung, setting.snooze, period),
     scorer.reminder_times(rung, setting.snooze, none),
     scorer.window,
     period,
@@ -48,14 +48,14 @@ proof fn tally_is_of_series(scorer: Scorer, setting: Setting) {
   spec rung = scorer.alarms_for(setting)
   claim if setting.is_valid()
       and alarms_under(scorer.recording, setting, none) returns _
-      and scorer.reminders_for(rung, setting.snooze, none) returns series
-      and scorer.tally_for(rung, setting.snooze, none) returns reminded {
-    reminded == tally_of(series)
+      and scorer.reminder_series(rung, setting.snooze, none) returns series
+      and scorer.count_reminders(rung, setting.snooze, none) returns reminded {
+    reminded == tally_by_series(series)
   }
 
   if setting.is_valid()
       and alarms_under(scorer.recording, setting, none) returns _
-      and scorer.reminders_for(rung, setting.snooze, none) returns series {
+      and scorer.reminder_series(rung, setting.snooze, none) returns series {
     false_counts_add_up(series, scorer.incidents, scorer.window)
   }
 }

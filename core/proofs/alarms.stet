@@ -61,7 +61,7 @@ proof fn next_comes_no_later(
 }
 
 // If the next run rings from `start` on, and nothing changes before it, just that time is added.
-proof fn ring_one_more(
+proof fn one_more_run_rings(
   runs: [Run],
   done: Int,
   before: [Alarm],

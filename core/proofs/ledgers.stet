@@ -2,7 +2,7 @@
 
 part of ledgers
 
-proof fn ring_one_more(
+proof fn one_more_alarm_rings(
   ringing: [Alarm],
   done: Int,
   stretches: [Stretch],

@@ -152,7 +152,7 @@ proof fn due_from_first(
 }
 
 // The next alarm adds the moments of `due` that are in step with `first`.
-proof fn ring_one_more(
+proof fn one_more_alarm_reminds(
   total: Int,
   false_alarms: Int,
   stretches: [Stretch],
