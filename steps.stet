@@ -103,7 +103,8 @@ fn Scorer.count_reminders(self, rung: [Alarm], snooze: Duration, period: Period?
   claim is_tally_of(result, @reminder_times(rung, snooze, period), @incidents, @window)
   claim result.false_alarms + result.extra_alarms <= most_reminders
 
-  if @reminder_interval is some(interval) and @placings is some(placings) {
+  interval = @reminder_interval else return Tally { false_alarms: 0, extra_alarms: 0 }
+  if @placings is some(placings) {
     proof stretches_judge_alike(
       rung, snooze, interval, @stretches, period, @recording, @incidents, @window,
     )

@@ -55,6 +55,7 @@ pub fn catchers_of(incidents: [Incident], alarms: [Alarm], window: Window) -> Li
   claim none_catches_more(catch_count(result), incidents, alarms, window)
 
   var catchers = List<Size?>(), next: Size = 0
+  catchers.reserve(incidents.size)
   for done, incident in incidents {
     invariant catchers.size == done and next <= alarms.size
     invariant every i, catcher in catchers {

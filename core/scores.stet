@@ -120,9 +120,10 @@ fn totals_of(
   (incident_count, catches, total_warning_micros) =
     catches_within(catchers, incidents, alarms, window, period)
 
-  // A catch and its alarm may be in different periods, so they're counted separately.
+  // A catch and its alarm may be in different periods, so a period counts them separately.
+  credited = if period is none { catches } else { credited_within(catchers, alarms, period) }
   started = started_within(alarms, period)
-  uncredited = started.size - credited_within(catchers, alarms, period)
+  uncredited = started.size - credited
   false_starts = causes_of(incidents, started, window).count(cause => cause is none)
   prove false_starts == alarms.count(
     alarm => is_in(alarm.start, period) and is_false(alarm.start, incidents, window)
@@ -143,8 +144,8 @@ fn totals_of(
 }
 
 // How many incidents belong to the period, how many of those were caught, and their total warning
-// in microseconds.
-pub fn catches_within(
+// in microseconds. It's inline because a sweep calls it for each candidate.
+pub inline fn catches_within(
   catchers: [Size?],
   incidents: [Incident],
   alarms: [Alarm],
@@ -212,7 +213,7 @@ pub fn Totals.plus(self, next: Totals) -> Totals {
   }
 }
 
-pub fn Totals.score(self, setting: Setting, window: Window) -> Score {
+pub inline fn Totals.score(self, setting: Setting, window: Window) -> Score {
   proved require @are_possible(window)
   claim identical(result.setting, setting)
   claim result.observed == @observed and result.ringing == @ringing
