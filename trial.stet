@@ -74,6 +74,8 @@ pub fn Scorer.trial(
   if played.size < cuts.size { fail TuningProblem.unobserved_after(cuts[played.size]) }
 
   rounds = played.filter_map(round => round)
+  prove rounds.size == played.size
+    and every i, round in rounds { identical(played[i], some(round)) }
   proof totals_have_room(self, rounds, period, cuts, rounds.size)
   trial_of(rounds)
 }
@@ -124,6 +126,7 @@ fn Scorer.play_rounds(self, parts: [Part], candidates: Candidates, budget: Budge
   // A single round has nothing to share, and a plain sweep is quicker than a ledger.
   if parts is [before, after] {
     chosen = @choose_in(before.period, candidates, budget) else return [none]
+    proof follows_from_alarms(self, chosen.setting, before.period)
     proof follows_from_alarms(self, chosen.setting, after.period)
     return [round_of(after.period.start, chosen, @score_in(after.period, chosen.setting), budget)]
   }
@@ -267,8 +270,6 @@ spec fn Scorer.can_play(
     and @choose_in(before, candidates, budget) returns some(_)
 }
 
-// A trial doesn't make the calls that this compares it with, and they could run out of memory where
-// it doesn't.
 spec fn Scorer.is_round(
   self,
   round: Round,
@@ -277,15 +278,30 @@ spec fn Scorer.is_round(
   candidates: Candidates,
   budget: Budget,
 ) -> Bool {
-  @has_data_in(before)
-    and candidates.are_valid()
+  // A trial doesn't make the calls that this compares it with, and they could run out of memory
+  // where it doesn't.
+  candidates.are_valid()
     and budget.is_valid()
-    and round.cut == after.start
+    and @is_sound_round(round, before, after, budget)
     and (if @choose_in(before, candidates, budget) returns choice {
       identical(choice, some(round.chosen))
     })
+    and if @score_in(after, round.chosen.setting) returns later { identical(round.later, later) }
+}
+
+// Whether the choice fits the budget and has the figures of the time before the cut, and the later
+// score has those of the time after it.
+spec fn Scorer.is_sound_round(
+  self,
+  round: Round,
+  before: Period,
+  after: Period,
+  budget: Budget,
+) -> Bool {
+  round.cut == after.start
+    and is_affordable(round.chosen, budget)
+    and @is_score_in(round.chosen, round.chosen.setting, before)
     and @is_score_in(round.later, round.chosen.setting, after)
-    and (if @score_in(after, round.chosen.setting) returns later { identical(round.later, later) })
     and round.kept_budget == is_affordable(round.later, budget)
 }
 

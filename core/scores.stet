@@ -4,9 +4,9 @@ part proofs/scores
 
 import ./alarms { Alarm, Setting, starting_within }
 import ./incidents {
-  Incident, Window, catchers_of, catches_leave_false_alarms, causes_of, closing_within,
-  credit_one_more, credited_count, in_order, is_assignment, is_counted, is_false, none_is_shared,
-  start_in_order,
+  Incident, Window, catch_count, catchers_of, count_by_alarm, catches_leave_false_alarms, causes_of,
+  closing_within, credit_one_more, credited_count, in_order, is_assignment, is_counted, is_false,
+  none_is_shared, start_in_order,
 }
 import ./periods { Period, is_in, is_within }
 import ./reminders { most_reminders }
@@ -131,6 +131,7 @@ fn totals_of(
     prove false_starts == started.count(alarm => is_false(alarm.start, incidents, window))
   }
 
+  proof each_catch_is_credited(catchers, incidents, alarms, window)
   proof catches_leave_false_alarms(catchers, incidents, alarms, window, period)
   Totals {
     incidents: incident_count,

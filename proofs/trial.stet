@@ -40,12 +40,7 @@ spec fn Scorer.leads(
 
   (if every setting in seen { @score_in(before, setting) returns _ } {
     is_choice(leader?.chosen, @scores_for(before, seen), budget)
-  })
-    and if leader is some(round) {
-      round.cut == after.start
-        and @is_score_in(round.later, round.chosen.setting, after)
-        and round.kept_budget == is_affordable(round.later, budget)
-    }
+  }) and if leader is some(round) { @is_sound_round(round, before, after, budget) }
 }
 
 spec fn Scorer.are_leaders(

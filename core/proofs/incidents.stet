@@ -40,7 +40,7 @@ spec fn taken_count(catchers: [Size?], alarm_count: Int) -> Int {
 }
 
 // The catches can be counted by the alarms that they took.
-proof fn count_by_alarm(catchers: [Size?], alarm_count: Int) {
+pub proof fn count_by_alarm(catchers: [Size?], alarm_count: Int) {
   require alarm_count >= 0, none_is_shared(catchers)
   require every catcher in catchers {
     if catcher is some(a) { a < alarm_count }

@@ -90,3 +90,18 @@ proof fn others_add_nothing(
   prove incidents == incidents[..first] + incidents[first..end] + incidents[end..]
   prove range_list(0, incidents.size) == range_list(0, end) + range_list(end, incidents.size)
 }
+
+// The whole history has each catch's alarm too.
+proof fn each_catch_is_credited(
+  catchers: [Size?],
+  incidents: [Incident],
+  alarms: [Alarm],
+  window: Window,
+) {
+  require is_assignment(catchers, incidents, alarms, window)
+  claim credited_count(catchers, alarms, none) == range_list(0, incidents.size)
+    .count(i => counts_at(i, incidents, none, window) and catch_at(i, catchers, alarms) is not none)
+
+  count_by_alarm(catchers, alarms.size)
+  prove credited_count(catchers, alarms, none) == catch_count(catchers)
+}
