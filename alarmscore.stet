@@ -1,5 +1,8 @@
 // Judges a detector's alarms against real incidents, and finds the thresholds, holds and snoozes
 // with the best tradeoffs among catches, lateness and false alarms.
+//
+// This file has the public calls and their claims, apart from those of a timeline and a trial. Each
+// of the parts below begins by saying what it holds.
 
 pub module
 
@@ -15,8 +18,8 @@ part proofs/trial
 part proofs/warm_up
 
 import ./core/alarms {
-  Raised, alarms_of, alarms_under, any_rings, are_alarms_of, are_apart, lowest_threshold,
-  ringing_micros, rules_fix_the_alarms, starting_within, unbroken_data, was_seen,
+  Raised, alarms_under, any_rings, are_alarms_of, are_apart, lowest_threshold, ringing_micros,
+  rules_fix_the_alarms, starting_within, unbroken_data, was_seen,
 }
 import ./core/budgets {
   choice_among, choice_goes_on, choice_is_unique, fits, is_affordable, is_choice, is_sound,

@@ -11,13 +11,7 @@ pub type Timeline {
   whole: JudgedHistory,
 }
   claim @scorer.is_ledger_of(@ledger, @setting) and @scorer.has_stretches(@stretches.all())
-  claim @whole.incidents.size == @scorer.incidents.size
-    and @whole.alarms.size == @ledger.alarms.size
-  claim judge_history(
-    @ledger.alarms, @scorer.incidents, @scorer.window, @scorer.recording,
-  ) returns _
-    and @whole
-      == judge_history(@ledger.alarms, @scorer.incidents, @scorer.window, @scorer.recording)
+  claim @scorer.is_history_of(@whole, @ledger.alarms)
 
 // Replays the history once. Each period then costs only as much as what happened in it.
 pub fn Scorer.timeline(self, setting: Setting) -> Timeline fails Problem {
@@ -41,7 +35,8 @@ pub fn Timeline.score_in(self, period: Period) -> Score fails TuningProblem {
   claim succeeds == @scorer.has_data_in(period)
   claim if succeeds { identical(result, @scorer.score_in(period, @setting)) }
 
-  // This is what `Scorer.observed_time` gives, but a period has far fewer stretches than readings.
+  // This is what `Scorer.observed_time` gives, but there are usually far fewer stretches than
+  // readings.
   stretches = @stretches.all()
   observed = micros_within(stretches, first_past(stretches, period.start), period) * 1us
   check_observed(period, observed)
@@ -101,6 +96,15 @@ spec fn Scorer.is_ledger_of(self, ledger: Ledger, setting: Setting) -> Bool {
   setting.is_valid()
     and ledger.alarms == @alarms_for(setting)
     and ledger.is_valid(@incidents, @window)
+}
+
+spec fn Scorer.is_history_of(self, whole: JudgedHistory, rung: [Alarm]) -> Bool {
+  rung.size <= Size.max_items()
+    and are_apart(rung, 0s)
+    and whole.incidents.size == @incidents.size
+    and whole.alarms.size == rung.size
+    and judge_history(rung, @incidents, @window, @recording) returns _
+    and whole == judge_history(rung, @incidents, @window, @recording)
 }
 
 spec fn Scorer.are_totals_in(

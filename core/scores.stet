@@ -214,6 +214,7 @@ pub fn Totals.plus(self, next: Totals) -> Totals {
   }
 }
 
+// This is inline because a sweep calls it for each candidate, and a trial for each cut too.
 pub inline fn Totals.score(self, setting: Setting, window: Window) -> Score {
   proved require @are_possible(window)
   claim identical(result.setting, setting)
