@@ -47,7 +47,6 @@ fn Scorer.sweep_over(
 
   var scores = List<Score>()
   for (setting, raised) in Walk(candidates, @recording, period) {
-    invariant _rest.covers(candidates, @recording, period)
     invariant @are_scores_over(scores, _rest.visited(), period, observed)
     decreases candidates.settings().size - _rest.visited().size
 

@@ -65,11 +65,6 @@ pub fn Scorer.trial(
   // A later part without data refuses the trial too. But a refusal names the first cut at fault, so
   // the rounds before that part are played first.
   played = @play_rounds(parts, candidates, budget)
-  prove every i in 0..played.size {
-    joined_up_to(parts, i) == before_cut(period, cuts, i)
-      and parts[i + 1].period == after_cut(period, cuts, i)
-  }
-
   if played.find(none) is some(i) { fail TuningProblem.nothing_fits(cuts[i]) }
   if played.size < cuts.size { fail TuningProblem.unobserved_after(cuts[played.size]) }
 
@@ -137,6 +132,8 @@ fn Scorer.play_rounds(self, parts: [Part], candidates: Candidates, budget: Budge
   spec var seen: [Setting] = []
   for (setting, raised) in walk {
     invariant _rest.covers(candidates, @recording, none) and identical(seen, _rest.visited())
+
+    // Each leader is the round that there would be with just the settings seen so far.
     invariant @are_leaders(leaders, seen, parts, budget)
     decreases candidates.settings().size - seen.size
 

@@ -191,8 +191,6 @@ fn credited_within(catchers: [Size?], alarms: [Alarm], period: Period?) -> Size 
 
   var credited: Size = 0
   for i, catcher in catchers {
-    invariant credited <= i and credited == credited_count(catchers[..i], alarms, period)
-
     proof credit_one_more(catchers, i, alarms, period)
     if catcher is some(a) and is_within(alarms[a].start, period) { credited += 1 }
   }

@@ -71,7 +71,6 @@ proof fn replay_has_the_same(scorer: Scorer, setting: Setting, period: Period) {
   claim history.incidents == whole.incidents and history.alarms == whole.alarms
   claim listed == whole.reminders.filter(judged => is_in(judged.at, period))
 
-  prove whole.alarms.map(judged => judged.alarm) == rung
   period_keeps_its_own(
     scorer.recording.readings, rung, setting.snooze, scorer.reminder_interval, period,
   )

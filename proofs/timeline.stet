@@ -147,6 +147,7 @@ proof fn filter_is_slice<T: Exact>(items: [T], first: Int, end: Int, passes: fn(
     every i, item in items { passes(item) == (first <= i < end) }
   claim identical(items.filter(passes), items[first..end])
 
+  // Nothing before the slice passes, and everything in it does.
   filter_none(items[..first], passes)
   filter_all(items[first..end], passes)
 

@@ -140,19 +140,7 @@ proof fn leaders_are_rounds(
   prove every i, leader in leaders {
     scorer.is_played(leader, joined_up_to(parts, i), parts[i + 1].period, candidates, budget)
   } by {
-    joined_parts_have_data(scorer, parts, i)
     leader_is_round(scorer, leader, joined_up_to(parts, i), parts[i + 1].period, candidates, budget)
-  }
-}
-
-proof fn joined_parts_have_data(scorer: Scorer, parts: [Part], i: Int) {
-  require scorer.are_parts(parts), 0 <= i < parts.size
-  decreases i
-  claim scorer.has_data_in(joined_up_to(parts, i))
-
-  if i > 0 {
-    joined_parts_have_data(scorer, parts, i - 1)
-    times_add_up([], scorer.recording.readings, joined_up_to(parts, i - 1), parts[i].period)
   }
 }
 
