@@ -45,11 +45,12 @@ fn Scorer.sweep_over(
     @are_scores_over(result, candidates.settings(), period, observed)
   }
 
-  var scores = List<Score>()
-  for (setting, raised) in Walk(candidates, @recording, period) {
-    invariant @are_scores_over(scores, _rest.visited(), period, observed)
-    decreases candidates.settings().size - _rest.visited().size
+  var walk = Walk(candidates, @recording, period), scores = List<Score>()
+  loop {
+    invariant @are_scores_over(scores, walk.visited(), period, observed)
+    decreases (Size.largest() - walk.t, Size.largest() - walk.h, Size.largest() - walk.s)
 
+    (setting, raised) = walk.next() else break
     scores.push(@score_raised(raised, setting, period, observed))
   }
 

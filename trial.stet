@@ -126,20 +126,18 @@ fn Scorer.play_rounds(self, parts: [Part], candidates: Candidates, budget: Budge
     return [round_of(after.period.start, chosen, @score_in(after.period, chosen.setting), budget)]
   }
 
-  walk = Walk(candidates, @recording, none)
+  var walk = Walk(candidates, @recording, none)
   stretches = @find_stretches()
   var leaders: List<Round?> = List.filled(parts.size - 1, none)
-  spec var seen: [Setting] = []
-  for (setting, raised) in walk {
-    invariant _rest.covers(candidates, @recording, none) and identical(seen, _rest.visited())
-
+  loop {
     // Each leader is the round that there would be with just the settings seen so far.
-    invariant @are_leaders(leaders, seen, parts, budget)
-    decreases candidates.settings().size - seen.size
+    invariant @are_leaders(leaders, walk.visited(), parts, budget)
+    decreases (Size.largest() - walk.t, Size.largest() - walk.h, Size.largest() - walk.s)
 
+    spec seen = walk.visited()
+    (setting, raised) = walk.next() else break
     ledger = ledger_of(raised.alarms, @incidents, @window)
     @challenge(edit leaders, proof_only(seen), setting, ledger, parts, stretches.all(), budget)
-    spec seen = seen + [setting]
   }
 
   proof leaders_are_rounds(self, leaders, parts, candidates, budget)

@@ -22,16 +22,16 @@ pub type Walk {
   pub readonly period: Period?,
 
   // The positions of the next setting's threshold, hold and snooze.
-  t: Size = 0,
-  h: Size = 0,
-  s: Size = 0,
+  pub readonly t: Size = 0,
+  pub readonly h: Size = 0,
+  pub readonly s: Size = 0,
 
   // The runs at the latest threshold.
   runs: List<Run> = [],
 }
-  claim @t <= @candidates.thresholds.size
-    and @h < @candidates.holds.size
-    and @s < @candidates.snoozes.size
+  where t <= candidates.thresholds.size
+    and h < candidates.holds.size
+    and s < candidates.snoozes.size
   claim if @h > 0 or @s > 0 {
     @t < @candidates.thresholds.size
       and runs_of(@recording, @candidates.thresholds[@t]) returns _
@@ -54,39 +54,39 @@ pub fn Walk.new(candidates: Candidates, recording: Recording, period: Period?) -
   Walk { candidates, recording, period }
 }
 
-pub Walk is Iterator {
-  fn next(edit self) -> (Setting, Raised)? fails Problem {
-    claim @covers(old @candidates, old @recording, old @period)
-    claim if fails { not @candidates.are_valid() }
-    claim if succeeds and result is none { identical((old self).visited(), @candidates.settings()) }
-    claim if succeeds and result is some((setting, raised)) {
-      identical(@visited(), (old self).visited() + [setting])
-        and @visited().size <= @candidates.settings().size
-        and setting.is_valid()
-        and alarms_under(@recording, setting, @period) returns _
-        and identical(raised, alarms_under(@recording, setting, @period))
-    }
-
-    threshold = try @candidates.thresholds.get(@t)
-    setting = Setting { threshold, hold: @candidates.holds[@h], snooze: @candidates.snoozes[@s] }
-    proof is_combined(@candidates, @t, @h, @s)
-    setting.check()
-
-    if @h == 0 and @s == 0 {
-      @runs = []  // The old runs are freed first, since they can be as large as the recording.
-      @runs = runs_of(@recording, threshold)
-    }
-
-    (@t, @h, @s) = if @s + 1 < @candidates.snoozes.size {
-      (@t, @h, @s + 1)
-    } else if @h + 1 < @candidates.holds.size {
-      (@t, @h + 1, 0)
-    } else {
-      (@t + 1, 0, 0)
-    }
-
-    (setting, alarms_of(@runs, setting.hold, setting.snooze, @period))
+// This isn't an Iterator, since a `for` over one would be reported to users as a loop that may not
+// end.
+pub fn Walk.next(edit self) -> (Setting, Raised)? fails Problem {
+  claim @covers(old @candidates, old @recording, old @period)
+  claim if succeeds and result is not none { (@t, @h, @s) > (old @t, old @h, old @s) }
+  claim if fails { not @candidates.are_valid() }
+  claim if succeeds and result is none { identical((old self).visited(), @candidates.settings()) }
+  claim if succeeds and result is some((setting, raised)) {
+    identical(@visited(), (old self).visited() + [setting])
+      and setting.is_valid()
+      and alarms_under(@recording, setting, @period) returns _
+      and identical(raised, alarms_under(@recording, setting, @period))
   }
+
+  threshold = try @candidates.thresholds.get(@t)
+  setting = Setting { threshold, hold: @candidates.holds[@h], snooze: @candidates.snoozes[@s] }
+  proof is_combined(@candidates, @t, @h, @s)
+  setting.check()
+
+  if @h == 0 and @s == 0 {
+    @runs = []  // The old runs are freed first, since they can be as large as the recording.
+    @runs = runs_of(@recording, threshold)
+  }
+
+  (@t, @h, @s) = if @s + 1 < @candidates.snoozes.size {
+    (@t, @h, @s + 1)
+  } else if @h + 1 < @candidates.holds.size {
+    (@t, @h + 1, 0)
+  } else {
+    (@t + 1, 0, 0)
+  }
+
+  (setting, alarms_of(@runs, setting.hold, setting.snooze, @period))
 }
 
 // The claims above are written in terms of these definitions.

@@ -1,9 +1,18 @@
 import ./alarms { alarms_under }
 import ./helpers { minute, recording_of }
 
+fn walked(
+  candidates: Candidates,
+  recording: Recording,
+  period: Period?,
+) -> List<(Setting, Raised)> {
+  var walk = Walk(candidates, recording, period), steps = List<(Setting, Raised)>()
+  while walk.next() is some(step) { steps.push(step) }
+  steps
+}
+
 fn settings_visited(candidates: Candidates) -> List<(F64, Duration, Duration)> {
-  recording = recording_of("0")
-  Walk(candidates, recording, none)
+  walked(candidates, recording_of("0"), none)
     .map(((setting, _)) => (setting.threshold, setting.hold, setting.snooze))
 }
 
@@ -25,7 +34,7 @@ test "each setting comes with the alarms that it would have on its own" {
   recording = recording_of("0709990990")
   period = Period { start: minute(4), end: minute(8) }
   candidates = Candidates { thresholds: [8.0, 5.0], holds: [0s, 2m], snoozes: [0s, 5m] }
-  raised_under = Walk(candidates, recording, period).list()
+  raised_under = walked(candidates, recording, period)
   expect raised_under.size == 8
   for (setting, raised) in raised_under {
     expect raised == alarms_under(recording, setting, period)
